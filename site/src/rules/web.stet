@@ -1,0 +1,141 @@
+// Everything that's underground. A root is a chain of knots, and a thread joins two knots.
+import ./ground { Point, Stone }
+
+pub const shortest_reach = 30
+pub const longest_reach = 120
+
+pub type Reach = u8 where shortest_reach <= it <= longest_reach
+
+pub data Knot {
+  at: Point,
+  reach: Reach,         // How far the brush could throw a thread when it drew this knot.
+  parent: Int? = none,  // The id of the knot before this one on its root.
+  tree: Int? = none,    // The tree that grew it, if it wasn't drawn by hand.
+}
+
+// The ids of a thread's two ends. A thread is always thrown from the later knot.
+pub data Thread { earlier: Int, later: Int }
+
+pub fn Thread.between(a: Int, b: Int) -> Thread { Thread { earlier: min(a, b), later: max(a, b) } }
+
+pub const most_strength = 10_000
+
+// A thread that's at least this strong is called a cord.
+pub const cord_strength = 2000
+
+// What a thread gains from each unit of sugar that it carries.
+pub const meal = 110
+
+pub type Strength = Int where 1 <= it <= most_strength
+
+pub type Web {
+  pub readonly knots: Map<Int, Knot> = Map(),
+  pub readonly threads: Map<Thread, Strength> = Map(),
+  pub readonly stones: List<Stone> = [],
+  pub readonly next_id: Int = 0,
+}
+  // Threads join only points within reach that have no stone between them.
+  claim every thread, _ in @threads { may_join(@knots, @stones, thread) }
+  // An id is never used twice, so a new knot can't take the place of an old one.
+  claim @next_id >= 0
+  claim every id, _ in @knots { 0 <= id < @next_id }
+
+spec fn may_join(knots: Map<Int, Knot>, stones: [Stone], thread: Thread) -> Bool {
+  from = knots.get(thread.later) else return false
+  to = knots.get(thread.earlier) else return false
+  (across, down) = (to.at.x - from.at.x, to.at.y - from.at.y)
+  thread.earlier < thread.later
+    and across * across + down * down <= from.reach * from.reach
+    and (every stone in stones { not stone.is_between(from.at, to.at) })
+}
+
+pub fn Web.new() -> Web { Web {} }
+
+// Returns the new knot's id.
+pub fn Web.add_knot(edit self, knot: Knot) -> Int {
+  claim result == old @next_id and @knots.get(result) == knot
+  claim every id, other in old @knots { @knots.get(id) == other }
+  claim identical(@threads, old @threads)
+
+  @knots[@next_id] = knot
+  @next_id += 1
+  @next_id - 1
+}
+
+// Returns false if the thread is there already, or the rules don't allow it.
+pub fn Web.spin(edit self, thread: Thread, strength: Strength) -> ignorable Bool {
+  claim result == (may_join(@knots, @stones, thread) and not (old @threads).has(thread))
+  claim if result { @threads.get(thread) == strength }
+  claim every other, was in old @threads { @threads.get(other) == was }
+  claim identical(@knots, old @knots)
+
+  from = @knots.get(thread.later) else return false
+  to = @knots.get(thread.earlier) else return false
+  if thread.earlier >= thread.later or @threads.has(thread) { return false }
+  if not from.at.is_within(from.reach, to.at) { return false }
+  if @stones.any(stone => stone.is_between(from.at, to.at)) { return false }
+  @threads[thread] = strength
+  true
+}
+
+// Thickens a thread that has carried a unit of sugar.
+pub fn Web.feed(edit self, thread: Thread) {
+  claim every other, was in old @threads {
+    @threads.get(other) == (if other == thread { min(was + meal, most_strength) } else { was })
+  }
+
+  claim identical(@knots, old @knots)
+
+  if edit @threads.get(thread) is some(strength) { strength = min(strength + meal, most_strength) }
+}
+
+// Thins every thread a little, and removes those that have nothing left. A cord loses more than a
+// hair does, so each thread settles at a thickness that matches its traffic.
+pub fn Web.fade(edit self) {
+  // Fading never removes a hand-drawn line.
+  claim identical(@knots, old @knots) and identical(@stones, old @stones)
+  claim every thread, now in @threads { (old @threads).get(thread) is some(was) and now < was }
+  claim every thread, was in old @threads { @threads.has(thread) == (was > 1) }
+
+  @threads.retain((_, strength) => strength > 1)
+  for _, edit strength in @threads { strength -= 1 + strength / 500 }
+}
+
+// A stone cuts the threads that it lands on, and no others. Roots carry on behind it.
+pub fn Web.add_stone(edit self, stone: Stone) {
+  claim @stones == old @stones + [stone] and identical(@knots, old @knots)
+  claim every thread, _ in old @threads {
+    @threads.has(thread) == may_join(@knots, @stones, thread)
+  }
+
+  knots = @knots
+  @threads.retain(
+    (thread, _) => not stone.is_between(knots[thread.later].at, knots[thread.earlier].at)
+  )
+  @stones.push(stone)
+}
+
+pub fn Web.remove_stones_at(edit self, point: Point) {
+  claim identical(@knots, old @knots) and identical(@threads, old @threads)
+
+  @stones.retain(stone => not stone.covers(point))
+}
+
+// Removes these knots, and the threads that hang from them.
+pub fn Web.remove_knots(edit self, ids: Set<Int>) {
+  claim every id, knot in old @knots {
+    @knots.get(id) == (if ids.has(id) { none } else { some(knot) })
+  }
+
+  @threads.retain((thread, _) => not ids.has(thread.earlier) and not ids.has(thread.later))
+  @knots.retain((id, _) => not ids.has(id))
+}
+
+// Whether sugar can pass straight between two knots, along a root or a thread.
+pub fn Web.joins(self, a: Int, b: Int) -> Bool {
+  first = @knots.get(a) else return false
+  second = @knots.get(b) else return false
+  first.parent == b or second.parent == a or @threads.has(Thread.between(a, b))
+}
+
+pub fn Web.cord_count(self) -> Size { @threads.count((_, strength) => strength >= cord_strength) }
