@@ -78,15 +78,35 @@ pub fn Web.spin(edit self, thread: Thread, strength: Strength) -> ignorable Bool
   true
 }
 
-// Thickens a thread that has carried a unit of sugar.
-pub fn Web.feed(edit self, thread: Thread) {
-  claim every other, was in old @threads {
-    @threads.get(other) == (if other == thread { min(was + meal, most_strength) } else { was })
+// Thickens each thread of a route that carries a unit of sugar, and no others.
+pub fn Web.feed(edit self, route: [Int]) {
+  claim every thread, was in old @threads {
+    @threads.get(thread) == min(was + meal * crossings(route, thread), most_strength)
   }
 
   claim identical(@knots, old @knots)
+  claim every a: Int, b: Int { @joins(a, b) == (old self).joins(a, b) }
 
-  if edit @threads.get(thread) is some(strength) { strength = min(strength + meal, most_strength) }
+  if route.is_empty() { return }
+  for i in 1..route.size {
+    invariant every thread, _ in @threads { (old @threads).has(thread) }
+    invariant every thread, was in old @threads {
+      @threads.get(thread) == min(was + meal * crossings(route[..i], thread), most_strength)
+    }
+
+    if edit @threads.get(Thread.between(route[i - 1], route[i])) is some(strength) {
+      strength = min(strength + meal, most_strength)
+    }
+  }
+}
+
+// How many times a route goes along a thread.
+spec fn crossings(route: [Int], thread: Thread) -> Int {
+  claim result >= 0
+
+  if route.size < 2 { return 0 }
+  is_last = Thread.between(route[route.size - 2], route[route.size - 1]) == thread
+  crossings(route[..route.size - 1], thread) + (if is_last { 1 } else { 0 })
 }
 
 // Thins every thread a little, and removes those that have nothing left. A cord loses more than a

@@ -42,7 +42,7 @@ test "a busy thread swells into a cord, while an idle one fades away" {
   web.spin(Thread.between(0, 1), 500)
   web.spin(Thread.between(1, 2), 500)
   for tick in 0..500 {
-    if tick % 5 == 0 { web.feed(Thread.between(0, 1)) }
+    if tick % 5 == 0 { web.feed([0, 1]) }
     web.fade()
   }
 

@@ -1,0 +1,220 @@
+// The trees, the web beneath them, and the sugar that's on its way from one tree to another.
+import ./ground { Point, Stone }
+import ./tree { Light, Tree }
+import ./web { Knot, Strength, Thread, Web }
+
+// How far a parcel moves in one tick.
+pub const parcel_speed = 17
+
+// A tree gives only to one that's poorer by more than this, so sugar doesn't go to and fro.
+pub const giving_margin = 12
+
+// One unit of sugar on its way. Its route lists the ids of the knots that it passes.
+pub data Parcel { from: Int, to: Int, route: List<Int>, length: Int, traveled: Int = 0 }
+
+// A tree's id is how far across the picture it stands.
+pub type Forest {
+  pub readonly web: Web = Web(),
+  pub readonly trees: Map<Int, Tree> = Map(),
+  pub readonly parcels: List<Parcel> = [],
+  pub readonly sent: Int = 0,
+  pub readonly arrived: Int = 0,
+}
+  // Every unit that has left a tree has arrived, or is still on its way.
+  claim @sent == @arrived + @parcels.size
+  // Each one that's on its way is going to another tree, in the same connected web.
+  claim every parcel in @parcels { has_a_way(@web, @trees, parcel) }
+
+spec fn has_a_way(web: Web, trees: Map<Int, Tree>, parcel: Parcel) -> Bool {
+  giver = trees.get(parcel.from) else return false
+  taker = trees.get(parcel.to) else return false
+  parcel.from != parcel.to
+    and parcel.route.first() == giver.foot
+    and parcel.route.last() == taker.foot
+    and (every i in 1..parcel.route.size { web.joins(parcel.route[i - 1], parcel.route[i]) })
+}
+
+// Every tree has as much sugar as it had, counting what's on its way to it. So whatever has left
+// the list of parcels has gone to the tree that it was meant for.
+spec fn keeps_all_sugar(before: Forest, after: Forest) -> Bool {
+  every id, _ in before.trees {
+    after.trees.has(id) and after.wealth(id) == before.wealth(id)
+  }
+}
+
+pub fn Forest.new() -> Forest { Forest {} }
+
+// A tree's sugar, with what's on its way to it.
+pub fn Forest.wealth(self, id: Int) -> Int {
+  (@trees.get(id)?.sugar else 0) + count_for(id, @parcels)
+}
+
+pub fn Forest.would_give(self, from: Int, to: Int) -> Bool {
+  giver = @trees.get(from) else return false
+  @trees.has(to) and giver.sugar > @wealth(to) + giving_margin
+}
+
+// Starts one unit of sugar along a route, which thickens its threads. Returns false if the giver
+// isn't rich enough, or the route doesn't lead through the web from one trunk to the other.
+pub fn Forest.send(edit self, from: Int, to: Int, take route: List<Int>) -> ignorable Bool {
+  spec parcel = Parcel { from, to, route: old route, length: 0 }
+  claim result == ((old self).would_give(from, to) and has_a_way(old @web, old @trees, parcel))
+  claim if not result { identical(self, old self) }
+  claim if result {
+    every id, _ in old @trees {
+      @wealth(id) - (old self).wealth(id)
+        == (if id == from { -1 } else if id == to { 1 } else { 0 })
+    }
+  }
+
+  // Giving never leaves a tree poorer than the one that it gave to.
+  claim if result { @trees[from].sugar > @trees[to].sugar }
+  claim identical(@web.knots, old @web.knots)
+
+  if not @would_give(from, to) or not is_unbroken(@web, route) { return false }
+  if route.first() != @trees[from].foot or route.last() != @trees[to].foot { return false }
+  @web.feed(route)
+  @trees[from].sugar -= 1
+  @trees[from].given += 1
+  @sent += 1
+  @parcels.push(Parcel { from, to, length: length_of(@web, route), route })
+  true
+}
+
+// Moves each parcel on by one tick, and delivers those that have got there.
+pub fn Forest.carry(edit self) {
+  claim keeps_all_sugar(old self, self) and identical(@web, old @web)
+  claim every parcel in @parcels { parcel.traveled < parcel.length }
+
+  for edit parcel in @parcels { parcel.traveled += parcel_speed }
+  @arrived += deliver(edit @parcels, edit @trees, parcel => parcel.traveled >= parcel.length)
+}
+
+pub fn Forest.feed_trees(edit self) {
+  claim identical(@web, old @web) and identical(@parcels, old @parcels)
+
+  for _, edit tree in @trees { tree.live() }
+}
+
+pub fn Forest.fade(edit self) {
+  claim keeps_all_sugar(old self, self) and identical(@web.knots, old @web.knots)
+
+  @web.fade()
+  @arrived += deliver_stranded(edit @parcels, edit @trees, @web)
+}
+
+pub fn Forest.add_knot(edit self, knot: Knot) -> Int {
+  claim keeps_all_sugar(old self, self)
+
+  @web.add_knot(knot)
+}
+
+pub fn Forest.spin(edit self, thread: Thread, strength: Strength) -> ignorable Bool {
+  claim keeps_all_sugar(old self, self) and identical(@web.knots, old @web.knots)
+
+  @web.spin(thread, strength)
+}
+
+pub fn Forest.add_stone(edit self, stone: Stone) {
+  claim keeps_all_sugar(old self, self) and identical(@web.knots, old @web.knots)
+
+  @web.add_stone(stone)
+  @arrived += deliver_stranded(edit @parcels, edit @trees, @web)
+}
+
+pub fn Forest.remove_stones_at(edit self, point: Point) {
+  claim keeps_all_sugar(old self, self) and identical(@web.knots, old @web.knots)
+
+  @web.remove_stones_at(point)
+}
+
+pub fn Forest.remove_knots(edit self, ids: Set<Int>) {
+  claim keeps_all_sugar(old self, self)
+
+  @web.remove_knots(ids)
+  @arrived += deliver_stranded(edit @parcels, edit @trees, @web)
+}
+
+// Does nothing if a tree already has this id.
+pub fn Forest.add_tree(edit self, id: Int, tree: Tree) {
+  claim keeps_all_sugar(old self, self) and identical(@web, old @web)
+
+  if not @trees.has(id) { @trees[id] = tree }
+}
+
+pub fn Forest.set_light(edit self, id: Int, light: Light) {
+  claim keeps_all_sugar(old self, self) and identical(@web, old @web)
+
+  if edit @trees.get(id) is some(tree) { tree.light = light }
+}
+
+// Whatever the tree has sent, or has been sent, arrives before it goes.
+pub fn Forest.remove_tree(edit self, id: Int) {
+  claim not @trees.has(id) and identical(@web, old @web)
+  claim every other, _ in old @trees { other == id or @wealth(other) == (old self).wealth(other) }
+
+  @arrived += deliver(edit @parcels, edit @trees, parcel => parcel.from == id or parcel.to == id)
+  prove every parcel in @parcels { parcel.from != id and parcel.to != id }
+  _ = @trees.swap_remove(id)
+}
+
+// A parcel whose route has just been cut arrives at once, as if it had slipped through ahead of
+// the cut. So no sugar is lost, and none is seen to cross a gap.
+fn deliver_stranded(edit parcels: List<Parcel>, edit trees: Map<Int, Tree>, web: Web) -> Size {
+  deliver(edit parcels, edit trees, parcel => not is_unbroken(web, parcel.route))
+}
+
+// Hands each parcel that's due to its tree, and returns how many there were.
+fn deliver(
+  edit parcels: List<Parcel>,
+  edit trees: Map<Int, Tree>,
+  is_due: pure fn(Parcel) -> Bool,
+) -> Size {
+  claim identical(parcels, (old parcels).filter(parcel => not is_due(parcel)))
+  claim result == (old parcels).size - parcels.size
+  claim every id, was in old trees {
+    trees.get(id) is some(now)
+      and now.foot == was.foot
+      and now.sugar + count_for(id, parcels) == was.sugar + count_for(id, old parcels)
+  }
+
+  all = replace(edit parcels, [])
+  for at, parcel in all {
+    invariant identical(parcels, all[..at].filter(other => not is_due(other)))
+    invariant every id, was in old trees {
+      trees.get(id) is some(now)
+        and now.foot == was.foot
+        and now.sugar + count_for(id, parcels) == was.sugar + count_for(id, all[..at])
+    }
+
+    if is_due(parcel) {
+      trees[parcel.to].sugar += 1
+      trees[parcel.to].received += 1
+    } else {
+      parcels.push(parcel)
+    }
+  }
+
+  all.size - parcels.size
+}
+
+fn count_for(id: Int, parcels: [Parcel]) -> Size { parcels.count(parcel => parcel.to == id) }
+
+fn is_unbroken(web: Web, route: [Int]) -> Bool {
+  claim result == (every i in 1..route.size { web.joins(route[i - 1], route[i]) })
+
+  for i in 1..route.size {
+    if not web.joins(route[i - 1], route[i]) { return false }
+  }
+
+  true
+}
+
+fn length_of(web: Web, route: [Int]) -> Int {
+  var length = 0.0
+  for i in 1..route.size {
+    length += web.knots[route[i - 1]].at.distance_to(web.knots[route[i]].at)
+  }
+
+  length.to_int_clamped(0, Int.max_value())
+}

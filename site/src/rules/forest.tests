@@ -1,0 +1,62 @@
+// A rich tree at 100 and a poor one at 300. Their feet are knots 0 and 2, and threads join each of
+// those to knot 1, halfway between them.
+fn two_trees() -> Forest {
+  var forest = Forest()
+  for x in 100..=300 by 100 {
+    _ = forest.add_knot(Knot { at: Point { x, y: 300 }, reach: 100 })
+  }
+
+  forest.spin(Thread.between(0, 1), 500)
+  forest.spin(Thread.between(1, 2), 500)
+  forest.add_tree(100, Tree { foot: 0, light: :sun, sugar: 50 })
+  forest.add_tree(300, Tree { foot: 2, light: :shade, sugar: 10 })
+  forest
+}
+
+fn sugars(forest: Forest) -> List<Int> { forest.trees.values().map(tree => Int(tree.sugar)) }
+
+test "a unit of sugar leaves at once, thickens its threads, and arrives when it has gone the distance" {
+  var forest = two_trees()
+  expect forest.send(100, 300, [0, 1, 2])
+  expect sugars(forest) == [49, 10] and forest.web.threads.values() == [610, 610]
+  for _ in 0..11 { forest.carry() }
+  expect sugars(forest) == [49, 10] and forest.parcels.size == 1
+  forest.carry()
+  expect sugars(forest) == [49, 11] and forest.parcels.is_empty()
+  expect forest.trees[100].given == 1 and forest.trees[300].received == 1
+}
+
+test "sugar doesn't go from poor to rich, jump a gap, or stop short of the trunk" {
+  var forest = two_trees()
+  expect not forest.send(300, 100, [2, 1, 0])
+  expect not forest.send(100, 300, [0, 2])
+  expect not forest.send(100, 300, [0, 1]) and not forest.send(100, 300, [1, 2])
+  expect not forest.send(100, 300, []) and not forest.send(100, 100, [0])
+  expect forest == two_trees()
+}
+
+test "a tree stops giving once enough is on its way" {
+  var forest = two_trees()
+  while forest.send(100, 300, [0, 1, 2]) {}
+  expect forest.sent == 14 and forest.wealth(100) == 36 and forest.wealth(300) == 24
+}
+
+test "sugar whose way is cut arrives at once, and no more can follow" {
+  var forest = two_trees()
+  forest.send(100, 300, [0, 1, 2])
+  match each("stone", "eraser", "fading") {
+    "stone" => forest.add_stone(Stone { center: Point { x: 250, y: 310 }, radius: 20 })
+    "eraser" => forest.remove_knots(Set.of([1]))
+    else => for _ in 0..700 { forest.fade() }
+  }
+
+  expect sugars(forest) == [49, 11] and forest.parcels.is_empty()
+  expect not forest.send(100, 300, [0, 1, 2])
+}
+
+test "sugar from a tree that's removed still arrives" {
+  var forest = two_trees()
+  forest.send(100, 300, [0, 1, 2])
+  forest.remove_tree(100)
+  expect sugars(forest) == [11] and forest.arrived == 1
+}

@@ -1,0 +1,53 @@
+// One tree, and how it makes and burns sugar.
+
+// Left alone, a tree's sugar settles at the level that its light supports.
+pub table Light | level: Int {
+  sun           | 100
+  shade         | 5
+}
+
+pub fn Light.opposite(self) -> Light {
+  if self == :sun { :shade } else { :sun }
+}
+
+pub const seedling_sugar = 30
+
+// A tree with less sugar than this is losing its leaves.
+pub const hungry_below = 20
+
+// How much surplus adds up to one unit of sugar. The more it takes, the slower trees change.
+const surplus_per_unit = 160
+
+pub type Amount = Int where it >= 0
+
+pub data Tree {
+  foot: Int,  // The id of the knot at the foot of its trunk.
+  light: Light,
+  sugar: Amount = seedling_sugar,
+  surplus: Int = 0,
+  given: Amount = 0,
+  received: Amount = 0,
+}
+
+pub fn Tree.is_hungry(self) -> Bool { @sugar < hungry_below }
+
+// One tick of making and burning. The richer a tree is, the more it burns.
+pub fn Tree.live(edit self) {
+  claim identical(self, Tree { ..old self, sugar: @sugar, surplus: @surplus })
+  claim (@sugar - old @sugar).abs() <= 1
+
+  @surplus += @light.level - @sugar
+  if @surplus >= surplus_per_unit {
+    @surplus -= surplus_per_unit
+    @sugar += 1
+  } else if @surplus <= -surplus_per_unit and @sugar > 0 {
+    @surplus += surplus_per_unit
+    @sugar -= 1
+  }
+}
+
+test "a tree that's left alone settles at the level of its light" (light: Light, sugar: u8) {
+  var tree = Tree { foot: 0, light, sugar }
+  for _ in 0..2000 { tree.live() }
+  expect tree.sugar == (if light == :sun { 100 } else { 5 })
+}
