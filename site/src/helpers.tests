@@ -1,0 +1,40 @@
+// Steps and questions that the page's tests share. Positions are in the picture's units.
+import test_tabs { BrowserTab, TestColor, css, open_blank_tab, wait }
+
+// The window is half as wide as the picture, so each pixel is two units.
+pub fn open_page() -> BrowserTab {
+  tab = open_blank_tab()
+  tab.resize(800, 560)
+  tab.set_frame_rate(10)
+  tab.visit("/")
+  wait(200ms)
+  tab
+}
+
+pub fn move_to(tab: BrowserTab, x: Int, y: Int) {
+  tab.point_at(css(".stage"), F64(x) / 2.0, F64(y) / 2.0)
+}
+
+pub fn drag_through(tab: BrowserTab, points: [(Int, Int)]) {
+  for i, (x, y) in points {
+    move_to(tab, x, y)
+    if i == 0 { tab.pointer_down() }
+  }
+
+  tab.pointer_up()
+  wait(200ms)
+}
+
+pub fn color_at(tab: BrowserTab, layer: Str, x: Int, y: Int) -> TestColor {
+  tab.color_at(css("canvas.{layer}"), F64(x) / 2.0, F64(y) / 2.0)
+}
+
+// Roots are the only thing underground that's solid and much more red than green.
+pub fn shows_root(tab: BrowserTab, x: Int, y: Int) -> Bool {
+  color = color_at(tab, "web", x, y)
+  color.a > 100 and color.r > color.g + 40
+}
+
+pub fn figure(tab: BrowserTab, id: Str) -> Int {
+  tab.texts(css("#{id}"))[0].replace(",", "").to_int() else panic("a figure is a number")
+}

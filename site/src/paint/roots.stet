@@ -1,0 +1,51 @@
+// Paints the roots, which are thick where they start and taper to their tips.
+import browser
+import ../rules/web { Knot, Web }
+import ./pen { Pen }
+
+const drawn_color = "#c07a48"
+const tree_color = "#96653f"
+
+pub fn paint(pen: Pen, web: Web) {
+  loads = loads_of(web)
+  for id, knot in web.knots {
+    load = loads[id]
+    pen.stroke_style = if knot.tree is none { drawn_color } else { tree_color }
+    pen.line_width = if knot.tree is none {
+      min(1.3 + 0.3 * F64(load).sqrt(), 3.4)
+    } else {
+      0.4 + 0.85 * F64(load).sqrt()
+    }
+
+    pen.begin_path()
+    trace(pen, web, knot, is_tip: load == 1)
+    pen.stroke()
+  }
+}
+
+// How many knots each one feeds, counting itself.
+fn loads_of(web: Web) -> Map<Int, Int> {
+  var loads = Map<Int, Int>()
+  for id in web.knots.keys().reversed() {
+    loads.get_or_insert(id, 0) += 1
+    if web.knots[id].parent is some(parent) { loads.get_or_insert(parent, 0) += loads[id] }
+  }
+
+  loads
+}
+
+// Each knot's piece curves round its parent, from the middle of one step to the middle of the next.
+fn trace(pen: Pen, web: Web, knot: Knot, is_tip: Bool) {
+  parent = parent_of(web, knot)
+  (from, corner, to) = (parent_of(web, parent).at, parent.at, knot.at)
+  pen.move_to(halfway(from.x, corner.x), halfway(from.y, corner.y))
+  pen.quadratic_curve_to(corner.x, corner.y, halfway(corner.x, to.x), halfway(corner.y, to.y))
+
+  // A browser leaves out a line that has no length, so a lone knot needs a nudge to show as a dot.
+  if is_tip { pen.line_to(F64(to.x) + 0.01, to.y) }
+}
+
+// The first knot of a root stands in for its own parent.
+fn parent_of(web: Web, knot: Knot) -> Knot { web.knots.get(knot.parent else -1) else knot }
+
+fn halfway(a: Int, b: Int) -> F64 { F64(a + b) / 2.0 }
