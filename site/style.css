@@ -38,6 +38,9 @@ body { margin: 0; }
 
 .dock { border-top: 1px solid var(--edge); }
 
+.tools { display: flex; gap: 0.15rem; }
+.tools [aria-pressed="true"] { background: var(--sugar); color: #33230a; }
+
 .reach {
   display: flex;
   align-items: center;
@@ -70,3 +73,28 @@ body { margin: 0; }
 }
 
 .stage { cursor: crosshair; touch-action: none; user-select: none; }
+
+.tag {
+  position: absolute;
+  translate: -50% -100%;
+  transform-origin: bottom;
+  gap: 0.3rem;
+  min-height: 0;
+  height: 1.6rem;
+  width: 3.7rem;
+  margin-top: -0.45rem;
+  padding: 0;
+  border: 0;
+  border-radius: 1rem;
+  font-size: 0.8rem;
+  font-variant-numeric: tabular-nums;
+  box-shadow: 0 1px 4px rgb(0 0 0 / 0.35);
+  transition: background-color 0.3s;
+}
+
+.tag.sun { background: #ffe3a0; color: #4a3208; }
+.tag.shade { background: #33405a; color: #e6ecf7; }
+.tag.hungry { background: #9c3b22; color: #fff1e8; }
+.tag:hover { filter: brightness(1.12); }
+
+.toasts { --toasts-inset: auto 1rem 4.5rem auto; }

@@ -1,6 +1,7 @@
-import ./rules/web { longest_reach, shortest_reach }
+import widgets/toasts
+import widgets/tooltips
+import ./dock { Dock }
 import ./stage { Stage }
-import ./studio
 
 view Page() {
   <main class="app dark">
@@ -10,22 +11,8 @@ view Page() {
     <div class="scene">
       <Stage/>
     </div>
-    <footer class="dock">
-      <label class="reach">
-        "Reach"
-        <input
-          type="range"
-          min={shortest_reach}
-          max={longest_reach}
-          value={studio.reach}
-          on.input={studio.set_reach(value)}
-        />
-      </label>
-      <dl class="figures">
-        <div>
-          <dt>"Threads"</dt><dd id="threads">{studio.forest.web.threads.size.with_commas()}</dd>
-        </div>
-      </dl>
-    </footer>
+    <Dock/>
+    <toasts.ToastList/>
+    <tooltips.Tooltips/>
   </main>
 }

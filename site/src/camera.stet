@@ -19,6 +19,8 @@ pub fn Camera.position_under(self, x: F64, y: F64) -> (F64, F64) {
   ((x - @x) / @scale, (y - @y) / @scale)
 }
 
+pub fn Camera.pixel_of(self, x: F64, y: F64) -> (F64, F64) { (@x + x * @scale, @y + y * @scale) }
+
 test "a wide stage shows the whole width, and a tall one the whole height" {
   expect Camera.filling(800.0, 400.0).position_under(800.0, 400.0) == (1600.0, 800.0)
   expect Camera.filling(200.0, 480.0).position_under(0.0, 480.0) == (600.0, 960.0)

@@ -38,3 +38,5 @@ pub fn shows_root(tab: BrowserTab, x: Int, y: Int) -> Bool {
 pub fn figure(tab: BrowserTab, id: Str) -> Int {
   tab.texts(css("#{id}"))[0].replace(",", "").to_int() else panic("a figure is a number")
 }
+
+pub fn click_at(tab: BrowserTab, x: Int, y: Int) { drag_through(tab, [(x, y)]) }

@@ -2,10 +2,13 @@
 import browser
 import ./camera { Camera }
 import ./paint/backdrop
+import ./paint/grove { Grove }
 import ./paint/pen { Pen }
 import ./paint/roots
 import ./paint/threads
 import ./studio
+import ./tags { Tags }
+import ./tools { Position }
 
 var camera = Camera.filling(1280.0, 720.0)
 
@@ -49,22 +52,31 @@ fn show_web(canvas: HTMLCanvasElement) {
   }
 }
 
+fn show_life(canvas: HTMLCanvasElement) {
+  var grove = Grove()
+  loop {
+    now = await Window.next_frame()
+    grove.paint(fresh_pen(canvas), studio.forest, now / 1000.0)
+  }
+}
+
+fn position_of(event: PointerEvent) -> Position {
+  (x, y) = @camera.position_under(event.x, event.y)
+  Position { x, y }
+}
+
 pub view Stage() {
   <div
     class="stage"
     on.mount={follow_size(element)}
-    on.pointerdown={
-      (x, y) = @camera.position_under(event.x, event.y)
-      studio.press(x, y)
-    }
-    on.pointermove={
-      (x, y) = @camera.position_under(event.x, event.y)
-      studio.drag(x, y)
-    }
+    on.pointerdown={studio.press(position_of(event))}
+    on.pointermove={studio.drag(position_of(event))}
     on.pointerup={studio.release()}
     on.pointercancel={studio.release()}
   >
     <canvas class="backdrop" on.mount={await show_backdrop(element)}></canvas>
     <canvas class="web" on.mount={await show_web(element)}></canvas>
+    <canvas class="life" on.mount={await show_life(element)}></canvas>
   </div>
+  <Tags camera={@camera}/>
 }

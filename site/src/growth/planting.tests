@@ -1,0 +1,30 @@
+import ../rules/ground { Stone }
+
+test "a tree's roots all lead back to the foot of its trunk" {
+  var forest = Forest()
+  plant(edit forest, 400.0, :shade)
+  tree = forest.trees[400]
+  expect tree.light == :shade and forest.web.knots[tree.foot].at == Point { x: 400, y: 300 }
+  expect forest.web.knots.size > 50
+  for id, knot in forest.web.knots {
+    expect knot.tree == 400 and (id == tree.foot or forest.web.joins(id, knot.parent else -1))
+  }
+}
+
+test "a tree's roots throw threads to a line that was drawn before it" {
+  var forest = Forest()
+  brush.draw(edit forest, 60, [Point { x: 300, y: 440 }, Point { x: 500, y: 440 }])
+  plant(edit forest, 400.0, :sun)
+  expect forest.web.threads.any((thread, _) => forest.web.knots[thread.earlier].tree is none)
+}
+
+test "a tree needs room, and soil that isn't stone" {
+  var forest = Forest()
+  forest.add_stone(Stone { center: Point { x: 900, y: 320 }, radius: 40 })
+  plant(edit forest, 400.0, :sun)
+  expect plant(edit forest, 529.0, :sun) fails Obstacle.crowded
+  expect plant(edit forest, 910.0, :sun) fails Obstacle.stony
+  plant(edit forest, 530.0, :sun)
+  plant(edit forest, -20.0, :sun)
+  expect forest.trees.keys() == [400, 530, 65]
+}
