@@ -29,6 +29,8 @@ pub fn grow_knot(edit forest: Forest, knot: Knot) -> Int {
 
 // Throws one more thread from a knot that's already there.
 pub fn sprout(edit forest: Forest, id: Int, strength: Strength, edit dice: Dice) {
+  claim identical(forest.web.knots, old forest.web.knots)
+
   targets = targets_of(forest.web, id)
   if targets.is_empty() { return }
   forest.spin(Thread.between(targets[dice.below(targets.size)], id), strength)
