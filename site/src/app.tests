@@ -1,5 +1,8 @@
-import test_tabs { css, wait }
-import ./helpers { click_at, color_at, drag_through, figure, move_to, open_page, shows_root }
+import test_tabs { BrowserTab, css, wait }
+import ./helpers {
+  click_at, color_at, drag_through, figure, join_the_pair, move_to, open_page, plant_a_pair,
+  shows_root, sugars,
+}
 
 with test_tabs
 
@@ -58,4 +61,56 @@ test "a drag that starts in the sky draws a root, and plants nothing" {
   tab = open_page()
   drag_through(tab, [(400, 280), (400, 320), (400, 500)])
   expect tab.count(css(".tag")) == 0 and shows_root(tab, 400, 400)
+}
+
+// The most solid gold that's painted on the web, halfway between the pair of trees.
+fn cord_opacity(tab: BrowserTab) -> Int {
+  colors = List.filled_by(20, i => color_at(tab, "web", 600, 420 + 2 * i))
+  colors.filter(color => color.r > 230 and color.g > 200).map(color => color.a).max() else 0
+}
+
+test "a shaded tree goes hungry until roots join it to a sunny one, and then a cord grows" {
+  set_time_limit(120s)
+  tab = open_page()
+  plant_a_pair(tab)
+  tab.click("Fast forward")
+  wait(4s)
+  expect tab.count(css(".tag.hungry")) == 1 and figure(tab, "delivered") == 0
+  join_the_pair(tab)
+  expect cord_opacity(tab) < 200
+  wait(10s)
+  expect tab.count(css(".tag.hungry")) == 0 and sugars(tab)[0] > sugars(tab)[1]
+  expect figure(tab, "cords") > 5 and cord_opacity(tab) >= 200
+}
+
+test "the tags and the figures account for every unit of sugar" {
+  tab = open_page()
+  plant_a_pair(tab)
+  join_the_pair(tab)
+  tab.click("Fast forward")
+  wait(3s)
+  tab.click("Pause")
+  (on_its_way, delivered) = (figure(tab, "on-its-way"), figure(tab, "delivered"))
+  expect on_its_way > 0 and delivered > on_its_way
+  given = on_its_way + delivered
+  expect tab.attribute(css(".tag.sun"), "data-tip") == "Gave {given}, received 0. Click for shade."
+  expect tab.attribute(css(".tag.shade"), "data-tip")
+    == "Gave 0, received {delivered}. Click for sun."
+}
+
+test "Pause stops time, and Fast forward runs it four times as fast" {
+  tab = open_page()
+  tab.click("Pause")
+  plant_a_pair(tab)
+  wait(2s)
+  expect sugars(tab) == [30, 30]
+
+  // In each tick, a sunny tree closes 1/160 of its gap to 100, and a shaded one of its gap to 5.
+  // These are the answers for 21 ticks, and then for 80 more.
+  tab.click("Play")
+  wait(2100ms)
+  expect sugars(tab) == [38, 27]
+  tab.click("Fast forward")
+  wait(2s)
+  expect sugars(tab) == [63, 19]
 }

@@ -1,10 +1,13 @@
 // The bar below the picture, with the tools and the figures.
 import icons { Icon }
+import ./icon_button { IconButton }
 import ./rules/web { longest_reach, shortest_reach }
 import ./studio
 import ./tools { Tool }
 
 pub view Dock() {
+  live cord_count = studio.forest.web.cord_count()
+
   <footer class="dock">
     <div class="tools" role="group" aria-label="Tools">
       for tool in Tool.all { <ToolButton tool={tool}/> }
@@ -19,8 +22,26 @@ pub view Dock() {
         on.input={studio.set_reach(value)}
       />
     </label>
+    <div class="tools" role="group" aria-label="Time">
+      <IconButton
+        label={if studio.is_paused { "Play" } else { "Pause" }}
+        on.click={studio.toggle_pause()}
+      >
+        <Icon name={if studio.is_paused { icons.play } else { icons.pause }}/>
+      </IconButton>
+      <IconButton
+        label="Fast forward"
+        aria-pressed={studio.is_fast}
+        on.click={studio.toggle_fast()}
+      >
+        <Icon name={icons.fast_forward}/>
+      </IconButton>
+    </div>
     <dl class="figures">
       <Figure id="threads" label="Threads" count={studio.forest.web.threads.size}/>
+      <Figure id="cords" label="Cords" count={@cord_count}/>
+      <Figure id="on-its-way" label="Sugar on its way" count={studio.forest.parcels.size}/>
+      <Figure id="delivered" label="Delivered" count={studio.forest.arrived}/>
     </dl>
   </footer>
 }

@@ -40,3 +40,18 @@ pub fn figure(tab: BrowserTab, id: Str) -> Int {
 }
 
 pub fn click_at(tab: BrowserTab, x: Int, y: Int) { drag_through(tab, [(x, y)]) }
+
+// The sugar on each tree's tag, from left to right.
+pub fn sugars(tab: BrowserTab) -> List<Int> {
+  tab.texts(css(".tag")).map(text => text.to_int() else panic("a tag shows a number"))
+}
+
+// A tree in the sun at 400 and one in the shade at 800.
+pub fn plant_a_pair(tab: BrowserTab) {
+  for x in [400, 800, 800] { click_at(tab, x, 200) }
+}
+
+// Two webbed lines that pass under both of those trees.
+pub fn join_the_pair(tab: BrowserTab) {
+  for y in [420, 460] { drag_through(tab, [(380, y), (820, y)]) }
+}

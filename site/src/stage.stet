@@ -2,15 +2,19 @@
 import browser
 import ./camera { Camera }
 import ./paint/backdrop
+import ./paint/curves { Curves }
 import ./paint/grove { Grove }
 import ./paint/pen { Pen }
-import ./paint/roots
-import ./paint/threads
+import ./paint/sparks
+import ./paint/underground
 import ./studio
 import ./tags { Tags }
 import ./tools { Position }
 
 var camera = Camera.filling(1280.0, 720.0)
+
+// The sparks follow the curves that the web was last painted with.
+var curves = Curves.of(studio.forest.web)
 
 fn follow_size(stage: HTMLElement) {
   ResizeObserver(_ => {
@@ -44,9 +48,8 @@ fn show_backdrop(canvas: HTMLCanvasElement) {
 
 fn show_web(canvas: HTMLCanvasElement) {
   loop {
-    pen = fresh_pen(canvas)
-    threads.paint(pen, studio.forest.web)
-    roots.paint(pen, studio.forest.web)
+    @curves = Curves.of(studio.forest.web)
+    underground.paint(fresh_pen(canvas), studio.forest.web, @curves)
     painted = (@camera, studio.revision)
     while (@camera, studio.revision) == painted { _ = await Window.next_frame() }
   }
@@ -56,7 +59,9 @@ fn show_life(canvas: HTMLCanvasElement) {
   var grove = Grove()
   loop {
     now = await Window.next_frame()
-    grove.paint(fresh_pen(canvas), studio.forest, now / 1000.0)
+    pen = fresh_pen(canvas)
+    grove.paint(pen, studio.forest, now / 1000.0)
+    sparks.paint(pen, studio.forest, @curves, studio.part_of_tick)
   }
 }
 
