@@ -114,3 +114,56 @@ test "Pause stops time, and Fast forward runs it four times as fast" {
   wait(2s)
   expect sugars(tab) == [63, 19]
 }
+
+test "a stone cuts the threads under it, and leaves the roots" {
+  tab = open_page()
+  for y in [500, 560] { drag_through(tab, [(400, y), (700, y)]) }
+  before = figure(tab, "threads")
+  tab.click("Stone")
+  click_at(tab, 550, 530)
+  expect color_at(tab, "web", 550, 530).a == 255 and color_at(tab, "web", 550, 580).a == 0
+  expect before - 90 < figure(tab, "threads") < before - 40
+  tab.click("Erase")
+  click_at(tab, 550, 530)
+  expect color_at(tab, "web", 550, 530).a == 0
+  expect shows_root(tab, 550, 500) and shows_root(tab, 550, 560)
+}
+
+test "a drag sizes a stone, and lines on either side of it aren't joined" {
+  tab = open_page()
+  tab.click("Stone")
+  drag_through(tab, [(550, 600), (550, 630)])
+  expect color_at(tab, "web", 570, 600).a == 255 and color_at(tab, "web", 584, 600).a == 0
+  tab.click("Root")
+  for x in [516, 584] { drag_through(tab, [(x, 590), (x, 610)]) }
+  expect figure(tab, "threads") == 0
+  for x in [516, 584] { drag_through(tab, [(x, 790), (x, 810)]) }
+  expect figure(tab, "threads") > 0
+}
+
+test "a quick swipe of the eraser cuts a web in two, and the sugar stops" {
+  tab = open_page()
+  plant_a_pair(tab)
+  join_the_pair(tab)
+  wait(6s)
+  expect figure(tab, "on-its-way") > 0
+  tab.click("Erase")
+  for x in [570, 600, 630] { drag_through(tab, [(x, 330), (x, 600)]) }
+  expect not shows_root(tab, 600, 420) and shows_root(tab, 700, 420)
+  delivered = figure(tab, "delivered")
+  wait(2s)
+  expect figure(tab, "on-its-way") == 0 and figure(tab, "delivered") == delivered
+}
+
+test "the eraser fells a tree with its own roots, but doesn't rub those out from under it" {
+  tab = open_page()
+  plant_a_pair(tab)
+  drag_through(tab, [(300, 480), (500, 480)])
+  tab.click("Erase")
+  click_at(tab, 400, 306)
+  expect shows_root(tab, 400, 306)
+  click_at(tab, 400, 200)
+  expect tab.count(css(".tag")) == 1 and not shows_root(tab, 400, 306) and shows_root(tab, 400, 480)
+  tab.click(css(".tag"))
+  expect tab.count(css(".tag")) == 0 and figure(tab, "threads") == 0
+}

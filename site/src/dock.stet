@@ -50,6 +50,8 @@ view ToolButton(tool: Tool) {
   live icon = match tool {
     :root => icons.brush
     :tree => icons.tree_deciduous
+    :stone => icons.stone
+    :eraser => icons.eraser
   }
 
   <button

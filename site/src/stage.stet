@@ -2,6 +2,7 @@
 import browser
 import ./camera { Camera }
 import ./paint/backdrop
+import ./paint/cursor
 import ./paint/curves { Curves }
 import ./paint/grove { Grove }
 import ./paint/pen { Pen }
@@ -15,6 +16,9 @@ var camera = Camera.filling(1280.0, 720.0)
 
 // The sparks follow the curves that the web was last painted with.
 var curves = Curves.of(studio.forest.web)
+
+// Where the pointer is, while it's over the picture.
+var pointer: Position? = none
 
 fn follow_size(stage: HTMLElement) {
   ResizeObserver(_ => {
@@ -62,6 +66,15 @@ fn show_life(canvas: HTMLCanvasElement) {
     pen = fresh_pen(canvas)
     grove.paint(pen, studio.forest, now / 1000.0)
     sparks.paint(pen, studio.forest, @curves, studio.part_of_tick)
+    paint_cursor(pen)
+  }
+}
+
+fn paint_cursor(pen: Pen) {
+  if studio.gesture?.stone() is some(stone) {
+    cursor.paint_ghost_stone(pen, stone)
+  } else if @pointer is some(at) {
+    cursor.paint(pen, studio.forest, studio.tool, at, studio.reach)
   }
 }
 
@@ -75,7 +88,11 @@ pub view Stage() {
     class="stage"
     on.mount={follow_size(element)}
     on.pointerdown={studio.press(position_of(event))}
-    on.pointermove={studio.drag(position_of(event))}
+    on.pointermove={
+      @pointer = position_of(event)
+      studio.drag(position_of(event))
+    }
+    on.pointerleave={@pointer = none}
     on.pointerup={studio.release()}
     on.pointercancel={studio.release()}
   >

@@ -83,7 +83,8 @@ pub fn release() {
   @revision += 1
 }
 
-pub fn switch_light(id: Int) {
-  tree = @forest.trees.get(id) else return
-  @forest.set_light(id, tree.light.opposite())
+// A tree's tag does what a click on the tree would.
+pub fn click_tree(id: Int) {
+  press(Position { x: F64(id), y: 0.0 })
+  release()
 }

@@ -15,6 +15,11 @@ pub view Tags(camera: Camera) {
 
 view Tag(id: Int, tree: Tree, camera: Camera) {
   live place = camera.pixel_of(F64(id), F64(ground.surface))
+  live offer = if studio.tool == :eraser {
+    "Click to fell it."
+  } else {
+    "Click for {tree.light.opposite().name}."
+  }
 
   <button
     class="tag {tree.light.name}"
@@ -22,9 +27,9 @@ view Tag(id: Int, tree: Tree, camera: Camera) {
     style.left="{@place.0}px"
     style.top="{@place.1}px"
     style.scale="{min(camera.scale / 0.55, 1.0)}"
-    aria-label="The {planting.species_at(id).title} in the {tree.light.name}, with {tree.sugar} sugar. Move it to the {tree.light.opposite().name}"
-    data-tip="Gave {tree.given}, received {tree.received}. Click for {tree.light.opposite().name}."
-    on.click={studio.switch_light(id)}
+    aria-label="The {planting.species_at(id).title} in the {tree.light.name}, with {tree.sugar} sugar. {@offer}"
+    data-tip="Gave {tree.given}, received {tree.received}. {@offer}"
+    on.click={studio.click_tree(id)}
   >
     <Icon name={if tree.light == :sun { icons.sun } else { icons.cloud }}/>
     "{tree.sugar}"

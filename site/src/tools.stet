@@ -1,13 +1,16 @@
 // What each tool does to the forest as it's pressed, dragged and let go.
 import ./growth/brush { Stroke }
+import ./growth/erasing
 import ./growth/planting { Obstacle }
 import ./rules/forest { Forest }
-import ./rules/ground { Point }
+import ./rules/ground { Point, Stone, largest_stone, smallest_stone }
 import ./rules/web { Reach }
 
 pub table Tool | title: Str | advice: Str {
   root         | "Root"     | "Drag through the soil. Lines that pass close by are webbed together."
   tree         | "Tree"     | "Click to plant a tree. Click a tree to move it between sun and shade."
+  stone        | "Stone"    | "Click for a stone, or drag to size it. No thread can pass through one."
+  eraser       | "Erase"    | "Drag over your roots and stones to rub them out, or click a tree to fell it."
 }
 
 // A position in the picture, which may be in the sky, or even off its edge.
@@ -21,11 +24,22 @@ fn Position.distance_to(self, other: Position) -> F64 { (other.x - @x).hypot(oth
 // A press that strays farther than this is a drag, and not a click.
 const click_slack = 16.0
 
+pub const clicked_stone_radius = 42
+
+// Each stone is checked for each new thread, so there's a limit, though it's hard to reach.
+const most_stones = 150
+
 // One use of a tool, from the press to the release.
-pub type Gesture { tool: Tool, start: Position, stroke: Stroke, is_click: Bool = true }
+pub type Gesture {
+  tool: Tool,
+  start: Position,
+  latest: Position,
+  stroke: Stroke,
+  is_click: Bool = true,
+}
 
 pub fn Gesture.new(tool: Tool, start: Position, reach: Reach) -> Gesture {
-  Gesture { tool, start, stroke: Stroke { reach } }
+  Gesture { tool, start, latest: start, stroke: Stroke { reach } }
 }
 
 pub fn Gesture.move(edit self, edit forest: Forest, to: Position) {
@@ -34,13 +48,35 @@ pub fn Gesture.move(edit self, edit forest: Forest, to: Position) {
     :root if to.is_in_sky() => @stroke.tip = none
     :root if @is_click and @start.is_in_sky() => {}
     :root => @stroke.extend(edit forest, to.in_soil())
-    :tree => {}
+    :eraser => rub_along(edit forest, @latest, to)
+    :tree | :stone => {}
+  }
+
+  @latest = to
+}
+
+// The stone that letting go now would leave.
+pub fn Gesture.stone(self) -> Stone? {
+  if @tool != :stone or @start.is_in_sky() { return none }
+  dragged = @start.distance_to(@latest).to_int_clamped(smallest_stone, largest_stone)
+  Stone {
+    center: @start.in_soil(),
+    radius: u8(if @is_click { clicked_stone_radius } else { dragged }),
   }
 }
 
 // A click in the sky tends the trees with any tool, since there's nothing else to do up there.
 pub fn Gesture.finish(self, edit forest: Forest) fails Obstacle {
-  if @is_click and (@tool == :tree or @start.is_in_sky()) { tend(edit forest, @start.x) }
+  if @stone() is some(stone) {
+    if forest.web.stones.size >= most_stones { fail Obstacle.full }
+    forest.add_stone(stone)
+  } else if @tool == :tree {
+    tend(edit forest, @latest.x)
+  } else if @is_click and @start.is_in_sky() {
+    if @tool == :eraser { fell_near(edit forest, @start.x) } else { tend(edit forest, @start.x) }
+  } else if @tool == :root and brush.is_full(forest) {
+    fail Obstacle.full
+  }
 }
 
 fn tend(edit forest: Forest, x: F64) fails Obstacle {
@@ -48,5 +84,19 @@ fn tend(edit forest: Forest, x: F64) fails Obstacle {
     forest.set_light(id, forest.trees[id].light.opposite())
   } else {
     planting.plant(edit forest, x, :sun)
+  }
+}
+
+fn fell_near(edit forest: Forest, x: F64) {
+  if planting.tree_near(forest, x) is some(id) { erasing.fell(edit forest, id) }
+}
+
+// A quick drag reports only a few positions, so this fills in the ones between.
+fn rub_along(edit forest: Forest, from: Position, to: Position) {
+  steps = (from.distance_to(to) / F64(erasing.radius / 2)).ceil().to_int_clamped(1, 200)
+  for step in 1..=steps {
+    share = F64(step) / F64(steps)
+    at = Position { x: from.x + (to.x - from.x) * share, y: from.y + (to.y - from.y) * share }
+    if not at.is_in_sky() { erasing.rub(edit forest, at.in_soil()) }
   }
 }

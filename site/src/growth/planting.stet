@@ -16,6 +16,7 @@ const root_reach = 48
 pub table Obstacle | message: Str {
   crowded          | "There's no room for a tree there. Try a little farther along."
   stony            | "A tree can't take root on a stone."
+  full             | "The soil can't hold any more of that. Erase something to make room."
 }
 
 pub table Species | title: Str {

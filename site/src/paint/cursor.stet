@@ -1,0 +1,46 @@
+// Shows what a press would do at the pointer.
+import browser
+import ../growth/erasing
+import ../growth/planting
+import ../rules/forest { Forest }
+import ../rules/ground { Stone }
+import ../rules/tree { Tree }
+import ../rules/web { Reach }
+import ../tools { Position, Tool }
+import ./pen { Pen, circle }
+import ./stones
+import ./tree_shape
+import ./trees
+
+pub fn paint(pen: Pen, forest: Forest, tool: Tool, at: Position, reach: Reach) {
+  match tool {
+    :eraser => paint_ring(pen, at, F64(erasing.radius), "rgb(255 190 170 / 0.9)")
+    :tree => paint_ghost_tree(pen, forest, at.x)
+    _ if at.is_in_sky() => paint_ghost_tree(pen, forest, at.x)
+    :root => paint_ring(pen, at, F64(reach), "rgb(230 240 240 / 0.25)")
+    :stone => paint_ring(pen, at, F64(tools.clicked_stone_radius), "rgb(210 215 235 / 0.55)")
+  }
+}
+
+// A stone that's still being sized.
+pub fn paint_ghost_stone(pen: Pen, stone: Stone) {
+  pen.global_alpha = 0.7
+  stones.paint(pen, stone)
+  pen.global_alpha = 1
+}
+
+fn paint_ring(pen: Pen, at: Position, radius: F64, color: Str) {
+  pen.stroke_style = color
+  pen.line_width = 1.2
+  pen.begin_path()
+  circle(pen, at.x, at.y, radius)
+  pen.stroke()
+}
+
+fn paint_ghost_tree(pen: Pen, forest: Forest, x: F64) {
+  spot = planting.spot_for(x)
+  if planting.obstacle_at(forest, spot) is not none { return }
+  pen.global_alpha = 0.4
+  trees.paint(pen, spot.x, Tree { foot: 0, light: :sun }, tree_shape.shape_of(spot.x), 1.0, 0.0)
+  pen.global_alpha = 1
+}
