@@ -2,12 +2,11 @@ import widgets/toasts
 import widgets/tooltips
 import ./dock { Dock }
 import ./stage { Stage }
+import ./top_bar { TopBar }
 
 view Page() {
   <main class="app dark">
-    <header class="top">
-      <h1>"Threads Between the Roots"</h1>
-    </header>
+    <TopBar/>
     <div class="scene">
       <Stage/>
     </div>

@@ -1,7 +1,7 @@
 import test_tabs { BrowserTab, css, wait }
 import ./helpers {
-  click_at, color_at, drag_through, figure, join_the_pair, move_to, open_page, plant_a_pair,
-  shows_root, sugars,
+  click_at, color_at, drag_through, figure, join_the_pair, move_to, open_first_screen, open_page,
+  plant_a_pair, shows_root, start_from, sugars,
 }
 
 with test_tabs
@@ -66,7 +66,7 @@ test "a drag that starts in the sky draws a root, and plants nothing" {
 // The most solid gold that's painted on the web, halfway between the pair of trees.
 fn cord_opacity(tab: BrowserTab) -> Int {
   colors = List.filled_by(20, i => color_at(tab, "web", 600, 420 + 2 * i))
-  colors.filter(color => color.r > 230 and color.g > 200).map(color => color.a).max() else 0
+  colors.filter(color => color.r > 230 and color.g > 180).map(color => color.a).max() else 0
 }
 
 test "a shaded tree goes hungry until roots join it to a sunny one, and then a cord grows" {
@@ -165,5 +165,15 @@ test "the eraser fells a tree with its own roots, but doesn't rub those out from
   click_at(tab, 400, 200)
   expect tab.count(css(".tag")) == 1 and not shows_root(tab, 400, 306) and shows_root(tab, 400, 480)
   tab.click(css(".tag"))
+  expect tab.count(css(".tag")) == 0 and figure(tab, "threads") == 0
+}
+
+test "the page opens on a living grove, and New swaps it for another scene" {
+  tab = open_first_screen()
+  expect tab.count(css(".tag")) == 6 and tab.count(css(".tag.hungry")) == 1
+  expect figure(tab, "cords") > 50 and figure(tab, "on-its-way") > 5
+  start_from(tab, "Two whorls")
+  expect tab.count(css(".tag.sun")) == 2 and tab.count(css(".tag.shade")) == 2
+  start_from(tab, "Bare soil")
   expect tab.count(css(".tag")) == 0 and figure(tab, "threads") == 0
 }

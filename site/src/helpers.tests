@@ -2,13 +2,25 @@
 import test_tabs { BrowserTab, TestColor, css, open_blank_tab, wait }
 
 // The window is half as wide as the picture, so each pixel is two units.
-pub fn open_page() -> BrowserTab {
+pub fn open_first_screen() -> BrowserTab {
   tab = open_blank_tab()
   tab.resize(800, 560)
   tab.set_frame_rate(10)
   tab.visit("/")
   wait(200ms)
   tab
+}
+
+pub fn open_page() -> BrowserTab {
+  tab = open_first_screen()
+  start_from(tab, "Bare soil")
+  tab
+}
+
+pub fn start_from(tab: BrowserTab, scene: Str) {
+  tab.click("New")
+  tab.click(scene)
+  wait(200ms)
 }
 
 pub fn move_to(tab: BrowserTab, x: Int, y: Int) {

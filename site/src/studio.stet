@@ -1,11 +1,11 @@
 // The drawing that's open, and every way in which it changes.
 import widgets/toasts
 import ./growth/life { Life, ticks_per_second }
-import ./rules/forest { Forest }
+import ./growth/scenes { Scene }
 import ./rules/web { Reach }
 import ./tools { Gesture, Position, Tool }
 
-pub var forest = Forest()
+pub var forest = Scene.grove.grow()
 
 // This goes up whenever the web needs to be painted again.
 pub var revision = 0
@@ -87,4 +87,10 @@ pub fn release() {
 pub fn click_tree(id: Int) {
   press(Position { x: F64(id), y: 0.0 })
   release()
+}
+
+pub fn start_from(scene: Scene) {
+  @gesture = none
+  @forest = scene.grow()
+  @revision += 1
 }

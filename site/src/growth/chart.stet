@@ -1,6 +1,5 @@
 // A chart of the web, on which to find routes. It only proposes them: the forest checks each route
 // before any sugar takes it, so a chart that's a little out of date does no harm.
-import math { tau }
 import ../rules/ground { Point }
 import ../rules/web { Web, cord_strength }
 import ./noise
@@ -9,7 +8,7 @@ import ./noise
 // That draws it to threads which have carried it before, and is what makes veins.
 const root_resistance = 2.4
 const hair_resistance = 1.0
-const cord_resistance = 0.55
+const cord_resistance = 0.6
 
 data Link { to: Int, cost: F64 }
 
@@ -70,10 +69,9 @@ pub fn Chart.connects(self, a: Int, b: Int) -> Bool {
   @junctions.get(b)?.island == island
 }
 
-// The easiest route between two knots, for a parcel with this seed.
-pub fn Chart.route(self, from: Int, to: Int, seed: Int) -> List<Int>? {
+// The easiest route between two knots, for a parcel with this whim.
+pub fn Chart.route(self, from: Int, to: Int, whim: Whim) -> List<Int>? {
   if not @connects(from, to) { return none }
-  whim = Whim.of(seed)
   var best = List.filled(@junctions.size, F64.infinity())
   var came_from = List.filled(@junctions.size, from)
   var frontier = Heap<(F64, Int)>()
@@ -103,21 +101,11 @@ pub fn Chart.route(self, from: Int, to: Int, seed: Int) -> List<Int>? {
 
 fn is_closer(a: (F64, Int), b: (F64, Int)) -> Bool { a.0 < b.0 }
 
-// Each parcel shuns some patches of soil and is drawn to others. Most barely mind, and keep to the
-// main cords. A few mind a lot, and open the side veins.
-data Whim { seed: Int, force: F64, shift_x: F64, shift_y: F64 }
-
-fn Whim.of(seed: Int) -> Whim {
-  roll = noise.unit(seed, -1)
-  Whim {
-    seed,
-    force: 0.15 + 2.4 * roll * roll,
-    shift_x: tau * noise.unit(seed, -2),
-    shift_y: tau * noise.unit(seed, -3),
-  }
-}
+// Each parcel is drawn toward a lure, and has its own small likes and dislikes on the way. Without
+// those, all the sugar would take the one shortest route, and there would be no side veins.
+pub data Whim { lure: Point, seed: Int }
 
 fn Whim.dislike_of(self, id: Int, at: Point) -> F64 {
-  patch = (F64(at.x) / 190.0 + @shift_x).sin() * (F64(at.y) / 75.0 + @shift_y).sin()
-  (@force * patch + 0.25 * noise.unit(@seed, id)).exp()
+  away = at.distance_to(@lure) / 300.0
+  (0.03 + away * away * away) * (1.0 + 0.5 * noise.unit(@seed, id))
 }

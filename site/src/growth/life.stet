@@ -1,6 +1,8 @@
 // The passing of time. Trees make sugar and share it, and threads sprout, swell and fade.
 import ../rules/forest { Forest }
-import ./chart { Chart }
+import ../rules/ground { Point }
+import ../rules/web { Thread }
+import ./chart { Chart, Whim }
 import ./noise { Dice }
 import ./spinning
 
@@ -12,14 +14,21 @@ const ticks_per_chart = 5
 // At most this many routes are searched for in one tick.
 const parcels_per_tick = 3
 
-// The fungus lives on the sugar that it carries, and spins new threads along each route.
-const sprouts_per_parcel = 5
-const sprout_strength = 750
+// Between any two trees there are a few patches of damp soil, at different depths, that draw their
+// parcels. Each patch lasts for three minutes, so the veins slowly shift.
+const patch_count = 4
+const ticks_per_patch = 180 * ticks_per_second
+
+// The fungus lives on the sugar that it carries, and spins new threads beside the routes in use.
+// It spins one a tick for each so many knots in the drawing, up to a limit.
+const knots_per_sprout = 250
+const most_sprouts = 6
+const sprout_strength = 1500
 
 // Each knot also tries a faint thread about this often, so that a web which has faded right away
 // can come back once it's needed.
 const ticks_per_feeler = 900
-const feeler_strength = 260
+const feeler_strength = 300
 
 pub type Life { dice: Dice, chart: Chart, ticks: Int = 0 }
 
@@ -36,6 +45,10 @@ pub fn Life.tick(edit self, edit forest: Forest) {
   forest.feed_trees()
   forest.carry()
   for _ in 0..min(forest.trees.size / 2, parcels_per_tick) { @share(edit forest) }
+  for _ in 0..min(1 + forest.web.knots.size / knots_per_sprout, most_sprouts) {
+    @sprout(edit forest)
+  }
+
   @put_out_feelers(edit forest)
   forest.fade()
 }
@@ -47,12 +60,17 @@ fn Life.share(edit self, edit forest: Forest) {
   pairs = @possible_gifts(forest)
   if pairs.is_empty() { return }
   (from, to) = pairs[@dice.below(pairs.size)]
-  route =
-    @chart.route(forest.trees[from].foot, forest.trees[to].foot, @dice.below(1 << 30)) else return
-  if not forest.send(from, to, route) { return }
-  for _ in 0..sprouts_per_parcel {
-    spinning.sprout(edit forest, route[@dice.below(route.size)], sprout_strength, edit @dice)
-  }
+  whim = Whim { lure: @damp_patch(from, to, @dice.below(patch_count)), seed: @dice.below(1 << 30) }
+  route = @chart.route(forest.trees[from].foot, forest.trees[to].foot, whim) else return
+  forest.send(from, to, route)
+}
+
+fn Life.damp_patch(self, from: Int, to: Int, number: Int) -> Point {
+  seed = (from + to) * patch_count + number
+  era = (@ticks + Dice(seed).below(ticks_per_patch)) / ticks_per_patch
+  across = F64(from) + F64(to - from) * (0.15 + 0.7 * noise.unit(seed, 2 * era))
+  depth = 40.0 + 125.0 * (F64(number) + noise.unit(seed, 2 * era + 1))
+  Point.nearest(across, F64(ground.surface) + depth)
 }
 
 fn Life.possible_gifts(self, forest: Forest) -> List<(Int, Int)> {
@@ -66,6 +84,21 @@ fn Life.possible_gifts(self, forest: Forest) -> List<(Int, Int)> {
   }
 
   pairs
+}
+
+// Most sprouts go any way. Some cut a corner of the route, which lets a vein straighten, and lets
+// it run on beside a root that has no other line near it.
+fn Life.sprout(edit self, edit forest: Forest) {
+  claim identical(forest.web.knots, old forest.web.knots)
+
+  if forest.parcels.is_empty() { return }
+  route = copy forest.parcels[@dice.below(forest.parcels.size)].route
+  step = @dice.below(route.size)
+  if @dice.below(3) > 0 {
+    spinning.sprout(edit forest, route[step], sprout_strength, edit @dice)
+  } else if route.get(step + 2 + @dice.below(3)) is some(ahead) {
+    forest.spin(Thread.between(route[step], ahead), sprout_strength)
+  }
 }
 
 // The knots take turns, in an order that's scattered over the drawing.

@@ -49,7 +49,7 @@ test "a shaded tree that's out of reach gets nothing, and no cords grow" {
 test "idle threads fade to a few faint feelers, and leave every root where it was" {
   var forest = grove()
   before = copy forest
-  pass(edit forest, 120)
+  pass(edit forest, 180)
   expect strengths_below(before, 800).size == 66
   expect strengths_below(forest, 800).size < 11
   expect strengths_below(forest, 800).all(strength => strength <= feeler_strength)
@@ -68,7 +68,7 @@ test "cords fade when both trees are in the sun, and come back when one is shade
   var forest = grove()
   pass(edit forest, 40)
   forest.set_light(900, :sun)
-  pass(edit forest, 240)
+  pass(edit forest, 420)
   expect forest.web.cord_count() == 0 and forest.parcels.is_empty()
   forest.set_light(300, :shade)
   pass(edit forest, 60)

@@ -11,7 +11,7 @@ import ./spinning
 // No two trunks are closer than this, and none is closer than half of it to the picture's side.
 pub const tree_spacing = 130
 
-const root_reach = 48
+const root_reach = 60
 
 pub table Obstacle | message: Str {
   crowded          | "There's no room for a tree there. Try a little farther along."
@@ -57,7 +57,7 @@ pub fn plant(edit forest: Forest, x: F64, light: Light) fails Obstacle {
     if i % 2 == 0 or i > 8 { continue }
     for side in [-1.0, 1.0] {
       heading = pi / 2.0 + side * (dice.between(1.1, 1.45) - 0.06 * F64(i))
-      _ = grow_root(edit forest, fork, heading, 8 - i / 2 + dice.below(2), edit dice)
+      _ = grow_root(edit forest, fork, heading, 9 - i / 2 + dice.below(2), edit dice)
     }
   }
 }
@@ -74,7 +74,7 @@ fn grow_root(
   for _ in 0..length {
     parent = ids.last() else from
     knot = copy forest.web.knots[parent]
-    angle += dice.between(-0.3, 0.3) + 0.1 * (pi / 2.0 - angle)
+    angle += dice.between(-0.24, 0.24) + 0.06 * (pi / 2.0 - angle)
     at = brush.step(knot.at, angle, forest.web.stones, 1.0) else break
     ids.push(spinning.grow_knot(edit forest, Knot { ..knot, at, parent }))
   }

@@ -1,30 +1,32 @@
 // Chooses which threads a knot throws. The web has the last word on whether each is allowed.
 import ../rules/forest { Forest }
-import ../rules/web { Knot, Strength, Thread, Web }
+import ../rules/web { Knot, Strength, Thread, Web, hair_strength }
 import ./noise { Dice }
 
 // How far apart the knots of a root are.
 pub const knot_spacing = 10
 
-// A thread that the brush has just spun lasts for about a minute and a half without sugar.
-pub const fresh_strength = 1300
-
 const threads_per_knot = 6
+const threads_per_tree_knot = 3
 
 // Adds a knot and throws its threads, and returns its id. The first goes to the closest knot, so
 // that a line which passes within reach of another is sure to be joined to it.
 pub fn grow_knot(edit forest: Forest, knot: Knot) -> Int {
   id = forest.add_knot(knot)
-  var targets = targets_of(forest.web, id)
-  var dice = Dice(id)
-  for thrown in 0..min(threads_per_knot, targets.size) {
-    // Squaring the roll favors close knots, which shades the narrow gaps most.
-    roll = if thrown == 0 { 0.0 } else { dice.between(0.0, 1.0) }
-    pick = (roll * roll.sqrt() * F64(targets.size)).floor().to_int_clamped(0, targets.size - 1)
-    forest.spin(Thread.between(targets.remove(pick), id), fresh_strength - dice.below(500))
+  var targets = targets_of(forest.web, id), dice = Dice(id)
+  count = if knot.tree is none { threads_per_knot } else { threads_per_tree_knot }
+  for thrown in 0..min(count, targets.size) {
+    target = targets.remove(if thrown == 0 { 0 } else { dice.below(targets.size) })
+    stretch = knot.at.distance_to(forest.web.knots[target].at) / F64(knot.reach)
+    forest.spin(Thread.between(target, id), strength_at(stretch))
   }
 
   id
+}
+
+// A thread is fainter the more of its reach it uses, which gives the shading a soft edge.
+fn strength_at(stretch: F64) -> Strength {
+  (F64(hair_strength) * (1.0 - 0.6 * stretch * stretch)).to_int_clamped(1, hair_strength)
 }
 
 // Throws one more thread from a knot that's already there.

@@ -1,9 +1,8 @@
 // The shape of each thread. A hair only sags a little, but cords bend to meet each other smoothly,
 // so that a chain of them reads as one vein.
 import ../growth/noise
-import ../growth/spinning { fresh_strength }
 import ../rules/ground { Point }
-import ../rules/web { Thread, Web, cord_strength }
+import ../rules/web { Thread, Web, cord_strength, hair_strength }
 import ./pen { mix }
 
 // No control point is farther than this from the straight line that the rules are about. Stones are
@@ -32,12 +31,12 @@ pub fn Curves.of(web: Web) -> Curves {
   // Angles are doubled as they're added up, so that opposite ways count as the same grain.
   var sums = Map<Int, (F64, F64)>()
   for thread, strength in web.threads {
-    if strength <= fresh_strength { continue }
+    if strength <= hair_strength { continue }
     angle = 2.0 * angle_of(web.knots[thread.earlier].at, web.knots[thread.later].at)
     for id in [thread.earlier, thread.later] {
       edit sum = sums.get_or_insert(id, (0.0, 0.0))
-      sum.0 += F64(strength - fresh_strength) * angle.cos()
-      sum.1 += F64(strength - fresh_strength) * angle.sin()
+      sum.0 += F64(strength - hair_strength) * angle.cos()
+      sum.1 += F64(strength - hair_strength) * angle.sin()
     }
   }
 
@@ -50,7 +49,7 @@ pub fn Curves.of(web: Web) -> Curves {
 pub fn Curves.along(self, web: Web, thread: Thread, strength: Int) -> Curve {
   (from, to) = (web.knots[thread.earlier].at, web.knots[thread.later].at)
   sag = (noise.unit(thread.earlier, thread.later) - 0.5) * 0.4
-  ripeness = (F64(strength - fresh_strength) / F64(cord_strength - fresh_strength)).clamp(0.0, 1.0)
+  ripeness = (F64(strength - hair_strength) / F64(cord_strength - hair_strength)).clamp(0.0, 1.0)
   first = control_point(from, to, mix(sag, @turn_at(thread.earlier, from, to, ripeness), ripeness))
   second = control_point(to, from, mix(-sag, @turn_at(thread.later, to, from, ripeness), ripeness))
   Curve { from, first, second, to }

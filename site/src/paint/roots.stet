@@ -3,8 +3,8 @@ import browser
 import ../rules/web { Knot, Web }
 import ./pen { Pen }
 
-const drawn_color = "#c07a48"
-const tree_color = "#96653f"
+const drawn_color = "#a8603c"
+const tree_color = "#8f5c3a"
 
 pub fn paint(pen: Pen, web: Web) {
   loads = loads_of(web)
@@ -12,7 +12,7 @@ pub fn paint(pen: Pen, web: Web) {
     load = loads[id]
     pen.stroke_style = if knot.tree is none { drawn_color } else { tree_color }
     pen.line_width = if knot.tree is none {
-      min(1.3 + 0.3 * F64(load).sqrt(), 3.4)
+      min(1.2 + 0.25 * F64(load).sqrt(), 3.0)
     } else {
       0.4 + 0.85 * F64(load).sqrt()
     }

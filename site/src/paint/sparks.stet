@@ -11,8 +11,8 @@ pub fn paint(pen: Pen, forest: Forest, curves: Curves, ahead: F64) {
   for (radius, color) in [
     (13.0, "rgb(255 160 40 / 0.1)"),
     (8.0, "rgb(255 160 40 / 0.22)"),
-    (4.6, "rgb(255 170 40 / 0.9)"),
-    (2.6, "#fffdf0"),
+    (5.2, "rgb(255 225 150 / 0.5)"),
+    (3.3, "#fffef6"),
   ] {
     pen.fill_style = color
     pen.begin_path()

@@ -10,13 +10,13 @@ import ./tree_shape { Shape }
 const surface = F64(ground.surface)
 
 // A tree with this much sugar is in full leaf.
-const plenty = 40.0
+const plenty = 32.0
 
 table coloring(species: Species) -> (Str, F64, F64) {
   // The color of the bark, and the hue and lightness of healthy leaves.
   :oak   => ("#4d3526", 98.0, 29.0)
-  :birch => ("#efe9dc", 76.0, 36.0)
-  :fir   => ("#46322a", 152.0, 21.0)
+  :birch => ("#efe9dc", 88.0, 36.0)
+  :fir   => ("#46322a", 142.0, 21.0)
 }
 
 pub fn paint_light(pen: Pen, id: Int, tree: Tree, seconds: F64) {

@@ -18,7 +18,7 @@ fn sugars(forest: Forest) -> List<Int> { forest.trees.values().map(tree => Int(t
 test "a unit of sugar leaves at once, thickens its threads, and arrives when it has gone the distance" {
   var forest = two_trees()
   expect forest.send(100, 300, [0, 1, 2])
-  expect sugars(forest) == [49, 10] and forest.web.threads.values() == [610, 610]
+  expect sugars(forest) == [49, 10] and forest.web.threads.values() == [1200, 1200]
   for _ in 0..11 { forest.carry() }
   expect sugars(forest) == [49, 10] and forest.parcels.size == 1
   forest.carry()
@@ -47,7 +47,7 @@ test "sugar whose way is cut arrives at once, and no more can follow" {
   match each("stone", "eraser", "fading") {
     "stone" => forest.add_stone(Stone { center: Point { x: 250, y: 310 }, radius: 20 })
     "eraser" => forest.remove_knots(Set.of([1]))
-    else => for _ in 0..700 { forest.fade() }
+    else => for _ in 0..1200 { forest.fade() }
   }
 
   expect sugars(forest) == [49, 11] and forest.parcels.is_empty()

@@ -18,13 +18,13 @@ pub data Thread { earlier: Int, later: Int }
 
 pub fn Thread.between(a: Int, b: Int) -> Thread { Thread { earlier: min(a, b), later: max(a, b) } }
 
-pub const most_strength = 10_000
-
-// A thread that's at least this strong is called a cord.
-pub const cord_strength = 2000
+// A thread is a hair up to the first of these strengths, and counts as a cord from the second.
+pub const hair_strength = 1800
+pub const cord_strength = 3000
+pub const most_strength = 45_000
 
 // What a thread gains from each unit of sugar that it carries.
-pub const meal = 110
+pub const meal = 700
 
 pub type Strength = Int where 1 <= it <= most_strength
 
@@ -118,7 +118,7 @@ pub fn Web.fade(edit self) {
   claim every thread, was in old @threads { @threads.has(thread) == (was > 1) }
 
   @threads.retain((_, strength) => strength > 1)
-  for _, edit strength in @threads { strength -= 1 + strength / 500 }
+  for _, edit strength in @threads { strength -= 1 + max(strength - hair_strength, 0) / 300 }
 }
 
 // A stone cuts the threads that it lands on, and no others. Roots carry on behind it.
