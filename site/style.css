@@ -36,6 +36,7 @@ body { margin: 0; }
   color: #f3e6c8;
 }
 
+.top { gap: 0.15rem; }
 .dock { border-top: 1px solid var(--edge); }
 
 .tools { display: flex; gap: 0.15rem; }

@@ -1,11 +1,12 @@
 import widgets/toasts
 import widgets/tooltips
+import ./commands
 import ./dock { Dock }
 import ./stage { Stage }
 import ./top_bar { TopBar }
 
 view Page() {
-  <main class="app dark">
+  <main class="app dark" on.keydown={commands.hear(event)}>
     <TopBar/>
     <div class="scene">
       <Stage/>

@@ -1,7 +1,7 @@
 import test_tabs { BrowserTab, css, wait }
 import ./helpers {
   click_at, color_at, drag_through, figure, join_the_pair, move_to, open_first_screen, open_page,
-  plant_a_pair, shows_root, start_from, sugars,
+  plant_a_pair, shows_root, choose_scene, sugars,
 }
 
 with test_tabs
@@ -172,8 +172,8 @@ test "the page opens on a living grove, and New swaps it for another scene" {
   tab = open_first_screen()
   expect tab.count(css(".tag")) == 6 and tab.count(css(".tag.hungry")) == 1
   expect figure(tab, "cords") > 50 and figure(tab, "on-its-way") > 5
-  start_from(tab, "Two whorls")
+  choose_scene(tab, "Two whorls")
   expect tab.count(css(".tag.sun")) == 2 and tab.count(css(".tag.shade")) == 2
-  start_from(tab, "Bare soil")
+  choose_scene(tab, "Bare soil")
   expect tab.count(css(".tag")) == 0 and figure(tab, "threads") == 0
 }

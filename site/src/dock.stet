@@ -1,5 +1,6 @@
 // The bar below the picture, with the tools and the figures.
 import icons { Icon }
+import ./clock
 import ./icon_button { IconButton }
 import ./rules/web { longest_reach, shortest_reach }
 import ./studio
@@ -24,16 +25,12 @@ pub view Dock() {
     </label>
     <div class="tools" role="group" aria-label="Time">
       <IconButton
-        label={if studio.is_paused { "Play" } else { "Pause" }}
-        on.click={studio.toggle_pause()}
+        label={if clock.is_paused { "Play" } else { "Pause" }}
+        on.click={clock.toggle_pause()}
       >
-        <Icon name={if studio.is_paused { icons.play } else { icons.pause }}/>
+        <Icon name={if clock.is_paused { icons.play } else { icons.pause }}/>
       </IconButton>
-      <IconButton
-        label="Fast forward"
-        aria-pressed={studio.is_fast}
-        on.click={studio.toggle_fast()}
-      >
+      <IconButton label="Fast forward" aria-pressed={clock.is_fast} on.click={clock.toggle_fast()}>
         <Icon name={icons.fast_forward}/>
       </IconButton>
     </div>
@@ -58,6 +55,7 @@ view ToolButton(tool: Tool) {
     class="ghost"
     aria-pressed={studio.tool == tool}
     data-tip={tool.advice}
+    data-tip-keys={tool.key.upper_ascii()}
     on.click={studio.choose(tool)}
   >
     <Icon name={@icon}/>

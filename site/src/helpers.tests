@@ -13,11 +13,11 @@ pub fn open_first_screen() -> BrowserTab {
 
 pub fn open_page() -> BrowserTab {
   tab = open_first_screen()
-  start_from(tab, "Bare soil")
+  choose_scene(tab, "Bare soil")
   tab
 }
 
-pub fn start_from(tab: BrowserTab, scene: Str) {
+pub fn choose_scene(tab: BrowserTab, scene: Str) {
   tab.click("New")
   tab.click(scene)
   wait(200ms)

@@ -1,6 +1,7 @@
 // The canvases that show the picture, and the pointer that draws on it.
 import browser
 import ./camera { Camera }
+import ./clock
 import ./paint/backdrop
 import ./paint/cursor
 import ./paint/curves { Curves }
@@ -65,7 +66,7 @@ fn show_life(canvas: HTMLCanvasElement) {
     now = await Window.next_frame()
     pen = fresh_pen(canvas)
     grove.paint(pen, studio.forest, now / 1000.0)
-    sparks.paint(pen, studio.forest, @curves, studio.part_of_tick)
+    sparks.paint(pen, studio.forest, @curves, clock.part_of_tick)
     paint_cursor(pen)
   }
 }
@@ -94,7 +95,7 @@ pub view Stage() {
     }
     on.pointerleave={@pointer = none}
     on.pointerup={studio.release()}
-    on.pointercancel={studio.release()}
+    on.pointercancel={studio.interrupt()}
   >
     <canvas class="backdrop" on.mount={await show_backdrop(element)}></canvas>
     <canvas class="web" on.mount={await show_web(element)}></canvas>

@@ -1,11 +1,18 @@
 // The drawing that's open, and every way in which it changes.
+import extra/undo { History }
 import widgets/toasts
-import ./growth/life { Life, ticks_per_second }
+import ./growth/life { Life }
 import ./growth/scenes { Scene }
+import ./rules/forest { Forest }
 import ./rules/web { Reach }
 import ./tools { Gesture, Position, Tool }
 
+// Each step is a copy of the whole forest, so Undo also turns back time to just before the step.
+const most_undo_steps = 40
+
 pub var forest = Scene.grove.grow()
+var life = Life(@forest)
+pub var history = History<Forest>.new(max_steps: most_undo_steps)
 
 // This goes up whenever the web needs to be painted again.
 pub var revision = 0
@@ -13,59 +20,18 @@ pub var revision = 0
 pub var tool = Tool.root
 pub var reach: Reach = 70
 
+// The gesture that's under way, and the forest as it was when that began.
 pub var gesture: Gesture? = none
-
-var life = Life(@forest)
-
-pub var is_paused = Window.matches_media("(prefers-reduced-motion: reduce)")
-pub var is_fast = false
-
-// How much of the next tick has gone by, from 0 to 1.
-pub var part_of_tick = 0.0
-
-const fast_forward = 4.0
-
-// Threads change slowly and take a while to paint, so they're painted only this often.
-const seconds_per_repaint = 0.3
-
-task pass_time {
-  run while not @is_paused and not @forest.trees.is_empty()
-
-  var last_frame = await Window.next_frame(), unpainted = 0.0
-  loop {
-    now = await Window.next_frame()
-
-    // A hidden tab gets no frames, so a long gap counts as a short one.
-    seconds = min(now - last_frame, 120.0) / 1000.0
-    last_frame = now
-    @part_of_tick += seconds * F64(ticks_per_second) * (if @is_fast { fast_forward } else { 1.0 })
-    while @part_of_tick >= 1.0 {
-      @life.tick(edit @forest)
-      @part_of_tick -= 1.0
-    }
-
-    unpainted += seconds
-    if unpainted >= seconds_per_repaint {
-      @revision += 1
-      unpainted = 0.0
-    }
-  }
-}
-
-pub fn toggle_pause() {
-  @is_paused = not @is_paused
-  @revision += 1
-}
-
-pub fn toggle_fast() {
-  @is_fast = not @is_fast
-  if @is_fast { @is_paused = false }
-}
+var before_gesture: Forest? = none
 
 pub fn choose(choice: Tool) { @tool = choice }
 pub fn set_reach(value: Reach) { @reach = value }
+pub fn tick() { @life.tick(edit @forest) }
+pub fn repaint() { @revision += 1 }
 
 pub fn press(at: Position) {
+  interrupt()
+  @before_gesture = @forest
   @gesture = Gesture(@tool, at, @reach)
   drag(at)
 }
@@ -73,14 +39,30 @@ pub fn press(at: Position) {
 pub fn drag(to: Position) {
   if edit @gesture is some(held) {
     held.move(edit @forest, to)
-    @revision += 1
+    repaint()
   }
 }
 
 pub fn release() {
-  held = @gesture.take() else return
+  held = @gesture else return
   held.finish(edit @forest) catch obstacle { toasts.show(obstacle.message) }
-  @revision += 1
+  interrupt()
+}
+
+// Ends the gesture where it is. What it has drawn or erased so far is one step to undo.
+pub fn interrupt() {
+  @gesture = none
+  before = @before_gesture.take() else return
+  if tools.was_edited(before, @forest) { @history.record(before) }
+  repaint()
+}
+
+// Ends the gesture, and takes back all that it did.
+pub fn abandon() {
+  @gesture = none
+  before = @before_gesture.take() else return
+  if tools.was_edited(before, @forest) { @forest = before }
+  repaint()
 }
 
 // A tree's tag does what a click on the tree would.
@@ -90,7 +72,19 @@ pub fn click_tree(id: Int) {
 }
 
 pub fn start_from(scene: Scene) {
-  @gesture = none
-  @forest = scene.grow()
-  @revision += 1
+  interrupt()
+  @history.record(replace(edit @forest, scene.grow()))
+  repaint()
+}
+
+pub fn undo() {
+  interrupt()
+  @history.undo(edit @forest)
+  repaint()
+}
+
+pub fn redo() {
+  interrupt()
+  @history.redo(edit @forest)
+  repaint()
 }

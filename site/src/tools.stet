@@ -4,13 +4,14 @@ import ./growth/erasing
 import ./growth/planting { Obstacle }
 import ./rules/forest { Forest }
 import ./rules/ground { Point, Stone, largest_stone, smallest_stone }
+import ./rules/tree { Light }
 import ./rules/web { Reach }
 
-pub table Tool | title: Str | advice: Str {
-  root         | "Root"     | "Drag through the soil. Lines that pass close by are webbed together."
-  tree         | "Tree"     | "Click to plant a tree. Click a tree to move it between sun and shade."
-  stone        | "Stone"    | "Click for a stone, or drag to size it. No thread can pass through one."
-  eraser       | "Erase"    | "Drag over your roots and stones to rub them out, or click a tree to fell it."
+pub table Tool | title: Str | key: Str | advice: Str {
+  root         | "Root"     | "r"      | "Drag through the soil. Lines that pass close by are webbed together."
+  tree         | "Tree"     | "t"      | "Click to plant a tree. Click a tree to move it between sun and shade."
+  stone        | "Stone"    | "s"      | "Click for a stone, or drag to size it. No thread can pass through one."
+  eraser       | "Erase"    | "e"      | "Drag over your roots and stones to rub them out, or click a tree to fell it."
 }
 
 // A position in the picture, which may be in the sky, or even off its edge.
@@ -78,6 +79,15 @@ pub fn Gesture.finish(self, edit forest: Forest) fails Obstacle {
     fail Obstacle.full
   }
 }
+
+// Whether a tool has changed the forest, as opposed to time alone.
+pub fn was_edited(before: Forest, after: Forest) -> Bool {
+  before.web.knots != after.web.knots
+    or before.web.stones != after.web.stones
+    or lights_of(before) != lights_of(after)
+}
+
+fn lights_of(forest: Forest) -> List<Light> { forest.trees.values().map(tree => tree.light) }
 
 fn tend(edit forest: Forest, x: F64) fails Obstacle {
   if planting.tree_near(forest, x) is some(id) {

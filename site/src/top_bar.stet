@@ -2,6 +2,7 @@
 import icons { Icon }
 import widgets/menus
 import ./growth/scenes { Scene }
+import ./icon_button { IconButton }
 import ./studio
 
 pub view TopBar() {
@@ -15,5 +16,11 @@ pub view TopBar() {
         <menus.MenuItem on.click={studio.start_from(scene)}>{scene.title}</menus.MenuItem>
       }
     </menus.Menu>
+    <IconButton label="Undo" disabled={not studio.history.can_undo()} on.click={studio.undo()}>
+      <Icon name={icons.undo_2}/>
+    </IconButton>
+    <IconButton label="Redo" disabled={not studio.history.can_redo()} on.click={studio.redo()}>
+      <Icon name={icons.redo_2}/>
+    </IconButton>
   </header>
 }
