@@ -74,6 +74,9 @@ body { margin: 0; }
 }
 
 .stage { cursor: crosshair; touch-action: none; user-select: none; }
+.stage.moving { cursor: grab; }
+.stage:focus-visible { outline: none; }
+.stage:focus-visible::after { content: ""; position: absolute; inset: 0; border: 1px solid var(--sugar); }
 
 .tag {
   position: absolute;
@@ -99,3 +102,29 @@ body { margin: 0; }
 .tag:hover { filter: brightness(1.12); }
 
 .toasts { --toasts-inset: auto 1rem 4.5rem auto; }
+
+/* Smaller windows */
+
+@media (width < 1080px) {
+  .dock { gap: 0.25rem 0.6rem; padding-inline: 0.6rem; }
+  .reach input { width: 5rem; }
+  .figures { gap: 0.8rem; }
+
+  .tools button:has(span) {
+    flex-direction: column;
+    gap: 0;
+    min-height: 0;
+    padding: 0.2rem 0.55rem;
+    font-size: 0.7rem;
+  }
+}
+
+@media (width < 760px) {
+  .top { padding-inline: 0.7rem 0.3rem; gap: 0; }
+  .top h1 { font-size: 0.95rem; line-height: 1.1; }
+  .dock { flex-wrap: wrap; justify-content: space-between; gap: 0.25rem; }
+  .reach { order: 1; font-size: 0.8rem; }
+  .figures { order: 2; }
+  .figures div:first-child, .figures div:last-child { display: none; }
+  .toasts { --toasts-inset: auto 0.5rem 7rem auto; }
+}

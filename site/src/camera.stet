@@ -1,8 +1,12 @@
 // Which part of the picture the window shows.
+import extra/gestures { Motion }
 import ./rules/ground
 
 const picture_width = F64(ground.width)
 const picture_height = F64(ground.height)
+
+// How far in the camera zooms, compared with filling the stage.
+const most_zoom = 4.0
 
 // The stage is `width` by `height` pixels. The picture's top left corner is drawn at (`x`, `y`),
 // and each of its units takes `scale` pixels.
@@ -12,6 +16,24 @@ pub data Camera { width: F64, height: F64, x: F64 = 0.0, y: F64 = 0.0, scale: F6
 pub fn Camera.filling(width: F64, height: F64) -> Camera {
   scale = max(width / picture_width, height / picture_height)
   Camera { width, height, x: (width - picture_width * scale) / 2.0, scale }
+}
+
+// At this scale the whole picture shows.
+pub fn Camera.least_scale(self) -> F64 { min(@width / picture_width, @height / picture_height) }
+pub fn Camera.most_scale(self) -> F64 { Camera.filling(@width, @height).scale * most_zoom }
+
+// Pans and zooms, but never so far that the picture leaves the stage.
+pub fn Camera.follow(edit self, motion: Motion) {
+  var place = gestures.Placement { x: @x, y: @y, scale: @scale }
+  place.follow(motion, min_scale: @least_scale(), max_scale: @most_scale())
+  @scale = place.scale
+  @x = kept_in_view(place.x, @width - picture_width * @scale)
+  @y = kept_in_view(place.y, @height - picture_height * @scale)
+}
+
+// Each way, the picture covers the stage, or else is in the middle of it.
+fn kept_in_view(offset: F64, spare: F64) -> F64 {
+  if spare >= 0.0 { spare / 2.0 } else { offset.clamp(spare, 0.0) }
 }
 
 // The position in the picture that's under this pixel of the stage.
@@ -24,4 +46,19 @@ pub fn Camera.pixel_of(self, x: F64, y: F64) -> (F64, F64) { (@x + x * @scale, @
 test "a wide stage shows the whole width, and a tall one the whole height" {
   expect Camera.filling(800.0, 400.0).position_under(800.0, 400.0) == (1600.0, 800.0)
   expect Camera.filling(200.0, 480.0).position_under(0.0, 480.0) == (600.0, 960.0)
+}
+
+test "zooming keeps what's under the pointer in place, and panning stops at the edge" {
+  var camera = Camera.filling(800.0, 400.0)
+  camera.follow(Motion { x: 200.0, y: 100.0, scale: 2.0 })
+  expect camera.scale == 1.0 and camera.position_under(200.0, 100.0) == (400.0, 200.0)
+  camera.follow(Motion { x: 0.0, y: 0.0, dx: 9000.0, dy: -9000.0 })
+  expect camera.position_under(0.0, 400.0) == (0.0, 960.0)
+}
+
+test "zooming all the way out centers the whole picture" {
+  var camera = Camera.filling(400.0, 640.0)
+  camera.follow(Motion { x: 0.0, y: 0.0, scale: 0.0 })
+  expect camera.pixel_of(0.0, 0.0) == (0.0, 200.0)
+    and camera.pixel_of(1600.0, 960.0) == (400.0, 440.0)
 }

@@ -49,6 +49,7 @@ view ToolButton(tool: Tool) {
     :tree => icons.tree_deciduous
     :stone => icons.stone
     :eraser => icons.eraser
+    :move => icons.hand
   }
 
   <button
@@ -59,7 +60,7 @@ view ToolButton(tool: Tool) {
     on.click={studio.choose(tool)}
   >
     <Icon name={@icon}/>
-    {tool.title}
+    <span>{tool.title}</span>
   </button>
 }
 

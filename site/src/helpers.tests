@@ -2,12 +2,16 @@
 import test_tabs { BrowserTab, TestColor, css, open_blank_tab, wait }
 
 // The window is half as wide as the picture, so each pixel is two units.
-pub fn open_first_screen() -> BrowserTab {
-  tab = open_blank_tab()
+pub fn visit(tab: BrowserTab) {
   tab.resize(800, 560)
   tab.set_frame_rate(10)
   tab.visit("/")
   wait(200ms)
+}
+
+pub fn open_first_screen() -> BrowserTab {
+  tab = open_blank_tab()
+  visit(tab)
   tab
 }
 

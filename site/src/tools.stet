@@ -12,12 +12,18 @@ pub table Tool | title: Str | key: Str | advice: Str {
   tree         | "Tree"     | "t"      | "Click to plant a tree. Click a tree to move it between sun and shade."
   stone        | "Stone"    | "s"      | "Click for a stone, or drag to size it. No thread can pass through one."
   eraser       | "Erase"    | "e"      | "Drag over your roots and stones to rub them out, or click a tree to fell it."
+  move         | "Move"     | "m"      | "Drag to look around. Two fingers or the wheel do that with any tool."
 }
 
 // A position in the picture, which may be in the sky, or even off its edge.
 pub data Position { x: F64, y: F64 }
 
 pub fn Position.is_in_sky(self) -> Bool { @y < F64(ground.surface) }
+
+pub fn Position.is_in_picture(self) -> Bool {
+  0.0 <= @x <= F64(ground.width) and 0.0 <= @y <= F64(ground.height)
+}
+
 pub fn Position.in_soil(self) -> Point { Point.nearest(@x, @y) }
 
 fn Position.distance_to(self, other: Position) -> F64 { (other.x - @x).hypot(other.y - @y) }
@@ -46,11 +52,11 @@ pub fn Gesture.new(tool: Tool, start: Position, reach: Reach) -> Gesture {
 pub fn Gesture.move(edit self, edit forest: Forest, to: Position) {
   if to.distance_to(@start) > click_slack { @is_click = false }
   match @tool {
-    :root if to.is_in_sky() => @stroke.tip = none
+    :root if to.is_in_sky() or not to.is_in_picture() => @stroke.tip = none
     :root if @is_click and @start.is_in_sky() => {}
     :root => @stroke.extend(edit forest, to.in_soil())
     :eraser => rub_along(edit forest, @latest, to)
-    :tree | :stone => {}
+    :tree | :stone | :move => {}
   }
 
   @latest = to

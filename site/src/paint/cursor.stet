@@ -13,7 +13,9 @@ import ./tree_shape
 import ./trees
 
 pub fn paint(pen: Pen, forest: Forest, tool: Tool, at: Position, reach: Reach) {
+  paint_ring(pen, at, 2.0, "rgb(255 255 255 / 0.8)")
   match tool {
+    :move => {}
     :eraser => paint_ring(pen, at, F64(erasing.radius), "rgb(255 190 170 / 0.9)")
     :tree => paint_ghost_tree(pen, forest, at.x)
     _ if at.is_in_sky() => paint_ghost_tree(pen, forest, at.x)

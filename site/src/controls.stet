@@ -1,0 +1,132 @@
+// Turns the mouse, fingers and keys on the stage into gestures of the tools and moves of the
+// camera.
+import extra/gestures { Motion }
+import ./camera { Camera }
+import ./studio
+import ./tools { Position }
+
+// A second finger that lands this soon after the first means that a pinch was meant all along.
+const pinch_milliseconds = 300.0
+
+// How many pixels an arrow key moves the cursor.
+const key_step = 12.0
+
+pub var camera = Camera.filling(1280.0, 720.0)
+
+// Where the pointer is, while it's over the stage.
+pub var cursor: Position? = none
+
+var pointers = gestures.Pointers.new()
+
+// The press that's using the tool. Any other pointer that's down moves the camera.
+var holder: PointerEvent? = none
+
+pub fn resize(width: F64, height: F64) { @camera = Camera.filling(width, height) }
+
+pub fn zoom(scale: F64) {
+  @camera.follow(Motion { x: @camera.width / 2.0, y: @camera.height / 2.0, scale })
+}
+
+fn position_at(x: F64, y: F64) -> Position {
+  (across, down) = @camera.position_under(x, y)
+  Position { x: across, y: down }
+}
+
+pub fn pointer_down(event: PointerEvent) {
+  if @holder is some(first) and first.id != event.id {
+    // A hand that rests on the screen beside a pen is ignored.
+    if not first.touch { return }
+    if event.time_stamp - first.time_stamp < pinch_milliseconds {
+      studio.abandon()
+    } else {
+      studio.interrupt()
+    }
+  }
+
+  @holder = none
+  @pointers.press(event)
+  at = position_at(event.x, event.y)
+  if @pointers.count() == 1 and event.button == 0 and studio.tool != :move and at.is_in_picture() {
+    @holder = event
+    studio.press(at)
+  }
+}
+
+pub fn pointer_move(event: PointerEvent) {
+  at = position_at(event.x, event.y)
+  @cursor = at
+  motion = @pointers.move(event)
+  if @holder is some(held) {
+    if held.id == event.id { studio.drag(at) }
+  } else if motion is some(step) {
+    @camera.follow(step)
+  }
+}
+
+pub fn pointer_up(event: PointerEvent) {
+  @pointers.lift(event)
+  if @holder?.id != event.id { return }
+  @holder = none
+  studio.release()
+}
+
+pub fn pointer_cancel(event: PointerEvent) {
+  @pointers.cancel(event)
+  if @holder?.id != event.id { return }
+  @holder = none
+  studio.interrupt()
+}
+
+pub fn pointer_leave() { @cursor = none }
+
+pub fn wheel(event: PointerEvent) {
+  event.prevent_default()
+  if studio.gesture is none { @camera.follow(gestures.wheel(event)) }
+}
+
+// The arrows move the cursor, and Space or Enter puts the tool down and picks it up again.
+pub fn key_down(event: KeyEvent) {
+  if event.ctrl or event.meta or event.alt or @holder is not none { return }
+  match event.key {
+    "ArrowLeft" => nudge(-key_step, 0.0)
+    "ArrowRight" => nudge(key_step, 0.0)
+    "ArrowUp" => nudge(0.0, -key_step)
+    "ArrowDown" => nudge(0.0, key_step)
+    " " | "Enter" => if not event.repeat { toggle_tool() }
+    else => @camera.follow(gestures.key(event, @camera.width, @camera.height) else return)
+  }
+
+  event.prevent_default()
+}
+
+// A stroke from the keyboard ends if the focus moves on.
+pub fn blur() {
+  if @holder is none { studio.interrupt() }
+}
+
+fn cursor_or_middle() -> Position {
+  @cursor else position_at(@camera.width / 2.0, @camera.height / 2.0)
+}
+
+// At the edge of the stage, the picture moves under the cursor.
+fn nudge(across: F64, down: F64) {
+  from = cursor_or_middle()
+  (x, y) = @camera.pixel_of(from.x, from.y)
+  (to_x, to_y) = ((x + across).clamp(0.0, @camera.width), (y + down).clamp(0.0, @camera.height))
+  @camera.follow(Motion { x, y, dx: to_x - x - across, dy: to_y - y - down })
+  @cursor = position_at(to_x, to_y)
+  studio.drag(position_at(to_x, to_y))
+}
+
+fn toggle_tool() {
+  at = cursor_or_middle()
+  @cursor = at
+  if studio.gesture is not none {
+    studio.release()
+  } else if at.is_in_picture() {
+    studio.press(at)
+
+    // Tending a tree is a click, with nothing to drag.
+    if studio.tool == :tree or at.is_in_sky() { studio.release() }
+  }
+}

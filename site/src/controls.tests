@@ -1,0 +1,92 @@
+import test_tabs { BrowserTab, css, open_blank_tab, wait }
+import ./helpers { choose_scene, click_at, drag_through, open_page, shows_root }
+
+with test_tabs
+
+const stage = ".stage"
+
+fn open_on_touch_screen() -> BrowserTab {
+  tab = open_blank_tab()
+  tab.add_touch_screen()
+  helpers.visit(tab)
+  choose_scene(tab, "Bare soil")
+  tab
+}
+
+fn middle_of_tag(tab: BrowserTab) -> F64 {
+  box = tab.bounding_box(css(".tag"))
+  (box.x + box.width / 2.0).round()
+}
+
+test "a stroke lands under the pointer after zooming and panning" {
+  tab = open_page()
+  click_at(tab, 900, 200)
+  tab.click("Zoom in")
+  expect middle_of_tag(tab) == 500.0
+  tab.click("Move")
+  drag_through(tab, [(800, 600), (700, 600), (600, 600)])
+  expect middle_of_tag(tab) == 400.0
+  tab.click("Root")
+  drag_through(tab, [(200, 700), (500, 700)])
+  expect shows_root(tab, 350, 700)
+}
+
+test "a pinch zooms, and leaves no mark from its first finger" {
+  tab = open_on_touch_screen()
+  click_at(tab, 900, 200)
+  tab.finger_down(css(stage), 200.0, 300.0)
+  tab.finger_down(css(stage), 300.0, 300.0, finger: 2)
+  tab.finger_move(css(stage), 400.0, 300.0, finger: 2)
+  tab.finger_up(finger: 2)
+  tab.finger_up()
+  wait(200ms)
+  expect middle_of_tag(tab) == 700.0
+    and not shows_root(tab, 400, 600)
+    and not shows_root(tab, 600, 600)
+  tab.click("Undo")
+  expect tab.count(css(".tag")) == 0
+}
+
+test "an interrupted touch keeps its stroke, but doesn't place its stone" {
+  tab = open_on_touch_screen()
+  for tool in ["Root", "Stone"] {
+    tab.click(tool)
+    tab.finger_down(css(stage), 200.0, 300.0)
+    tab.finger_move(css(stage), 300.0, 300.0)
+    tab.cancel_touch()
+  }
+
+  wait(200ms)
+  expect shows_root(tab, 450, 600)
+  tab.click("Undo")
+  wait(200ms)
+  expect not shows_root(tab, 450, 600)
+}
+
+test "the right button draws nothing" {
+  tab = open_page()
+  helpers.move_to(tab, 400, 200)
+  tab.right_click(css(stage))
+  expect tab.count(css(".tag")) == 0
+}
+
+test "the keyboard alone can draw a root and plant a tree" {
+  tab = open_page()
+  helpers.move_to(tab, 400, 340)
+  tab.press_in(css(stage), "space")
+  for _ in 0..6 { tab.press("right") }
+  tab.press("space")
+  for _ in 0..6 { tab.press("right") }
+  for key in ["up", "up", "enter"] { tab.press(key) }
+  wait(200ms)
+  expect shows_root(tab, 470, 340) and not shows_root(tab, 570, 340) and middle_of_tag(tab) == 344.0
+}
+
+test "the page fits a phone" {
+  tab = open_page()
+  tab.resize(360, 700)
+  expect not tab.overflows_horizontally(css("html"))
+  expect not tab.overflows_horizontally(css(".top"))
+    and not tab.overflows_horizontally(css(".dock"))
+  expect tab.bounding_box(css(stage)).height > 500.0
+}
