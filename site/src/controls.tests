@@ -1,5 +1,5 @@
 import test_tabs { BrowserTab, css, open_blank_tab, wait }
-import ./helpers { choose_scene, click_at, drag_through, open_page, shows_root }
+import ./helpers { click_at, drag_through, open_page, shows_root }
 
 with test_tabs
 
@@ -8,8 +8,7 @@ const stage = ".stage"
 fn open_on_touch_screen() -> BrowserTab {
   tab = open_blank_tab()
   tab.add_touch_screen()
-  helpers.visit(tab)
-  choose_scene(tab, "Bare soil")
+  helpers.visit_bare_soil(tab)
   tab
 }
 

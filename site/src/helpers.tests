@@ -15,9 +15,15 @@ pub fn open_first_screen() -> BrowserTab {
   tab
 }
 
+// An empty drawing is saved first, since that opens much faster than the grove.
+pub fn visit_bare_soil(tab: BrowserTab) {
+  tab.store(:local, "sketch", "\{}")
+  visit(tab)
+}
+
 pub fn open_page() -> BrowserTab {
-  tab = open_first_screen()
-  choose_scene(tab, "Bare soil")
+  tab = open_blank_tab()
+  visit_bare_soil(tab)
   tab
 }
 

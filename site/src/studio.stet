@@ -5,12 +5,13 @@ import ./growth/life { Life }
 import ./growth/scenes { Scene }
 import ./rules/forest { Forest }
 import ./rules/web { Reach }
+import ./saving
 import ./tools { Gesture, Position, Tool }
 
 // Each step is a copy of the whole forest, so Undo also turns back time to just before the step.
 const most_undo_steps = 40
 
-pub var forest = Scene.grove.grow()
+pub var forest = saving.saved_forest() else Scene.grove.grow()
 var life = Life(@forest)
 pub var history = History<Forest>.new(max_steps: most_undo_steps)
 
@@ -53,8 +54,10 @@ pub fn release() {
 pub fn interrupt() {
   @gesture = none
   before = @before_gesture.take() else return
-  if tools.was_edited(before, @forest) { @history.record(before) }
-  repaint()
+  if tools.was_edited(before, @forest) {
+    @history.record(before)
+    finish_edit()
+  }
 }
 
 // Ends the gesture, and takes back all that it did.
@@ -74,17 +77,27 @@ pub fn click_tree(id: Int) {
 pub fn start_from(scene: Scene) {
   interrupt()
   @history.record(replace(edit @forest, scene.grow()))
-  repaint()
+  finish_edit()
 }
 
 pub fn undo() {
   interrupt()
-  @history.undo(edit @forest)
-  repaint()
+  if @history.undo(edit @forest) { finish_edit() }
 }
 
 pub fn redo() {
   interrupt()
-  @history.redo(edit @forest)
+  if @history.redo(edit @forest) { finish_edit() }
+}
+
+// Takes on another tab's drawing. An Undo from before then would erase that tab's work.
+pub fn adopt(take other: Forest) {
+  @forest = other
+  @history.clear()
+  repaint()
+}
+
+fn finish_edit() {
+  saving.save_edit()
   repaint()
 }

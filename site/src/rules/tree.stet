@@ -1,10 +1,13 @@
 // One tree, and how it makes and burns sugar.
+import json { Json }
 
 // Left alone, a tree's sugar settles at the level that its light supports.
 pub table Light | level: Int {
   sun           | 100
   shade         | 5
 }
+
+Light is Json
 
 pub fn Light.opposite(self) -> Light {
   if self == :sun { :shade } else { :sun }

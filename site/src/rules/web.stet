@@ -1,5 +1,5 @@
 // Everything that's underground. A root is a chain of knots, and a thread joins two knots.
-import ./ground { Point, Stone }
+import ./ground { Across, Point, Stone }
 
 pub const shortest_reach = 30
 pub const longest_reach = 120
@@ -8,9 +8,9 @@ pub type Reach = u8 where shortest_reach <= it <= longest_reach
 
 pub data Knot {
   at: Point,
-  reach: Reach,         // How far the brush could throw a thread when it drew this knot.
-  parent: Int? = none,  // The id of the knot before this one on its root.
-  tree: Int? = none,    // The tree that grew it, if it wasn't drawn by hand.
+  reach: Reach,          // How far the brush could throw a thread when it drew this knot.
+  parent: Int? = none,   // The id of the knot before this one on its root.
+  tree: Across? = none,  // The tree that grew it, if it wasn't drawn by hand.
 }
 
 // The ids of a thread's two ends. A thread is always thrown from the later knot.

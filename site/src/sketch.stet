@@ -1,0 +1,69 @@
+// A forest in the form in which it's saved.
+import json { Json }
+import ./rules/forest { Forest }
+import ./rules/ground { Across, Down, Point, Radius, Stone }
+import ./rules/tree { Light, Tree }
+import ./rules/web { Knot, Reach, Strength, Thread }
+
+// There are thousands of knots and threads, so they're tuples, which JSON writes without names. A
+// knot is named by its position in the list.
+pub data Sketch {
+  knots: List<(Across, Down, Reach, Size?, Across?)> = [],  // The last two are its parent and tree.
+  threads: List<(Size, Size, Strength)> = [],
+  stones: List<(Across, Down, Radius)> = [],
+  trees: List<SavedTree> = [],
+}
+
+// No light supports more than 100, and a tree is only given sugar by a richer one.
+type Sugar = Int where 0 <= it <= 200
+
+pub data SavedTree { foot: Size, light: Light, sugar: Sugar }
+
+Sketch is Json
+SavedTree is Json
+
+// Sugar that's on its way is saved as having arrived.
+pub fn Sketch.of(forest: Forest) -> Sketch {
+  var sketch = Sketch {}, positions = Map<Int, Size>()
+  for id, knot in forest.web.knots {
+    positions[id] = sketch.knots.size
+    parent = positions.get(knot.parent else -1)
+    sketch.knots.push((knot.at.x, knot.at.y, knot.reach, parent, knot.tree))
+  }
+
+  for thread, strength in forest.web.threads {
+    sketch.threads.push((positions[thread.earlier], positions[thread.later], strength))
+  }
+
+  for stone in forest.web.stones {
+    sketch.stones.push((stone.center.x, stone.center.y, stone.radius))
+  }
+
+  for id, tree in forest.trees {
+    sketch.trees.push(SavedTree {
+      foot: positions[tree.foot],
+      light: tree.light,
+      sugar: forest.wealth(id),
+    })
+  }
+
+  sketch
+}
+
+// Saved text can be changed by hand, so this leaves out any part that breaks the rules.
+pub fn Sketch.restore(self) -> Forest {
+  var forest = Forest()
+  for (x, y, radius) in @stones { forest.add_stone(Stone { center: Point { x, y }, radius }) }
+  for id, (x, y, reach, before, tree) in @knots {
+    parent = if before is some(other) and other < id { some(Int(other)) } else { none }
+    _ = forest.add_knot(Knot { at: Point { x, y }, reach, parent, tree })
+  }
+
+  for (earlier, later, strength) in @threads { forest.spin(Thread { earlier, later }, strength) }
+  for tree in @trees {
+    id = forest.web.knots.get(tree.foot)?.tree else continue
+    forest.add_tree(id, Tree { foot: tree.foot, light: tree.light, sugar: tree.sugar })
+  }
+
+  forest
+}

@@ -1,0 +1,44 @@
+import ./growth/erasing
+import ./growth/life { Life }
+import ./growth/scenes { Scene }
+
+// Each root's and thread's ends, which don't depend on how the knots are numbered.
+fn lines_of(forest: Forest) -> List<(Point, Point?, Int)> {
+  knots = forest.web.knots
+  knots.values().map(knot => (knot.at, knots.get(knot.parent else -1)?.at, 0))
+    + forest.web.threads.map(
+      (thread, strength) => (knots[thread.later].at, some(knots[thread.earlier].at), Int(strength))
+    )
+}
+
+test "a forest comes back as it was saved, even with gaps where roots were erased" {
+  var forest = Scene.whorl.grow()
+  for x in 500..700 by 10 { erasing.rub(edit forest, Point { x, y: 700 }) }
+  restored = json.decode<Sketch>(json.encode(Sketch.of(forest))).restore()
+  expect restored.web.next_id < forest.web.next_id and not forest.parcels.is_empty()
+  expect lines_of(restored) == lines_of(forest) and restored.web.stones == forest.web.stones
+  expect restored.trees.keys() == forest.trees.keys()
+  for id, tree in restored.trees {
+    expect tree.sugar == forest.wealth(id) and tree.light == forest.trees[id].light
+    expect restored.web.knots[tree.foot].at == Point { x: id, y: 300 }
+  }
+}
+
+test "a saved thread that's too long, or a tree with no foot, is left out" {
+  sketch = Sketch {
+    knots: [(100, 400, 50, none, none), (150, 400, 50, none, none), (201, 400, 50, 7, none)],
+    threads: [(0, 1, 900), (1, 2, 900), (2, 9, 900)],
+    trees: [SavedTree { foot: 9, light: :sun, sugar: 5 }],
+  }
+
+  forest = sketch.restore()
+  expect forest.web.threads.keys() == [Thread.between(0, 1)] and forest.trees.is_empty()
+  expect forest.web.knots[2].parent is none
+}
+
+test "whatever is saved can be opened, lived in and saved again" (sketch: Sketch) {
+  var forest = sketch.restore()
+  var life = Life(forest)
+  for _ in 0..20 { life.tick(edit forest) }
+  expect Sketch.of(forest).knots.size == sketch.knots.size
+}
