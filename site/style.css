@@ -103,6 +103,43 @@ body { margin: 0; }
 
 .toasts { --toasts-inset: auto 1rem 4.5rem auto; }
 
+.hint {
+  position: absolute;
+  inset: auto 8rem 0.6rem;
+  width: fit-content;
+  margin: 0 auto;
+  padding: 0.4rem 1rem;
+  border: 1px solid var(--edge);
+  border-radius: 1.1rem;
+  background: rgb(23 18 15 / 0.85);
+  color: #f3e6c8;
+  text-align: center;
+  text-wrap: balance;
+  pointer-events: none;
+  transition: opacity 0.3s;
+}
+
+.hint.hushed { opacity: 0.15; }
+
+/* When there's nothing to mend, the hint gets out of the picture's way. */
+.hint.passing { animation: vanish 1s 9s forwards; }
+@keyframes vanish { to { opacity: 0; } }
+
+/* Help */
+
+.help { width: 34rem; }
+.help h2 { font-family: var(--font-heading); font-weight: 500; font-size: 1.4rem; outline: none; }
+.help .shortcuts { display: grid; grid-template-columns: 1fr 1fr; gap: 0 2rem; }
+
+.legend { display: grid; gap: 0.7rem; padding: 0; list-style: none; }
+.legend li { display: grid; grid-template-columns: 2.5rem 1fr; gap: 0.9rem; margin: 0; }
+
+.swatch { margin: 0.65em auto 0; width: 100%; height: 3px; border-radius: 6px; }
+.swatch.root { background: #a8603c; }
+.swatch.hair { height: 1px; background: rgb(200 226 230 / 0.6); }
+.swatch.cord { height: 6px; background: #f7c164; }
+.swatch.spark { width: 7px; height: 7px; background: #fffef6; box-shadow: 0 0 6px 4px rgb(255 170 40 / 0.6); }
+
 /* Smaller windows */
 
 @media (width < 1080px) {
@@ -123,6 +160,7 @@ body { margin: 0; }
   .top { padding-inline: 0.7rem 0.3rem; gap: 0; }
   .top h1 { font-size: 0.95rem; line-height: 1.1; }
   .dock { flex-wrap: wrap; justify-content: space-between; gap: 0.25rem; }
+  .hint { left: 0.5rem; padding-inline: 0.7rem; font-size: 0.75rem; }
   .reach { order: 1; font-size: 0.8rem; }
   .figures { order: 2; }
   .figures div:first-child, .figures div:last-child { display: none; }

@@ -2,6 +2,7 @@ import widgets/toasts
 import widgets/tooltips
 import ./commands
 import ./dock { Dock }
+import ./hint { Hint }
 import ./stage { Stage }
 import ./top_bar { TopBar }
 
@@ -10,6 +11,7 @@ view Page() {
     <TopBar/>
     <div class="scene">
       <Stage/>
+      <Hint/>
     </div>
     <Dock/>
     <toasts.ToastList/>

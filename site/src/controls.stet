@@ -13,6 +13,8 @@ const key_step = 12.0
 
 pub var camera = Camera.filling(1280.0, 720.0)
 
+pub live has_moved_camera = @camera != Camera.filling(@camera.width, @camera.height)
+
 // Where the pointer is, while it's over the stage.
 pub var cursor: Position? = none
 

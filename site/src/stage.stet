@@ -7,7 +7,7 @@ import ./paint/backdrop
 import ./paint/cursor
 import ./paint/curves { Curves }
 import ./paint/grove { Grove }
-import ./paint/pen { Pen }
+import ./paint/pen { Pen, wipe }
 import ./paint/sparks
 import ./paint/underground
 import ./rules/ground
@@ -95,13 +95,10 @@ fn fresh_pen(canvas: HTMLCanvasElement) -> Pen {
   (width, height) = ((camera.width * density).round(), (camera.height * density).round())
   if F64(canvas.width) != width { canvas.width = width }
   if F64(canvas.height) != height { canvas.height = height }
-  pen = canvas.get_context("2d") else panic("this canvas is only used for 2D")
-  pen.reset()
+  pen = wipe(canvas)
   pen.scale(density, density)
   pen.transform(camera.scale, 0, 0, camera.scale, camera.x, camera.y)
   pen.rect(0, 0, ground.width, ground.height)
   pen.clip()
-  pen.line_cap = :round
-  pen.line_join = :round
   pen
 }

@@ -2,10 +2,14 @@
 import icons { Icon }
 import widgets/menus
 import ./growth/scenes { Scene }
+import ./help { Help }
 import ./icon_button { IconButton }
+import ./portrait
 import ./studio
 
 pub view TopBar() {
+  var shows_help = false
+
   <header class="top">
     <h1>"Threads Between the Roots"</h1>
     <menus.Menu class="ghost" aria-label="New">
@@ -22,5 +26,12 @@ pub view TopBar() {
     <IconButton label="Redo" disabled={not studio.history.can_redo()} on.click={studio.redo()}>
       <Icon name={icons.redo_2}/>
     </IconButton>
+    <IconButton label="Save a picture" on.click={portrait.download()}>
+      <Icon name={icons.image_down}/>
+    </IconButton>
+    <IconButton label="How it works" on.click={@shows_help = true}>
+      <Icon name={icons.info}/>
+    </IconButton>
   </header>
+  if @shows_help { <Help on.close={@shows_help = false}/> }
 }

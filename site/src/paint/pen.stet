@@ -4,6 +4,23 @@ import math { tau }
 
 pub type Pen = CanvasRenderingContext2D
 
+// A canvas that isn't on the page.
+pub fn new_canvas(width: Int, height: Int) -> HTMLCanvasElement {
+  canvas = document.create_element("canvas")
+  canvas.width = width
+  canvas.height = height
+  canvas
+}
+
+// Clears a canvas, and returns its pen.
+pub fn wipe(canvas: HTMLCanvasElement) -> Pen {
+  pen = canvas.get_context("2d") else panic("these canvases are only used for 2D")
+  pen.reset()
+  pen.line_cap = :round
+  pen.line_join = :round
+  pen
+}
+
 // Adds a circle to the current path.
 pub fn circle(pen: Pen, x: F64, y: F64, radius: F64) {
   pen.move_to(x + radius, y)

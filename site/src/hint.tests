@@ -1,0 +1,41 @@
+import test_tabs { BrowserTab, css, wait }
+import ./helpers { click_at, drag_through, open_first_screen, open_page }
+
+with test_tabs
+
+fn hint(tab: BrowserTab) -> Text {
+  wait(500ms)
+  tab.texts(css(".hint"))[0]
+}
+
+test "the hints lead from bare soil to a shared web, even while it's paused" {
+  tab = open_page()
+  tab.click("Pause")
+  expect hint(tab) == "Drag through the soil to draw a root."
+  drag_through(tab, [(380, 420), (600, 420)])
+  expect hint(tab) == "Draw another root close by, and threads will join them."
+  drag_through(tab, [(380, 460), (600, 460)])
+  expect hint(tab) == "Draw as much as you like. Then click the sky to plant a tree."
+  click_at(tab, 400, 200)
+  expect hint(tab) == "Click the sky to plant a second tree."
+  click_at(tab, 800, 200)
+  expect hint(tab) == "Click a tree to put it in the shade, where it will need the others."
+  click_at(tab, 800, 200)
+  expect hint(tab) == "The oak in the middle is cut off. Draw roots to join it to a sunny tree."
+  drag_through(tab, [(600, 440), (800, 400)])
+  expect hint(tab).starts_with("Every shaded tree is joined to a sunny one.")
+  click_at(tab, 400, 200)
+  expect hint(tab) == "Every tree is in the shade. Click one to give it sun."
+  tab.click("Stone")
+  expect hint(tab).starts_with("Click for a stone")
+}
+
+test "doing what the first screen says rescues its birch" {
+  set_time_limit(180s)
+  tab = open_first_screen()
+  expect hint(tab) == "The birch on the right is cut off. Draw roots to join it to a sunny tree."
+  drag_through(tab, [(1460, 400), (1150, 400)])
+  tab.click("Fast forward")
+  wait(3s)
+  expect tab.count(css(".tag")) == 6 and tab.count(css(".tag.hungry")) == 0
+}

@@ -1,0 +1,26 @@
+import test_tabs { becomes_true, role }
+import ./helpers { drag_through, open_page }
+
+with test_tabs
+
+test "Save a picture gives a PNG of the whole drawing, even when zoomed in" {
+  tab = open_page()
+  drag_through(tab, [(400, 500), (700, 500)])
+  tab.click("Zoom in")
+  tab.click("Save a picture")
+  expect becomes_true(30s, () => tab.downloads().size == 1)
+  file = tab.downloads()[0]
+  expect file.name == "threads-between-the-roots.png"
+
+  // A PNG's width and height come at these offsets.
+  expect file.body.be32(16) == 3200 and file.body.be32(20) == 1920
+}
+
+test "the help opens, keeps its keys from the drawing, and closes" {
+  tab = open_page()
+  tab.click("How it works")
+  expect tab.has_text(role(:dialog), "They never fade.")
+  tab.press("e")
+  tab.press("escape")
+  expect tab.count(role(:dialog)) == 0 and tab.attribute("Root", "aria-pressed") == "true"
+}
