@@ -177,3 +177,19 @@ test "the page opens on a living grove, and New swaps it for another scene" {
   choose_scene(tab, "Bare soil")
   expect tab.count(css(".tag")) == 0 and figure(tab, "threads") == 0
 }
+
+test "a stroke and an erasure show while the pointer is still down" {
+  tab = open_page()
+  drag_through(tab, [(400, 500), (700, 500)])
+  move_to(tab, 400, 540)
+  tab.pointer_down()
+  move_to(tab, 700, 540)
+  wait(200ms)
+  expect shows_root(tab, 550, 540) and color_at(tab, "web", 550, 520).a > 0
+  tab.pointer_up()
+  tab.click("Erase")
+  move_to(tab, 550, 540)
+  tab.pointer_down()
+  wait(200ms)
+  expect not shows_root(tab, 550, 540) and shows_root(tab, 550, 500)
+}

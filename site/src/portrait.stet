@@ -10,12 +10,12 @@ import ./paint/underground
 import ./rules/ground
 import ./studio
 
-const pixels_per_unit = 2
+const pixels_per_unit = 2.0
 
 pub action download() {
   skip if running
 
-  canvas = new_canvas(ground.width * pixels_per_unit, ground.height * pixels_per_unit)
+  canvas = new_canvas(F64(ground.width) * pixels_per_unit, F64(ground.height) * pixels_per_unit)
   paint(wipe(canvas))
   if await canvas.blob("image/png") is some(png) {
     Files.download(File([png], "threads-between-the-roots.png", type: "image/png"))

@@ -62,10 +62,19 @@ fn show_backdrop(canvas: HTMLCanvasElement) {
 
 fn show_web(canvas: HTMLCanvasElement) {
   loop {
+    pen = fresh_pen(canvas)
     @curves = Curves.of(studio.forest.web)
-    underground.paint(fresh_pen(canvas), studio.forest.web, @curves)
+    underground.paint(pen, studio.forest.web, @curves)
     painted = (controls.camera, studio.revision)
-    while (controls.camera, studio.revision) == painted { _ = await Window.next_frame() }
+    var first_unpainted = studio.forest.web.next_id
+    while (controls.camera, studio.revision) == painted {
+      if studio.forest.web.next_id > first_unpainted {
+        underground.paint_fresh(pen, studio.forest.web, @curves, first_unpainted)
+        first_unpainted = studio.forest.web.next_id
+      }
+
+      _ = await Window.next_frame()
+    }
   }
 }
 

@@ -15,7 +15,7 @@ pub var forest = saving.saved_forest() else Scene.grove.grow()
 var life = Life(@forest)
 pub var history = History<Forest>.new(max_steps: most_undo_steps)
 
-// This goes up whenever the web needs to be painted again.
+// This goes up whenever the web needs to be painted from scratch.
 pub var revision = 0
 
 pub var tool = Tool.root
@@ -39,8 +39,11 @@ pub fn press(at: Position) {
 
 pub fn drag(to: Position) {
   if edit @gesture is some(held) {
+    before = (@forest.web.knots.size, @forest.web.stones.size)
     held.move(edit @forest, to)
-    repaint()
+
+    // The stage paints new knots as they appear, but has to start again if anything has gone.
+    if @forest.web.knots.size < before.0 or @forest.web.stones.size < before.1 { repaint() }
   }
 }
 

@@ -4,12 +4,10 @@ import ../growth/erasing
 import ../growth/planting
 import ../rules/forest { Forest }
 import ../rules/ground { Stone }
-import ../rules/tree { Tree }
 import ../rules/web { Reach }
 import ../tools { Position, Tool }
 import ./pen { Pen, circle }
 import ./stones
-import ./tree_shape
 import ./trees
 
 pub fn paint(pen: Pen, forest: Forest, tool: Tool, at: Position, reach: Reach) {
@@ -42,7 +40,9 @@ fn paint_ring(pen: Pen, at: Position, radius: F64, color: Str) {
 fn paint_ghost_tree(pen: Pen, forest: Forest, x: F64) {
   spot = planting.spot_for(x)
   if planting.obstacle_at(forest, spot) is not none { return }
+  pen.save()
   pen.global_alpha = 0.4
-  trees.paint(pen, spot.x, Tree { foot: 0, light: :sun }, tree_shape.shape_of(spot.x), 1.0, 0.0)
-  pen.global_alpha = 1
+  pen.translate(spot.x, spot.y)
+  trees.paint(pen, spot.x, trees.Look { light: :sun, vigor: 1.0 })
+  pen.restore()
 }

@@ -5,7 +5,7 @@ import math { tau }
 pub type Pen = CanvasRenderingContext2D
 
 // A canvas that isn't on the page.
-pub fn new_canvas(width: Int, height: Int) -> HTMLCanvasElement {
+pub fn new_canvas(width: F64, height: F64) -> HTMLCanvasElement {
   canvas = document.create_element("canvas")
   canvas.width = width
   canvas.height = height

@@ -23,6 +23,18 @@ pub fn paint(pen: Pen, web: Web) {
   }
 }
 
+// Paints the knots from `first` on, which a stroke has just added. It has no taper yet.
+pub fn paint_fresh(pen: Pen, web: Web, first: Int) {
+  pen.stroke_style = drawn_color
+  pen.line_width = 2.4
+  pen.begin_path()
+  for id in first..web.next_id {
+    trace(pen, web, web.knots.get(id) else continue, is_tip: true)
+  }
+
+  pen.stroke()
+}
+
 // How many knots each one feeds, counting itself.
 fn loads_of(web: Web) -> Map<Int, Int> {
   var loads = Map<Int, Int>()

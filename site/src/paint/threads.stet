@@ -8,10 +8,11 @@ import ./pen { Pen, mix }
 const hair_grades = 12
 const cord_grades = 24
 
-pub fn paint_hairs(pen: Pen, web: Web, curves: Curves) {
+// Paints the hairs that were thrown by the knots from `first` on.
+pub fn paint_hairs(pen: Pen, web: Web, curves: Curves, first: Int = 0) {
   var grades = List.filled(hair_grades, List<Curve>())
   for thread, strength in web.threads {
-    if strength > hair_strength { continue }
+    if strength > hair_strength or thread.later < first { continue }
     grades[(strength - 1) * hair_grades / hair_strength].push(curves.along(web, thread, strength))
   }
 

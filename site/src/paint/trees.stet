@@ -3,7 +3,7 @@ import browser
 import math { tau }
 import ../growth/planting { Species }
 import ../rules/ground
-import ../rules/tree { Tree }
+import ../rules/tree { Light, Tree }
 import ./pen { Pen, circle, downward, mix }
 import ./tree_shape { Shape }
 
@@ -11,6 +11,13 @@ const surface = F64(ground.surface)
 
 // A tree with this much sugar is in full leaf.
 const plenty = 32.0
+
+// Vigor runs from 0 for a bare tree to 1 for one in full leaf.
+pub data Look { light: Light, vigor: F64 }
+
+pub fn Look.of(tree: Tree) -> Look {
+  Look { light: tree.light, vigor: min(F64(tree.sugar) / plenty, 1.0) }
+}
 
 table coloring(species: Species) -> (Str, F64, F64) {
   // The color of the bark, and the hue and lightness of healthy leaves.
@@ -55,22 +62,18 @@ fn paint_cloud(pen: Pen, x: F64, y: F64) {
   pen.fill()
 }
 
-// `size` runs from 0 to 1 as a new tree springs up.
-pub fn paint(pen: Pen, id: Int, tree: Tree, shape: Shape, size: F64, seconds: F64) {
+// Paints the tree with the foot of its trunk at the origin.
+pub fn paint(pen: Pen, id: Int, look: Look) {
   (bark, hue, lightness) = coloring(planting.species_at(id))
-  sway = 0.016 * (seconds * 0.9 + F64(id)).sin() + 0.006 * (seconds * 2.3 + F64(id)).sin()
-  pen.save()
-  pen.transform(size, 0, sway, size, F64(id), surface)
+  shape = tree_shape.shape_of(id)
   paint_branches(pen, shape, bark)
 
-  vigor = min(F64(tree.sugar) / plenty, 1.0)
+  vigor = look.vigor
   for tone in 0..tree_shape.tone_count {
-    light = mix(36.0, lightness, vigor) + F64(tone) * (if tree.light == :sun { 8.0 } else { 4.5 })
+    light = mix(36.0, lightness, vigor) + F64(tone) * (if look.light == :sun { 8.0 } else { 4.5 })
     pen.fill_style = "hsl({mix(24.0, hue, vigor * vigor) - 7.0 * F64(tone) * vigor} 44% {light}%)"
     paint_leaves(pen, shape, tone, vigor)
   }
-
-  pen.restore()
 }
 
 fn paint_branches(pen: Pen, shape: Shape, bark: Str) {

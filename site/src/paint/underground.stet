@@ -12,3 +12,9 @@ pub fn paint(pen: Pen, web: Web, curves: Curves) {
   threads.paint_cords(pen, web, curves)
   for stone in web.stones { stones.paint(pen, stone) }
 }
+
+// Adds what a stroke has drawn since the last painting, which is far quicker than starting again.
+pub fn paint_fresh(pen: Pen, web: Web, curves: Curves, first: Int) {
+  threads.paint_hairs(pen, web, curves, first: first)
+  roots.paint_fresh(pen, web, first)
+}
