@@ -28,3 +28,16 @@ test "a tree needs room, and soil that isn't stone" {
   plant(edit forest, -20.0, :sun)
   expect forest.trees.keys() == [400, 530, 65]
 }
+
+test "a tree is joined to a line whenever any of its roots comes within reach" {
+  for x in 600..760 {
+    var forest = Forest()
+    brush.draw(edit forest, 60, [Point { x, y: 330 }, Point { x, y: 430 }])
+    plant(edit forest, 570.0, :sun)
+    knots = forest.web.knots
+    is_near = knots.any(
+      (_, a) => a.tree is none and knots.any((_, b) => b.tree == 570 and b.at.is_within(60, a.at))
+    )
+    expect is_near == forest.web.threads.any((thread, _) => knots[thread.earlier].tree is none)
+  }
+}

@@ -9,8 +9,8 @@ pub const knot_spacing = 10
 const threads_per_knot = 6
 const threads_per_tree_knot = 3
 
-// Adds a knot and throws its threads, and returns its id. The first goes to the closest knot, so
-// that a line which passes within reach of another is sure to be joined to it.
+// Adds a knot and throws its threads, and returns its id. The first goes to the best target, and
+// the rest go to any.
 pub fn grow_knot(edit forest: Forest, knot: Knot) -> Int {
   id = forest.add_knot(knot)
   var targets = targets_of(forest.web, id), dice = Dice(id)
@@ -38,21 +38,20 @@ pub fn sprout(edit forest: Forest, id: Int, strength: Strength, edit dice: Dice)
   forest.spin(Thread.between(targets[dice.below(targets.size)], id), strength)
 }
 
-// The earlier knots that this one could throw a thread to, with the closest first.
+// The earlier knots that this one could throw a thread to. The closest come first, except that a
+// tree prefers any other line to its own roots.
 fn targets_of(web: Web, id: Int) -> List<Int> {
   knot = web.knots.get(id) else return []
   behind = just_behind(web, knot)
-  var found = List<(F64, Int)>()
+  var found = List<(Bool, F64, Int)>()
   for other_id, other in web.knots {
     if other_id >= id or not knot.at.is_within(knot.reach, other.at) { continue }
-    if behind.has(other_id) or web.stones.any(stone => stone.is_between(knot.at, other.at)) {
-      continue
-    }
-
-    found.push((knot.at.distance_to(other.at), other_id))
+    if behind.has(other_id) or not web.is_clear(knot.at, other.at) { continue }
+    is_own = knot.tree is not none and knot.tree == other.tree
+    found.push((is_own, knot.at.distance_to(other.at), other_id))
   }
 
-  found.sorted_by(target => target.0).map(target => target.1)
+  found.sorted().map(target => target.2)
 }
 
 // The stretch of its own root that leads up to a knot. Threads to that would only double the line,

@@ -62,6 +62,10 @@ pub fn Web.add_knot(edit self, knot: Knot) -> Int {
   @next_id - 1
 }
 
+pub fn Web.is_clear(self, a: Point, b: Point) -> Bool {
+  not @stones.any(stone => stone.is_between(a, b))
+}
+
 // Returns false if the thread is there already, or the rules don't allow it.
 pub fn Web.spin(edit self, thread: Thread, strength: Strength) -> ignorable Bool {
   claim result == (may_join(@knots, @stones, thread) and not (old @threads).has(thread))
@@ -73,7 +77,7 @@ pub fn Web.spin(edit self, thread: Thread, strength: Strength) -> ignorable Bool
   to = @knots.get(thread.earlier) else return false
   if thread.earlier >= thread.later or @threads.has(thread) { return false }
   if not from.at.is_within(from.reach, to.at) { return false }
-  if @stones.any(stone => stone.is_between(from.at, to.at)) { return false }
+  if not @is_clear(from.at, to.at) { return false }
   @threads[thread] = strength
   true
 }

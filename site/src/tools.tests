@@ -1,0 +1,116 @@
+import ./growth/chart { Chart, Whim }
+import ./growth/life { Life }
+
+// Positions on a coarse grid, so that gestures often meet. Some are in the sky or off the edge.
+type Cell = Int where 0 <= it <= 8
+data Spot { column: Cell, row: Cell }
+
+type Step = gesture(Tool, Spot, Spot) | click(Tool, Spot) | pass_time
+
+fn Spot.position(self) -> Position {
+  Position { x: 55.0 * F64(@column) - 20.0, y: 250.0 + 35.0 * F64(@row) }
+}
+
+fn use_tool(edit forest: Forest, tool: Tool, from: Position, to: Position) fails Obstacle {
+  var gesture = Gesture(tool, from, 70)
+  gesture.move(edit forest, from)
+  gesture.move(edit forest, to)
+  gesture.finish(edit forest)
+}
+
+fn take_step(edit forest: Forest, edit life: Life, step: Step) fails Obstacle {
+  match step {
+    :gesture(tool, from, to) => use_tool(edit forest, tool, from.position(), to.position())
+    :click(tool, at) => use_tool(edit forest, tool, at.position(), at.position())
+    :pass_time => for _ in 0..15 { life.tick(edit forest) }
+  }
+}
+
+// A rich tree and a poor one, with a root between them and sugar on its way.
+fn busy_pair() -> Forest {
+  var forest = Forest()
+  for (x, light) in [(90.0, Light.sun), (350.0, Light.shade)] {
+    planting.plant(edit forest, x, light) catch _ { panic("there's room") }
+  }
+
+  brush.draw(edit forest, 70, [Point { x: 90, y: 400 }, Point { x: 350, y: 400 }])
+  var life = Life(forest)
+  for _ in 0..40 { life.tick(edit forest) }
+  forest
+}
+
+// The knots that are connected to this one, found the slow way.
+fn web_around(forest: Forest, start: Int) -> Set<Int> {
+  var links = forest.web.threads.keys().map(thread => (thread.earlier, thread.later))
+  for id, knot in forest.web.knots {
+    if knot.parent is some(parent) and forest.web.knots.has(parent) { links.push((parent, id)) }
+  }
+
+  var found = Set.of([start])
+  loop {
+    size = found.size
+    for (a, b) in links {
+      if found.has(a) or found.has(b) {
+        found.add(a)
+        found.add(b)
+      }
+    }
+
+    if found.size == size { return found }
+  }
+}
+
+fn expect_routes_wherever_connected(forest: Forest) {
+  chart = Chart.of(forest.web)
+  whim = Whim { lure: Point { x: 200, y: 600 }, seed: 1 }
+  for _, giver in forest.trees {
+    reached = web_around(forest, giver.foot)
+    for _, taker in forest.trees {
+      route = chart.route(giver.foot, taker.foot, whim)
+      expect (route is not none) == reached.has(taker.foot)
+      ids = route else continue
+      expect ids.first() == giver.foot and ids.last() == taker.foot
+      for i in 1..ids.size { expect forest.web.joins(ids[i - 1], ids[i]) }
+    }
+  }
+}
+
+test "in any session, only the eraser removes a root, and connected trees have a route" (
+  steps: [Step; 8],
+) {
+  set_time_limit(120s)
+  var forest = busy_pair(), life = Life(forest)
+  expect not forest.parcels.is_empty()
+  for step in steps {
+    before = copy forest.web.knots
+    take_step(edit forest, edit life, step) catch _ {}
+    if step is not (:gesture(:eraser, _, _) | :click(:eraser, _)) {
+      expect before.all((id, knot) => forest.web.knots.get(id) == knot)
+    }
+  }
+
+  expect_routes_wherever_connected(forest)
+}
+
+test "when the soil is full, a stroke stops and says so, until something is erased" {
+  var forest = Forest()
+  for _ in 0..brush.most_knots - 5 {
+    _ = forest.add_knot(web.Knot { at: Point { x: 1500, y: 900 }, reach: 30 })
+  }
+
+  (from, to) = (Position { x: 100.0, y: 500.0 }, Position { x: 300.0, y: 500.0 })
+  expect use_tool(edit forest, :root, from, to) fails Obstacle.full
+  expect forest.web.knots.size == 6000
+  use_tool(edit forest, :eraser, Position { x: 1500.0, y: 900.0 }, Position { x: 1500.0, y: 900.0 })
+  use_tool(edit forest, :root, from, to)
+  expect forest.web.knots.size == 5 + 21
+}
+
+test "a root breaks off at the edge of the picture, and doesn't run along it" {
+  var forest = Forest(), gesture = Gesture(:root, Position { x: 20.0, y: 500.0 }, 70)
+  for (x, y) in [(20.0, 500.0), (-30.0, 500.0), (-30.0, 800.0), (20.0, 800.0)] {
+    gesture.move(edit forest, Position { x, y })
+  }
+
+  expect forest.web.knots.values().map(knot => knot.at.y) == [500, 800]
+}
