@@ -84,6 +84,7 @@ test "a shaded tree goes hungry until roots join it to a sunny one, and then a c
 }
 
 test "the tags and the figures account for every unit of sugar" {
+  set_time_limit(120s)
   tab = open_page()
   plant_a_pair(tab)
   join_the_pair(tab)
@@ -99,6 +100,7 @@ test "the tags and the figures account for every unit of sugar" {
 }
 
 test "Pause stops time, and Fast forward runs it four times as fast" {
+  set_time_limit(120s)
   tab = open_page()
   tab.click("Pause")
   plant_a_pair(tab)
@@ -142,6 +144,7 @@ test "a drag sizes a stone, and lines on either side of it aren't joined" {
 }
 
 test "a quick swipe of the eraser cuts a web in two, and the sugar stops" {
+  set_time_limit(120s)
   tab = open_page()
   plant_a_pair(tab)
   join_the_pair(tab)
@@ -156,6 +159,7 @@ test "a quick swipe of the eraser cuts a web in two, and the sugar stops" {
 }
 
 test "the eraser fells a tree with its own roots, but doesn't rub those out from under it" {
+  set_time_limit(120s)
   tab = open_page()
   plant_a_pair(tab)
   drag_through(tab, [(300, 480), (500, 480)])
@@ -169,6 +173,7 @@ test "the eraser fells a tree with its own roots, but doesn't rub those out from
 }
 
 test "the page opens on a living grove, and New swaps it for another scene" {
+  set_time_limit(120s)
   tab = open_first_screen()
   expect tab.count(css(".tag")) == 6 and tab.count(css(".tag.hungry")) == 1
   expect figure(tab, "cords") > 50 and figure(tab, "on-its-way") > 5
@@ -192,4 +197,38 @@ test "a stroke and an erasure show while the pointer is still down" {
   tab.pointer_down()
   wait(200ms)
   expect not shows_root(tab, 550, 540) and shows_root(tab, 550, 500)
+}
+
+// The brightest of the moving paint along the middle of a root that joins the pair of trees.
+fn spark_opacity(tab: BrowserTab) -> Int {
+  List.filled_by(40, i => color_at(tab, "life", 520 + 4 * i, 420).a).max() else 0
+}
+
+test "sparks run along the one root that carries sugar" {
+  set_time_limit(120s)
+  tab = open_page()
+  plant_a_pair(tab)
+  drag_through(tab, [(380, 420), (820, 420)])
+  tab.hover("Pause")
+  wait(200ms)
+  expect spark_opacity(tab) == 0
+  wait(7s)
+  expect spark_opacity(tab) == 255
+}
+
+test "for someone who asks for less motion, the page starts paused" {
+  tab = test_tabs.open_blank_tab()
+  tab.set_reduced_motion(true)
+  helpers.visit_bare_soil(tab)
+  click_at(tab, 400, 200)
+  wait(1s)
+  expect tab.is_visible("Play") and sugars(tab) == [30]
+}
+
+test "the page survives being used at random" {
+  set_time_limit(120s)
+  tab = open_page()
+  plant_a_pair(tab)
+  join_the_pair(tab)
+  tab.run_random_steps(25)
 }

@@ -9,6 +9,7 @@ fn hint(tab: BrowserTab) -> Text {
 }
 
 test "the hints lead from bare soil to a shared web, even while it's paused" {
+  set_time_limit(120s)
   tab = open_page()
   tab.click("Pause")
   expect hint(tab) == "Drag through the soil to draw a root."

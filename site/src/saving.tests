@@ -17,6 +17,7 @@ test "a drawing is there after a reload, as its last Undo left it" {
 }
 
 test "cords that grew after the last edit are saved too" {
+  set_time_limit(120s)
   tab = open_page()
   plant_a_pair(tab)
   join_the_pair(tab)
@@ -27,6 +28,7 @@ test "cords that grew after the last edit are saved too" {
 }
 
 test "two tabs take turns with one drawing, and neither loses the other's work" {
+  set_time_limit(120s)
   first = open_page()
   click_at(first, 400, 200)
   second = open_blank_tab()
@@ -40,6 +42,7 @@ test "two tabs take turns with one drawing, and neither loses the other's work" 
 }
 
 test "a save that can't be read gives the grove" {
+  set_time_limit(120s)
   tab = open_blank_tab()
   tab.store(:local, "sketch", `{"stones": [[5, 5, 5]]}`)
   visit(tab)

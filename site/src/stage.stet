@@ -17,6 +17,7 @@ import ./tags { Tags }
 // The sparks follow the curves that the web was last painted with.
 var curves = Curves.of(studio.forest.web)
 
+// The browser's menu is turned off, since it would swallow the release of the press that opened it.
 pub view Stage() {
   <div
     class="stage"
@@ -30,6 +31,7 @@ pub view Stage() {
     on.pointerup={controls.pointer_up(event)}
     on.pointercancel={controls.pointer_cancel(event)}
     on.pointerleave={controls.pointer_leave()}
+    on.contextmenu={event.prevent_default()}
     on.wheel={controls.wheel(event)}
     on.keydown={controls.key_down(event)}
     on.blur={controls.blur()}

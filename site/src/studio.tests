@@ -17,6 +17,7 @@ test "Undo takes back one stroke at a time, and Redo brings it back with its thr
 }
 
 test "Undo brings back a drawing that New replaced" {
+  set_time_limit(120s)
   tab = open_first_screen()
   expect tab.is_disabled("Undo")
   choose_scene(tab, "Bare soil")

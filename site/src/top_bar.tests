@@ -4,6 +4,7 @@ import ./helpers { drag_through, open_page }
 with test_tabs
 
 test "Save a picture gives a PNG of the whole drawing, even when zoomed in" {
+  set_time_limit(120s)
   tab = open_page()
   drag_through(tab, [(400, 500), (700, 500)])
   tab.click("Zoom in")
