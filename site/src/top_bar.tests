@@ -6,11 +6,16 @@ with test_tabs
 test "Save a picture gives a PNG of the whole drawing, even when zoomed in" {
   set_time_limit(120s)
   tab = open_page()
-  drag_through(tab, [(400, 500), (700, 500)])
-  tab.click("Zoom in")
   tab.click("Save a picture")
   expect becomes_true(30s, () => tab.downloads().size == 1)
-  file = tab.downloads()[0]
+  drag_through(tab, [(100, 700), (200, 700)])
+  tab.click("Zoom in")
+  tab.click("Save a picture")
+  expect becomes_true(30s, () => tab.downloads().size == 2)
+
+  // The zoom has left the new root out of sight, but it's in the second picture.
+  expect tab.downloads()[1].body != tab.downloads()[0].body
+  file = tab.downloads()[1]
   expect file.name == "threads-between-the-roots.png"
 
   // A PNG's width and height come at these offsets.

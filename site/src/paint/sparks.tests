@@ -13,3 +13,17 @@ test "a spark moves along its route at a steady speed, round a corner and agains
   expect place_of(Parcel { ..parcel, traveled: 108 }, web, curves, 1.0) == (125.0, 400.0)
   expect place_of(Parcel { ..parcel, traveled: 199 }, web, curves, 0.5) is none
 }
+
+test "a spark sets out from the right end of a thread, whichever way it's going" {
+  var web = Web()
+  for x in [100, 200] {
+    _ = web.add_knot(Knot { at: Point { x, y: 400 }, reach: 100 })
+  }
+
+  web.spin(Thread.between(0, 1), 500)
+  for (route, expected) in [([0, 1], 125.0), ([1, 0], 175.0)] {
+    parcel = Parcel { from: 100, to: 200, route, length: 100, traveled: 25 }
+    expect place_of(parcel, web, Curves.of(web), 0.0) is some((x, _))
+      and (x - expected).abs() < 0.01
+  }
+}

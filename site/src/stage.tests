@@ -1,0 +1,51 @@
+// These open drawings that were saved with known values, and read back what's painted.
+import json
+import test_tabs { BrowserTab, open_blank_tab, wait }
+import ./helpers { color_at, figure, visit }
+import ./sketch { SavedTree, Sketch }
+
+with test_tabs
+
+fn open_paused(sketch: Sketch) -> BrowserTab {
+  tab = open_blank_tab()
+  tab.set_reduced_motion(true)
+  tab.store(:local, "sketch", json.encode(sketch))
+  visit(tab)
+  tab
+}
+
+// How much paint there is across a level thread at this depth.
+fn weight_at(tab: BrowserTab, y: Int) -> Int {
+  List.filled_by(9, i => color_at(tab, "web", 450, y - 8 + 2 * i).a).sum()
+}
+
+test "the stronger a thread is, the heavier it's painted, and the strong ones count as cords" {
+  var sketch = Sketch {}
+  for i, strength in [200, 1700, 2999, 3000, 12_000, 45_000] {
+    for x in [400, 500] { sketch.knots.push((x, 400 + 60 * i, 100, none, none)) }
+    sketch.threads.push((2 * i, 2 * i + 1, strength))
+  }
+
+  tab = open_paused(sketch)
+  expect figure(tab, "threads") == 6 and figure(tab, "cords") == 3
+  weights = [0, 1, 2, 4, 5].map(i => weight_at(tab, 400 + 60 * i))
+  expect weights[0] > 0
+  for i in 1..weights.size { expect weights[i] * 2 > weights[i - 1] * 3 }
+}
+
+// How many of some spots in the crown of the fir at 400 are solid green.
+fn green_spots(sugar: u8) -> Int {
+  tab = open_paused(Sketch {
+    knots: [(400, 300, 60, none, 400)],
+    trees: [SavedTree { foot: 0, light: :shade, sugar }],
+  })
+
+  wait(200ms)
+  colors = List.filled_by(10, i => color_at(tab, "life", 410, 170 + 8 * i))
+  tab.close()
+  colors.count(color => color.a == 255 and color.g > color.r)
+}
+
+test "a well-fed tree is green, and a starving one isn't" {
+  expect green_spots(40) > 5 and green_spots(5) == 0
+}
