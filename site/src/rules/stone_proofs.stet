@@ -62,7 +62,6 @@ proof fn behind_the_start(line: Offset, center: Offset, radius: Int, part: Int, 
 
   prove dot(line, center) * (part * whole) <= 0
   prove dot(center, center) * squared(whole) > squared(radius) * squared(whole)
-  prove squared(line.x * part) + squared(line.y * part) >= 0
 }
 
 proof fn beside_the_line(line: Offset, center: Offset, radius: Int, part: Int, whole: Int) {
@@ -89,5 +88,4 @@ proof fn closest_spot(line: Offset, center: Offset, radius: Int) {
   claim gap(line, center, dot(line, center), length) <= squared(radius * length)
 
   prove gap(line, center, dot(line, center), length) == squared(aside) * length
-  prove squared(aside) * length <= squared(radius * length)
 }
