@@ -101,7 +101,7 @@ body { margin: 0; }
 .tag.hungry { background: #9c3b22; color: #fff1e8; }
 .tag:hover { filter: brightness(1.12); }
 
-.toasts { --toasts-inset: auto 1rem 4.5rem auto; }
+.toasts { --toasts-inset: auto 0.5rem 6.2rem auto; }
 
 .hint {
   position: absolute;
@@ -164,5 +164,5 @@ body { margin: 0; }
   .reach { order: 1; font-size: 0.8rem; }
   .figures { order: 2; }
   .figures div:first-child, .figures div:last-child { display: none; }
-  .toasts { --toasts-inset: auto 0.5rem 7rem auto; }
+  .toasts { --toasts-inset: auto 0.5rem 8.6rem auto; }
 }

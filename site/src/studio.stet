@@ -19,7 +19,7 @@ pub var history = History<Forest>.new(max_steps: most_undo_steps)
 pub var revision = 0
 
 pub var tool = Tool.root
-pub var reach: Reach = 70
+pub var reach: Reach = 85
 
 // The gesture that's under way, and the forest as it was when that began.
 pub var gesture: Gesture? = none

@@ -12,9 +12,9 @@ pub view TopBar() {
 
   <header class="top">
     <h1>"Threads Between the Roots"</h1>
-    <menus.Menu class="ghost" aria-label="New">
+    <menus.Menu class="ghost">
       view label() {
-        <Icon name={icons.sprout}/><span class="wide-only">"New"</span>
+        <Icon name={icons.sprout}/>"New"
       }
       for scene in Scene.all {
         <menus.MenuItem on.click={studio.start_from(scene)}>{scene.title}</menus.MenuItem>

@@ -5,7 +5,7 @@ import ../rules/ground { Point, Stone }
 import ../rules/web { Knot, Reach }
 import ./spinning { knot_spacing }
 
-// More knots than this would make the page slow. It's a line about 35 pictures wide.
+// More knots than this would make the page slow. It's a line about 37 pictures wide.
 pub const most_knots = 6000
 
 // How many steps out of its way a root will go, which is enough to round the largest stone.

@@ -96,7 +96,7 @@ fn Life.sprout(edit self, edit forest: Forest) {
   step = @dice.below(route.size)
   if @dice.below(3) > 0 {
     spinning.sprout(edit forest, route[step], sprout_strength, edit @dice)
-  } else if route.get(step + 2 + @dice.below(3)) is some(ahead) {
+  } else if route.get(step + 1 + @dice.below(4)) is some(ahead) {
     forest.spin(Thread.between(route[step], ahead), sprout_strength)
   }
 }
