@@ -14,8 +14,9 @@ pub data Sketch {
   trees: List<SavedTree> = [],
 }
 
-// No light supports more than 100, and a tree is only given sugar by a richer one.
-type Sugar = Int where 0 <= it <= 200
+// A tree can pass 100 if much arrives at once, but never comes near this. The limit only refuses
+// text that's been changed by hand.
+type Sugar = Int where 0 <= it <= 1_000_000
 
 pub data SavedTree { foot: Size, light: Light, sugar: Sugar }
 
