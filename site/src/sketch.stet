@@ -55,8 +55,8 @@ pub fn Sketch.of(forest: Forest) -> Sketch {
 pub fn Sketch.restore(self) -> Forest {
   var forest = Forest()
   for (x, y, radius) in @stones { forest.add_stone(Stone { center: Point { x, y }, radius }) }
-  for id, (x, y, reach, before, tree) in @knots {
-    parent = if before is some(other) and other < id { some(Int(other)) } else { none }
+  for (x, y, reach, before, tree) in @knots {
+    parent = before.map(position => Int(position))
     _ = forest.add_knot(Knot { at: Point { x, y }, reach, parent, tree })
   }
 

@@ -42,3 +42,18 @@ test "whatever is saved can be opened, lived in and saved again" (sketch: Sketch
   for _ in 0..20 { life.tick(edit forest) }
   expect Sketch.of(forest).knots.size == sketch.knots.size
 }
+
+test "a saved root that leaps across the soil is broken there, so no sugar can take the leap" {
+  sketch = Sketch {
+    knots: [(100, 300, 60, none, 100), (900, 300, 60, 0, 900)],
+    trees: [
+      SavedTree { foot: 0, light: :sun, sugar: 90 },
+      SavedTree { foot: 1, light: :shade, sugar: 5 },
+    ],
+  }
+
+  var forest = sketch.restore()
+  var life = Life(forest)
+  for _ in 0..20 { life.tick(edit forest) }
+  expect forest.trees.size == 2 and forest.sent == 0
+}

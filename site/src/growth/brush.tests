@@ -55,3 +55,25 @@ test "a stroke that starts on a stone begins where it leaves it" {
   line(edit forest, (250, 500), (301, 500))
   expect places(forest) == [Point { x: 301, y: 500 }]
 }
+
+// The web would break a root at any step that was too long.
+test "a stroke is one unbroken root, whichever way it goes and whatever it goes round" (
+  points: [Point; 4],
+  stones: [Stone; 3],
+) {
+  var forest = Forest()
+  for stone in stones { forest.add_stone(stone) }
+  draw(edit forest, 30, points)
+  for id in 1..forest.web.next_id {
+    expect forest.web.knots[id].parent == id - 1
+    expect forest.web.is_clear(forest.web.knots[id - 1].at, forest.web.knots[id].at)
+  }
+}
+
+test "a step is short enough for the web at every heading" {
+  from = Point { x: 500, y: 500 }
+  for turn in 0..3600 {
+    expect step(from, pi * F64(turn) / 1800.0, [], 1.0) is some(to)
+      and from.is_within(web.longest_step, to)
+  }
+}

@@ -3,11 +3,13 @@ import ../rules/web { Knot }
 
 test "a spark moves along its route at a steady speed, round a corner and against the ids" {
   var web = Web()
-  for (x, y) in [(200, 400), (100, 400), (100, 300)] {
-    _ = web.add_knot(Knot { at: Point { x, y }, reach: 100, parent: web.next_id - 1 })
+  for step in 0..=20 {
+    at = Point { x: max(200 - 10 * step, 100), y: min(500 - 10 * step, 400) }
+    _ = web.add_knot(Knot { at, reach: 100, parent: step - 1 })
   }
 
-  parcel = Parcel { from: 100, to: 200, route: [2, 1, 0], length: 200, traveled: 50 }
+  route = web.knots.keys().reversed()
+  parcel = Parcel { from: 100, to: 200, route, length: 200, traveled: 50 }
   curves = Curves.of(web)
   expect place_of(parcel, web, curves, 0.0) == (100.0, 350.0)
   expect place_of(Parcel { ..parcel, traveled: 108 }, web, curves, 1.0) == (125.0, 400.0)

@@ -6,6 +6,9 @@ pub const longest_reach = 120
 
 pub type Reach = u8 where shortest_reach <= it <= longest_reach
 
+// No knot of a root is farther than this from the one before it.
+pub const longest_step = 11
+
 pub data Knot {
   at: Point,
   reach: Reach,          // How far the brush could throw a thread when it drew this knot.
@@ -16,7 +19,12 @@ pub data Knot {
 // The ids of a thread's two ends. A thread is always thrown from the later knot.
 pub data Thread { earlier: Int, later: Int }
 
-pub fn Thread.between(a: Int, b: Int) -> Thread { Thread { earlier: min(a, b), later: max(a, b) } }
+pub fn Thread.between(a: Int, b: Int) -> Thread {
+  claim result.earlier <= result.later
+  claim (result.earlier, result.later) == (a, b) or (result.earlier, result.later) == (b, a)
+
+  Thread { earlier: min(a, b), later: max(a, b) }
+}
 
 // A thread is a hair up to the first of these strengths, and counts as a cord from the second.
 pub const hair_strength = 1800
@@ -36,6 +44,8 @@ pub type Web {
 }
   // Threads join only points within reach that have no stone between them.
   claim every thread, _ in @threads { may_join(@knots, @stones, thread) }
+  // A root grows by short steps, so it can't leap from one web to another.
+  claim every id, knot in @knots { follows_its_parent(@knots, id, knot) }
   // An id is never used twice, so a new knot can't take the place of an old one.
   claim @next_id >= 0
   claim every id, _ in @knots { 0 <= id < @next_id }
@@ -43,21 +53,38 @@ pub type Web {
 spec fn may_join(knots: Map<Int, Knot>, stones: [Stone], thread: Thread) -> Bool {
   from = knots.get(thread.later) else return false
   to = knots.get(thread.earlier) else return false
-  (across, down) = (to.at.x - from.at.x, to.at.y - from.at.y)
   thread.earlier < thread.later
-    and across * across + down * down <= from.reach * from.reach
+    and are_within(from.reach, from.at, to.at)
     and (every stone in stones { not stone.is_between(from.at, to.at) })
+}
+
+// A parent that's been erased joins nothing, and its id never comes back.
+spec fn follows_its_parent(knots: Map<Int, Knot>, id: Int, knot: Knot) -> Bool {
+  parent = knot.parent else return true
+  parent < id
+    and (if knots.get(parent) is some(before) { are_within(longest_step, knot.at, before.at) })
+}
+
+spec fn are_within(distance: Int, from: Point, to: Point) -> Bool {
+  (across, down) = (to.x - from.x, to.y - from.y)
+  across * across + down * down <= distance * distance
 }
 
 pub fn Web.new() -> Web { Web {} }
 
-// Returns the new knot's id.
+// Returns the new knot's id. Unless its parent is within a step of it, it starts a root of its own.
 pub fn Web.add_knot(edit self, knot: Knot) -> Int {
-  claim result == old @next_id and @knots.get(result) == knot
+  spec is_a_step = knot.parent is some(id)
+    and (old @knots).get(id) is some(before)
+    and are_within(longest_step, knot.at, before.at)
+  claim result == old @next_id
+  claim @knots.get(result) == (if is_a_step { knot } else { Knot { ..knot, parent: none } })
   claim every id, other in old @knots { @knots.get(id) == other }
   claim identical(@threads, old @threads)
 
-  @knots[@next_id] = knot
+  follows =
+    @knots.get(knot.parent else -1) is some(parent) and knot.at.is_within(longest_step, parent.at)
+  @knots[@next_id] = Knot { ..knot, parent: if follows { knot.parent } else { none } }
   @next_id += 1
   @next_id - 1
 }
@@ -157,6 +184,17 @@ pub fn Web.remove_knots(edit self, ids: Set<Int>) {
 
 // Whether sugar can pass straight between two knots, along a root or a thread.
 pub fn Web.joins(self, a: Int, b: Int) -> Bool {
+  claim result
+    == (@knots.has(a)
+      and @knots.has(b)
+      and (@knots[a].parent == b or @knots[b].parent == a or @threads.has(Thread.between(a, b))))
+
+  // Sugar never leaps. It takes a root's short step, or a thread that keeps the rule for threads.
+  claim if result {
+    are_within(longest_step, @knots[a].at, @knots[b].at)
+      or may_join(@knots, @stones, Thread.between(a, b))
+  }
+
   first = @knots.get(a) else return false
   second = @knots.get(b) else return false
   first.parent == b or second.parent == a or @threads.has(Thread.between(a, b))

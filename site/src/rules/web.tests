@@ -59,3 +59,12 @@ test "a root joins its knots, until one of them is removed" {
   web.remove_knots(Set.of([0]))
   expect not web.joins(tip, 0) and web.threads.keys() == [Thread.between(1, tip)]
 }
+
+test "a knot whose parent is missing, or more than a step away, starts a root of its own" {
+  var web = row_of([100])
+  for (x, parent) in [(111, 0), (123, 1), (124, 3), (125, 9)] {
+    _ = web.add_knot(Knot { at: Point { x, y: 500 }, reach: 60, parent })
+  }
+
+  expect web.knots.values().map(knot => knot.parent) == [none, 0, none, none, none]
+}
