@@ -25,6 +25,9 @@ SavedTree is Json
 
 // Sugar that's on its way is saved as having arrived.
 pub fn Sketch.of(forest: Forest) -> Sketch {
+  // Every thread's ends and every tree's foot are found. Only a huge amount of sugar could stop it.
+  claim never panics except [saved_sugar, Forest.wealth]
+
   var sketch = Sketch {}, positions = Map<Int, Size>()
   for id, knot in forest.web.knots {
     positions[id] = sketch.knots.size
@@ -44,12 +47,14 @@ pub fn Sketch.of(forest: Forest) -> Sketch {
     sketch.trees.push(SavedTree {
       foot: positions[tree.foot],
       light: tree.light,
-      sugar: forest.wealth(id),
+      sugar: saved_sugar(forest, id),
     })
   }
 
   sketch
 }
+
+fn saved_sugar(forest: Forest, id: Int) -> Sugar { forest.wealth(id) }
 
 // Saved text can be changed by hand, so this leaves out any part that breaks the rules.
 pub fn Sketch.restore(self) -> Forest {

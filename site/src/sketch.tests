@@ -57,3 +57,12 @@ test "a saved root that leaps across the soil is broken there, so no sugar can t
   for _ in 0..20 { life.tick(edit forest) }
   expect forest.trees.size == 2 and forest.sent == 0
 }
+
+test "a saved tree is left out if its foot isn't under its trunk" {
+  sketch = Sketch {
+    knots: [(100, 300, 60, none, 500), (700, 400, 60, none, 700), (900, 300, 60, none, 900)],
+    trees: [0, 1, 2].map(foot => SavedTree { foot, light: :sun, sugar: 5 }),
+  }
+
+  expect sketch.restore().trees.keys() == [900]
+}

@@ -1,5 +1,5 @@
 // The trees, the web beneath them, and the sugar that's on its way from one tree to another.
-import ./ground { Point, Stone }
+import ./ground { Point, Stone, surface }
 import ./tree { Light, Tree }
 import ./web { Knot, Strength, Thread, Web }
 
@@ -24,6 +24,12 @@ pub type Forest {
   claim @sent == @arrived + @parcels.size
   // Each one that's on its way is going to another tree, in the same connected web.
   claim every parcel in @parcels { has_a_way(@web, @trees, parcel) }
+  // Every tree's foot is in the web, on the surface under its trunk.
+  claim every id, tree in @trees { is_foot_of(@web.knots, tree.foot, id) }
+
+spec fn is_foot_of(knots: Map<Int, Knot>, foot: Int, id: Int) -> Bool {
+  knots.get(foot) is some(knot) and knot.tree == id and knot.at.x == id and knot.at.y == surface
+}
 
 spec fn has_a_way(web: Web, trees: Map<Int, Tree>, parcel: Parcel) -> Bool {
   giver = trees.get(parcel.from) else return false
@@ -128,17 +134,31 @@ pub fn Forest.remove_stones_at(edit self, point: Point) {
   @web.remove_stones_at(point)
 }
 
+// The foot of a standing tree stays, even if it's among these.
 pub fn Forest.remove_knots(edit self, ids: Set<Int>) {
+  spec feet = (old @trees).values().map(tree => tree.foot)
   claim keeps_all_sugar(old self, self)
+  claim every id, knot in old @web.knots {
+    @web.knots.get(id) == (if ids.has(id) and not feet.has(id) { none } else { some(knot) })
+  }
 
-  @web.remove_knots(ids)
+  var loose = copy ids
+  loose.retain(id => not @trees.any((_, tree) => tree.foot == id))
+  @web.remove_knots(loose)
   @arrived += deliver_stranded(edit @parcels, edit @trees, @web)
 }
 
-// Does nothing if a tree already has this id.
+// Does nothing if a tree already has this id, or the tree's foot isn't under its trunk.
 pub fn Forest.add_tree(edit self, id: Int, tree: Tree) {
   claim keeps_all_sugar(old self, self) and identical(@web, old @web)
+  claim if not (old @trees).has(id) and is_foot_of(@web.knots, tree.foot, id) {
+    @trees.get(id) == tree
+  } else {
+    identical(self, old self)
+  }
 
+  foot = @web.knots.get(tree.foot) else return
+  if foot.tree != id or foot.at.x != id or foot.at.y != surface { return }
   if not @trees.has(id) { @trees[id] = tree }
 }
 

@@ -3,7 +3,7 @@
 fn two_trees() -> Forest {
   var forest = Forest()
   for x in 100..=300 by 100 {
-    _ = forest.add_knot(Knot { at: Point { x, y: 300 }, reach: 100 })
+    _ = forest.add_knot(Knot { at: Point { x, y: 300 }, reach: 100, tree: x })
   }
 
   forest.spin(Thread.between(0, 1), 500)
@@ -59,4 +59,13 @@ test "sugar from a tree that's removed still arrives" {
   forest.send(100, 300, [0, 1, 2])
   forest.remove_tree(100)
   expect sugars(forest) == [11] and forest.arrived == 1
+}
+
+test "a tree's foot can't be removed until the tree has been" {
+  var forest = two_trees()
+  forest.remove_knots(Set.of([0, 1, 2]))
+  expect forest.web.knots.keys() == [0, 2]
+  forest.remove_tree(100)
+  forest.remove_knots(Set.of([0, 2]))
+  expect forest.web.knots.keys() == [2]
 }
