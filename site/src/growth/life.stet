@@ -1,5 +1,5 @@
 // The passing of time. Trees make sugar and share it, and threads sprout, swell and fade.
-import ../rules/forest { Forest }
+import ../rules/forest { Forest, Parcel, parcel_speed }
 import ../rules/ground { Point }
 import ../rules/web { Thread }
 import ./chart { Chart, Whim }
@@ -38,13 +38,30 @@ pub fn Life.tick(edit self, edit forest: Forest) {
   // Time never removes or moves any part of a root.
   claim identical(forest.web.knots, old forest.web.knots)
 
+  // The forest ages while any sugar is on its way, so by `every_journey_ends` all of it arrives.
+  claim if not old forest.parcels.is_empty() { forest.age == old forest.age + 1 }
+  claim every parcel in forest.parcels {
+    parcel.sent_at == forest.age
+      or (old forest.parcels).has(Parcel { ..parcel, traveled: parcel.traveled - parcel_speed })
+  }
+
   // Until there's a tree, the drawing keeps all its shading, however long it takes to draw.
   if forest.trees.is_empty() { return }
   if @ticks % ticks_per_chart == 0 { @chart = Chart.of(forest.web) }
   @ticks += 1
   forest.feed_trees()
   forest.carry()
-  for _ in 0..min(forest.trees.size / 2, parcels_per_tick) { @share(edit forest) }
+  spec carried = forest.parcels
+  prove every parcel in carried {
+    (old forest.parcels).has(Parcel { ..parcel, traveled: parcel.traveled - parcel_speed })
+  }
+
+  for _ in 0..min(forest.trees.size / 2, parcels_per_tick) {
+    invariant every parcel in forest.parcels { parcel.sent_at == forest.age or carried.has(parcel) }
+
+    @share(edit forest)
+  }
+
   for _ in 0..min(1 + forest.web.knots.size / knots_per_sprout, most_sprouts) {
     @sprout(edit forest)
   }

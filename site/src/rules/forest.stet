@@ -1,7 +1,7 @@
 // The trees, the web beneath them, and the sugar that's on its way from one tree to another.
 import ./ground { Point, Stone, surface }
 import ./tree { Light, Tree }
-import ./web { Knot, Strength, Thread, Web }
+import ./web { Knot, Strength, Thread, Web, longest_reach }
 
 // How far a parcel moves in one tick.
 pub const parcel_speed = 17
@@ -10,7 +10,14 @@ pub const parcel_speed = 17
 pub const giving_margin = 12
 
 // One unit of sugar on its way. Its route lists the ids of the knots that it passes.
-pub data Parcel { from: Int, to: Int, route: List<Int>, length: Int, traveled: Int = 0 }
+pub data Parcel {
+  from: Int,
+  to: Int,
+  route: List<Int>,
+  length: Int,
+  traveled: Int = 0,
+  sent_at: Int = 0,  // The forest's age when it set out.
+}
 
 // A tree's id is how far across the picture it stands.
 pub type Forest {
@@ -19,13 +26,28 @@ pub type Forest {
   pub readonly parcels: List<Parcel> = [],
   pub readonly sent: Int = 0,
   pub readonly arrived: Int = 0,
+  pub readonly age: Int = 0,  // In ticks.
 }
   // Every unit that has left a tree has arrived, or is still on its way.
   claim @sent == @arrived + @parcels.size
   // Each one that's on its way is going to another tree, in the same connected web.
   claim every parcel in @parcels { has_a_way(@web, @trees, parcel) }
+  // Each one has moved at every tick since it set out, and is gone once it's past its route's end.
+  claim every parcel in @parcels { is_on_time(parcel, @age) }
   // Every tree's foot is in the web, on the surface under its trunk.
   claim every id, tree in @trees { is_foot_of(@web.knots, tree.foot, id) }
+
+spec fn is_on_time(parcel: Parcel, age: Int) -> Bool {
+  parcel.traveled == (age - parcel.sent_at) * parcel_speed
+    and 0 <= parcel.traveled <= parcel.length <= longest_reach * (parcel.route.size - 1)
+}
+
+// However long a route is, no unit stays underground for more than eight ticks a step.
+pub proof fn every_journey_ends(forest: Forest) {
+  claim every parcel in forest.parcels {
+    forest.age - parcel.sent_at <= 8 * (parcel.route.size - 1)
+  }
+}
 
 spec fn is_foot_of(knots: Map<Int, Knot>, foot: Int, id: Int) -> Bool {
   knots.get(foot) is some(knot) and knot.tree == id and knot.at.x == id and knot.at.y == surface
@@ -83,7 +105,7 @@ pub fn Forest.send(edit self, from: Int, to: Int, take route: List<Int>) -> igno
   @trees[from].sugar -= 1
   @trees[from].given += 1
   @sent += 1
-  @parcels.push(Parcel { from, to, length: length_of(@web, route), route })
+  @parcels.push(Parcel { from, to, length: length_of(@web, route), route, sent_at: @age })
   true
 }
 
@@ -91,7 +113,13 @@ pub fn Forest.send(edit self, from: Int, to: Int, take route: List<Int>) -> igno
 pub fn Forest.carry(edit self) {
   claim keeps_all_sugar(old self, self) and identical(@web, old @web)
   claim every parcel in @parcels { parcel.traveled < parcel.length }
+  claim @age == old @age + 1
+  claim @parcels
+    == (old @parcels)
+      .map(parcel => Parcel { ..parcel, traveled: parcel.traveled + parcel_speed })
+      .filter(parcel => parcel.traveled < parcel.length)
 
+  @age += 1
   for edit parcel in @parcels { parcel.traveled += parcel_speed }
   @arrived += deliver(edit @parcels, edit @trees, parcel => parcel.traveled >= parcel.length)
 }
@@ -104,6 +132,7 @@ pub fn Forest.feed_trees(edit self) {
 
 pub fn Forest.fade(edit self) {
   claim keeps_all_sugar(old self, self) and identical(@web.knots, old @web.knots)
+  claim every parcel in @parcels { (old @parcels).has(parcel) }
 
   @web.fade()
   @arrived += deliver_stranded(edit @parcels, edit @trees, @web)
@@ -198,8 +227,9 @@ fn deliver(
       and now.sugar + count_for(id, parcels) == was.sugar + count_for(id, old parcels)
   }
 
-  all = replace(edit parcels, [])
-  for at, parcel in all {
+  spec all = parcels
+  count = parcels.size
+  for at, parcel in take replace(edit parcels, []) {
     invariant identical(parcels, all[..at].filter(other => not is_due(other)))
     invariant every id, was in old trees {
       trees.get(id) is some(now)
@@ -215,7 +245,7 @@ fn deliver(
     }
   }
 
-  all.size - parcels.size
+  count - parcels.size
 }
 
 fn count_for(id: Int, parcels: [Parcel]) -> Size { parcels.count(parcel => parcel.to == id) }
@@ -231,10 +261,21 @@ fn is_unbroken(web: Web, route: [Int]) -> Bool {
 }
 
 fn length_of(web: Web, route: [Int]) -> Int {
-  var length = 0.0
+  proved require route.size > 0 and (every i in 1..route.size { web.joins(route[i - 1], route[i]) })
+  claim 0 <= result <= longest_reach * (route.size - 1)
+
+  // This is in thousandths, so that a long route loses next to nothing by rounding.
+  var length = 0
   for i in 1..route.size {
-    length += web.knots[route[i - 1]].at.distance_to(web.knots[route[i]].at)
+    invariant 0 <= length <= 1000 * longest_reach * (i - 1)
+
+    (from, to) = (web.knots[route[i - 1]].at, web.knots[route[i]].at)
+    prove web.joins(route[i - 1], route[i])
+    (across, down) = (to.x - from.x, to.y - from.y)
+    square = across * across + down * down
+    prove square <= longest_reach * longest_reach
+    length += (square * 1000 * 1000).isqrt()
   }
 
-  length.to_int_clamped(0, Int.max_value())
+  length / 1000
 }

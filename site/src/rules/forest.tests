@@ -69,3 +69,35 @@ test "a tree's foot can't be removed until the tree has been" {
   forest.remove_knots(Set.of([0, 2]))
   expect forest.web.knots.keys() == [2]
 }
+
+test "sugar on a very long and winding root arrives, and not a tick early" {
+  // The root zigzags down by steps of 10, along 31 rows that are each 1,400 long.
+  var forest = Forest(), at = Point { x: 100, y: 300 }
+  var route: List<Int> = [forest.add_knot(Knot { at, reach: 30, tree: 100 })]
+  for row in 0..31 {
+    for (across, down, steps) in [(0, 10, 2), (if row % 2 == 0 { 10 } else { -10 }, 0, 140)] {
+      for _ in 0..steps {
+        at = Point { x: at.x + across, y: at.y + down }
+        route.push(forest.add_knot(Knot { at, reach: 30, parent: route.last() }))
+      }
+    }
+  }
+
+  // It then climbs 620 back to the surface, which makes 44,640 in all, or 2,625.9 ticks.
+  for y in reverse 30..92 {
+    route.push(forest.add_knot(Knot {
+      at: Point { x: 1500, y: 10 * y },
+      reach: 30,
+      parent: route.last(),
+      tree: 1500,
+    }))
+  }
+
+  forest.add_tree(100, Tree { foot: 0, light: :sun, sugar: 50 })
+  forest.add_tree(1500, Tree { foot: route.size - 1, light: :shade, sugar: 10 })
+  expect forest.send(100, 1500, route)
+  for _ in 0..2625 { forest.carry() }
+  expect sugars(forest) == [49, 10]
+  forest.carry()
+  expect sugars(forest) == [49, 11] and forest.parcels.is_empty()
+}
