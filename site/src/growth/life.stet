@@ -1,4 +1,5 @@
 // The passing of time. Trees make sugar and share it, and threads sprout, swell and fade.
+import ../rules/accounts { gained, holding, only_shares }
 import ../rules/forest { Forest, Parcel, parcel_speed }
 import ../rules/ground { Point }
 import ../rules/web { Thread }
@@ -38,6 +39,12 @@ pub fn Life.tick(edit self, edit forest: Forest) {
   // Time never removes or moves any part of a root.
   claim identical(forest.web.knots, old forest.web.knots)
 
+  // Apart from what it makes or burns, a tree loses just what it sends, and gains what it's sent.
+  claim every id, was in old forest.trees {
+    forest.trees.has(id)
+      and holding(forest, id) == holding(old forest, id) + was.growth() + gained(forest, id)
+  }
+
   // The forest ages while any sugar is on its way, so by `every_journey_ends` all of it arrives.
   claim if not old forest.parcels.is_empty() { forest.age == old forest.age + 1 }
   claim every parcel in forest.parcels {
@@ -51,18 +58,21 @@ pub fn Life.tick(edit self, edit forest: Forest) {
   @ticks += 1
   forest.feed_trees()
   forest.carry()
-  spec carried = forest.parcels
-  prove every parcel in carried {
+  spec carried = forest
+  prove accounts.gifts(carried).is_empty()
+  prove every parcel in carried.parcels {
     (old forest.parcels).has(Parcel { ..parcel, traveled: parcel.traveled - parcel_speed })
   }
 
   for _ in 0..min(forest.trees.size / 2, parcels_per_tick) {
-    invariant every parcel in forest.parcels { parcel.sent_at == forest.age or carried.has(parcel) }
+    invariant only_shares(carried, forest)
 
     @share(edit forest)
   }
 
   for _ in 0..min(1 + forest.web.knots.size / knots_per_sprout, most_sprouts) {
+    invariant only_shares(carried, forest)
+
     @sprout(edit forest)
   }
 
@@ -72,7 +82,7 @@ pub fn Life.tick(edit self, edit forest: Forest) {
 
 // Picks one tree that can spare sugar and one that needs it, and sends a unit between them.
 fn Life.share(edit self, edit forest: Forest) {
-  claim identical(forest.web.knots, old forest.web.knots)
+  claim only_shares(old forest, forest)
 
   pairs = @possible_gifts(forest)
   if pairs.is_empty() { return }
@@ -106,7 +116,7 @@ fn Life.possible_gifts(self, forest: Forest) -> List<(Int, Int)> {
 // Most sprouts go any way. Some cut a corner of the route, which lets a vein straighten, and lets
 // it run on beside a root that has no other line near it.
 fn Life.sprout(edit self, edit forest: Forest) {
-  claim identical(forest.web.knots, old forest.web.knots)
+  claim only_shares(old forest, forest)
 
   if forest.parcels.is_empty() { return }
   route = copy forest.parcels[@dice.below(forest.parcels.size)].route
@@ -120,10 +130,12 @@ fn Life.sprout(edit self, edit forest: Forest) {
 
 // The knots take turns, in an order that's scattered over the drawing.
 fn Life.put_out_feelers(edit self, edit forest: Forest) {
-  claim identical(forest.web.knots, old forest.web.knots)
+  claim only_shares(old forest, forest)
 
   first = (@ticks * 557) % ticks_per_feeler
   for id in first..forest.web.next_id by ticks_per_feeler {
+    invariant only_shares(old forest, forest)
+
     spinning.sprout(edit forest, id, feeler_strength, edit @dice)
   }
 }

@@ -1,4 +1,5 @@
 // Chooses which threads a knot throws. The web has the last word on whether each is allowed.
+import ../rules/accounts { only_shares }
 import ../rules/forest { Forest }
 import ../rules/web { Knot, Strength, Thread, Web, hair_strength }
 import ./noise { Dice }
@@ -31,7 +32,7 @@ fn strength_at(stretch: F64) -> Strength {
 
 // Throws one more thread from a knot that's already there.
 pub fn sprout(edit forest: Forest, id: Int, strength: Strength, edit dice: Dice) {
-  claim identical(forest.web.knots, old forest.web.knots)
+  claim only_shares(old forest, forest)
 
   targets = targets_of(forest.web, id)
   if targets.is_empty() { return }

@@ -1,4 +1,5 @@
 // The trees, the web beneath them, and the sugar that's on its way from one tree to another.
+import ./accounts { gifts, gifts_are_safe, holding, keeps_all_sugar, only_shares, outlasts_a_fade }
 import ./ground { Point, Stone, surface }
 import ./tree { Light, Tree }
 import ./web { Knot, Strength, Thread, Web, longest_reach }
@@ -27,7 +28,13 @@ pub type Forest {
   pub readonly sent: Int = 0,
   pub readonly arrived: Int = 0,
   pub readonly age: Int = 0,  // In ticks.
+
+  // All the sugar that trees have been planted with or have made, less all that they've burned or
+  // been felled with.
+  supply: Int = 0,
 }
+  // All of that is in a tree, or on its way to one.
+  claim @supply == @trees.values().sum(tree => tree.sugar) + @parcels.size
   // Every unit that has left a tree has arrived, or is still on its way.
   claim @sent == @arrived + @parcels.size
   // Each one that's on its way is going to another tree, in the same connected web.
@@ -62,22 +69,21 @@ spec fn has_a_way(web: Web, trees: Map<Int, Tree>, parcel: Parcel) -> Bool {
     and (every i in 1..parcel.route.size { web.joins(parcel.route[i - 1], parcel.route[i]) })
 }
 
-// Every tree has as much sugar as it had, counting what's on its way to it. So whatever has left
-// the list of parcels has gone to the tree that it was meant for.
-spec fn keeps_all_sugar(before: Forest, after: Forest) -> Bool {
-  every id, _ in before.trees {
-    after.trees.has(id) and after.wealth(id) == before.wealth(id)
-  }
-}
-
 pub fn Forest.new() -> Forest { Forest {} }
 
 // A tree's sugar, with what's on its way to it.
 pub fn Forest.wealth(self, id: Int) -> Int {
+  claim result == holding(self, id)
+
   (@trees.get(id)?.sugar else 0) + count_for(id, @parcels)
 }
 
 pub fn Forest.would_give(self, from: Int, to: Int) -> Bool {
+  claim result
+    == (@trees.has(from)
+      and @trees.has(to)
+      and @trees[from].sugar > holding(self, to) + giving_margin)
+
   giver = @trees.get(from) else return false
   @trees.has(to) and giver.sugar > @wealth(to) + giving_margin
 }
@@ -90,22 +96,28 @@ pub fn Forest.send(edit self, from: Int, to: Int, take route: List<Int>) -> igno
   claim if not result { identical(self, old self) }
   claim if result {
     every id, _ in old @trees {
-      @wealth(id) - (old self).wealth(id)
+      holding(self, id) - holding(old self, id)
         == (if id == from { -1 } else if id == to { 1 } else { 0 })
     }
   }
 
   // Giving never leaves a tree poorer than the one that it gave to.
   claim if result { @trees[from].sugar > @trees[to].sugar }
-  claim identical(@web.knots, old @web.knots)
+  claim only_shares(old self, self)
 
   if not @would_give(from, to) or not is_unbroken(@web, route) { return false }
   if route.first() != @trees[from].foot or route.last() != @trees[to].foot { return false }
   @web.feed(route)
+  prove outlasts_a_fade(@web, route)
+  prove every gift in gifts(old self) {
+    if outlasts_a_fade(old @web, gift.route) { outlasts_a_fade(@web, gift.route) }
+  }
+
   @trees[from].sugar -= 1
   @trees[from].given += 1
   @sent += 1
   @parcels.push(Parcel { from, to, length: length_of(@web, route), route, sent_at: @age })
+  prove gifts(self) == gifts(old self) + [@parcels[@parcels.size - 1]]
   true
 }
 
@@ -124,17 +136,31 @@ pub fn Forest.carry(edit self) {
   @arrived += deliver(edit @parcels, edit @trees, parcel => parcel.traveled >= parcel.length)
 }
 
+// Each tree makes or burns its own sugar, and nothing else changes.
 pub fn Forest.feed_trees(edit self) {
   claim identical(@web, old @web) and identical(@parcels, old @parcels)
+  claim every id, was in old @trees { @trees.get(id)?.sugar == was.sugar + was.growth() }
 
-  for _, edit tree in @trees { tree.live() }
+  for _, edit tree in @trees { @supply += tree.live() }
 }
 
 pub fn Forest.fade(edit self) {
   claim keeps_all_sugar(old self, self) and identical(@web.knots, old @web.knots)
   claim every parcel in @parcels { (old @parcels).has(parcel) }
+  claim if gifts_are_safe(old self) { gifts(self) == gifts(old self) }
 
   @web.fade()
+  prove if gifts_are_safe(old self) {
+    every parcel in @parcels {
+      if parcel.sent_at == @age { is_unbroken(@web, parcel.route) }
+    }
+  }
+
+  proof filter_keeps(
+    @parcels,
+    parcel => is_unbroken(@web, parcel.route),
+    parcel => parcel.sent_at == @age,
+  )
   @arrived += deliver_stranded(edit @parcels, edit @trees, @web)
 }
 
@@ -145,7 +171,7 @@ pub fn Forest.add_knot(edit self, knot: Knot) -> Int {
 }
 
 pub fn Forest.spin(edit self, thread: Thread, strength: Strength) -> ignorable Bool {
-  claim keeps_all_sugar(old self, self) and identical(@web.knots, old @web.knots)
+  claim keeps_all_sugar(old self, self) and only_shares(old self, self)
 
   @web.spin(thread, strength)
 }
@@ -188,7 +214,9 @@ pub fn Forest.add_tree(edit self, id: Int, tree: Tree) {
 
   foot = @web.knots.get(tree.foot) else return
   if foot.tree != id or foot.at.x != id or foot.at.y != surface { return }
-  if not @trees.has(id) { @trees[id] = tree }
+  if @trees.has(id) { return }
+  @trees[id] = tree
+  @supply += tree.sugar
 }
 
 pub fn Forest.set_light(edit self, id: Int, light: Light) {
@@ -200,11 +228,13 @@ pub fn Forest.set_light(edit self, id: Int, light: Light) {
 // Whatever the tree has sent, or has been sent, arrives before it goes.
 pub fn Forest.remove_tree(edit self, id: Int) {
   claim not @trees.has(id) and identical(@web, old @web)
-  claim every other, _ in old @trees { other == id or @wealth(other) == (old self).wealth(other) }
+  claim every other, _ in old @trees {
+    other == id or holding(self, other) == holding(old self, other)
+  }
 
   @arrived += deliver(edit @parcels, edit @trees, parcel => parcel.from == id or parcel.to == id)
   prove every parcel in @parcels { parcel.from != id and parcel.to != id }
-  _ = @trees.swap_remove(id)
+  if @trees.swap_remove(id) is some(tree) { @supply -= tree.sugar }
 }
 
 // A parcel whose route has just been cut arrives at once, as if it had slipped through ahead of
@@ -221,6 +251,8 @@ fn deliver(
 ) -> Size {
   claim identical(parcels, (old parcels).filter(parcel => not is_due(parcel)))
   claim result == (old parcels).size - parcels.size
+  claim trees.values().sum(tree => tree.sugar)
+    == (old trees).values().sum(tree => tree.sugar) + result
   claim every id, was in old trees {
     trees.get(id) is some(now)
       and now.foot == was.foot
@@ -231,6 +263,8 @@ fn deliver(
   count = parcels.size
   for at, parcel in take replace(edit parcels, []) {
     invariant identical(parcels, all[..at].filter(other => not is_due(other)))
+    invariant trees.values().sum(tree => tree.sugar) + parcels.size
+      == (old trees).values().sum(tree => tree.sugar) + at
     invariant every id, was in old trees {
       trees.get(id) is some(now)
         and now.foot == was.foot
@@ -278,4 +312,21 @@ fn length_of(web: Web, route: [Int]) -> Int {
   }
 
   length / 1000
+}
+
+// A filter that keeps all the wanted parcels makes no difference to a list of those.
+proof fn filter_keeps(
+  parcels: [Parcel],
+  is_kept: fn(Parcel) -> Bool,
+  is_wanted: fn(Parcel) -> Bool,
+) {
+  claim if every parcel in parcels {
+    if is_wanted(parcel) { is_kept(parcel) }
+  } {
+    parcels.filter(is_kept).filter(is_wanted) == parcels.filter(is_wanted)
+  }
+
+  if parcels.size > 0 {
+    filter_keeps(parcels[..parcels.size - 1], is_kept, is_wanted)
+  }
 }

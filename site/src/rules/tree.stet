@@ -34,11 +34,26 @@ pub data Tree {
 
 pub fn Tree.is_hungry(self) -> Bool { @sugar < hungry_below }
 
-// One tick of making and burning. The richer a tree is, the more it burns.
-pub fn Tree.live(edit self) {
+// What the next tick will add to its sugar.
+pub spec fn Tree.growth(self) -> Int {
+  surplus = @surplus + @light.level - @sugar
+  if surplus >= surplus_per_unit {
+    1
+  } else if surplus <= -surplus_per_unit and @sugar > 0 {
+    -1
+  } else {
+    0
+  }
+}
+
+// One tick of making and burning, which returns the change in its sugar. The richer a tree is, the
+// more it burns.
+pub fn Tree.live(edit self) -> ignorable Int {
   claim identical(self, Tree { ..old self, sugar: @sugar, surplus: @surplus })
   claim (@sugar - old @sugar).abs() <= 1
+  claim result == (old self).growth() and @sugar == old @sugar + result
 
+  before = @sugar
   @surplus += @light.level - @sugar
   if @surplus >= surplus_per_unit {
     @surplus -= surplus_per_unit
@@ -47,6 +62,8 @@ pub fn Tree.live(edit self) {
     @surplus += surplus_per_unit
     @sugar -= 1
   }
+
+  @sugar - before
 }
 
 test "a tree that's left alone settles at the level of its light" (light: Light, sugar: u8) {

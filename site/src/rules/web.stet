@@ -115,6 +115,10 @@ pub fn Web.feed(edit self, route: [Int]) {
     @threads.get(thread) == min(was + meal * crossings(route, thread), most_strength)
   }
 
+  claim every i in 1..route.size {
+    if @threads.get(Thread.between(route[i - 1], route[i])) is some(now) { now > meal }
+  }
+
   claim identical(@knots, old @knots)
   claim every a: Int, b: Int { @joins(a, b) == (old self).joins(a, b) }
 
@@ -123,6 +127,10 @@ pub fn Web.feed(edit self, route: [Int]) {
     invariant every thread, _ in @threads { (old @threads).has(thread) }
     invariant every thread, was in old @threads {
       @threads.get(thread) == min(was + meal * crossings(route[..i], thread), most_strength)
+    }
+
+    invariant every step in 1..i {
+      if @threads.get(Thread.between(route[step - 1], route[step])) is some(now) { now > meal }
     }
 
     if edit @threads.get(Thread.between(route[i - 1], route[i])) is some(strength) {

@@ -1,0 +1,56 @@
+// The terms in which claims describe a change to a forest. None of this runs, and the code that it
+// judges doesn't use it.
+import ./forest { Forest, Parcel }
+import ./web { Thread, Web }
+
+// A tree's sugar, with what's on its way to it.
+pub spec fn holding(forest: Forest, id: Int) -> Int {
+  (forest.trees.get(id)?.sugar else 0) + forest.parcels.count(parcel => parcel.to == id)
+}
+
+// Every tree has as much sugar as it had, counting what's on its way to it. So whatever has left
+// the list of parcels has gone to the tree that it was meant for.
+pub spec fn keeps_all_sugar(before: Forest, after: Forest) -> Bool {
+  every id, _ in before.trees {
+    after.trees.has(id) and holding(after, id) == holding(before, id)
+  }
+}
+
+// The units that have set out in the latest tick.
+pub spec fn gifts(forest: Forest) -> [Parcel] {
+  forest.parcels.filter(parcel => parcel.sent_at == forest.age)
+}
+
+// How many of those are for this tree, less how many are from it.
+pub spec fn gained(forest: Forest, id: Int) -> Int {
+  gifts(forest).count(gift => gift.to == id) - gifts(forest).count(gift => gift.from == id)
+}
+
+// One step of fading would cut none of their routes.
+pub spec fn gifts_are_safe(forest: Forest) -> Bool {
+  every gift in gifts(forest) { outlasts_a_fade(forest.web, gift.route) }
+}
+
+pub spec fn outlasts_a_fade(web: Web, route: [Int]) -> Bool {
+  every i in 1..route.size { is_sturdy(web, route[i - 1], route[i]) }
+}
+
+pub spec fn is_sturdy(web: Web, a: Int, b: Int) -> Bool {
+  web.knots.get(a)?.parent == b
+    or web.knots.get(b)?.parent == a
+    or (web.threads.get(Thread.between(a, b)) else 0) > 1
+}
+
+// All that has happened is that some gifts have set out, and some threads have been spun.
+pub spec fn only_shares(before: Forest, after: Forest) -> Bool {
+  identical(after.web.knots, before.web.knots)
+    and after.age == before.age
+    and (every parcel in after.parcels {
+      parcel.sent_at == after.age or before.parcels.has(parcel)
+    })
+    and (every id, _ in before.trees {
+      after.trees.has(id)
+        and holding(after, id) - gained(after, id) == holding(before, id) - gained(before, id)
+    })
+    and (if gifts_are_safe(before) { gifts_are_safe(after) })
+}
