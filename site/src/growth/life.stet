@@ -1,8 +1,8 @@
 // The passing of time. Trees make sugar and share it, and threads sprout, swell and fade.
-import ../rules/accounts { gained, holding, only_shares }
+import ../rules/accounts { gained, holding, only_shares, traffic }
 import ../rules/forest { Forest, Parcel, parcel_speed }
 import ../rules/ground { Point }
-import ../rules/web { Thread }
+import ../rules/web { Thread, meal }
 import ./chart { Chart, Whim }
 import ./noise { Dice }
 import ./spinning
@@ -45,6 +45,20 @@ pub fn Life.tick(edit self, edit forest: Forest) {
       and holding(forest, id) == holding(old forest, id) + was.growth() + gained(forest, id)
   }
 
+  // Every idle thread gets thinner, but only a little. Every busy one gets thicker, unless it's
+  // nearly as thick as it can be, and by no more than the sugar that it has carried.
+  claim if not old forest.trees.is_empty() {
+    every thread, was in old forest.web.threads {
+      now = forest.web.threads.get(thread) else 0
+      meals = traffic(forest, thread)
+      if meals == 0 {
+        was - 1 - was / 300 <= now < was
+      } else {
+        min(was, 44_000) < now < was + meal * meals
+      }
+    }
+  }
+
   // The forest ages while any sugar is on its way, so by `every_journey_ends` all of it arrives.
   claim if not old forest.parcels.is_empty() { forest.age == old forest.age + 1 }
   claim every parcel in forest.parcels {
@@ -53,6 +67,8 @@ pub fn Life.tick(edit self, edit forest: Forest) {
   }
 
   // Until there's a tree, the drawing keeps all its shading, however long it takes to draw.
+  claim if old forest.trees.is_empty() { identical(forest, old forest) }
+
   if forest.trees.is_empty() { return }
   if @ticks % ticks_per_chart == 0 { @chart = Chart.of(forest.web) }
   @ticks += 1

@@ -1,7 +1,7 @@
 // The terms in which claims describe a change to a forest. None of this runs, and the code that it
 // judges doesn't use it.
 import ./forest { Forest, Parcel }
-import ./web { Thread, Web }
+import ./web { Thread, Web, crossings, meal, most_strength }
 
 // A tree's sugar, with what's on its way to it.
 pub spec fn holding(forest: Forest, id: Int) -> Int {
@@ -24,6 +24,13 @@ pub spec fn gifts(forest: Forest) -> [Parcel] {
 // How many of those are for this tree, less how many are from it.
 pub spec fn gained(forest: Forest, id: Int) -> Int {
   gifts(forest).count(gift => gift.to == id) - gifts(forest).count(gift => gift.from == id)
+}
+
+// How many times those gifts go along a thread.
+pub spec fn traffic(forest: Forest, thread: Thread) -> Int {
+  claim result >= 0
+
+  gifts(forest).sum(gift => crossings(gift.route, thread))
 }
 
 // One step of fading would cut none of their routes.
@@ -51,6 +58,10 @@ pub spec fn only_shares(before: Forest, after: Forest) -> Bool {
     and (every id, _ in before.trees {
       after.trees.has(id)
         and holding(after, id) - gained(after, id) == holding(before, id) - gained(before, id)
+    })
+    and (every thread, was in before.web.threads {
+      meals = traffic(after, thread) - traffic(before, thread)
+      meals >= 0 and after.web.threads.get(thread) == min(was + meal * meals, most_strength)
     })
     and (if gifts_are_safe(before) { gifts_are_safe(after) })
 }

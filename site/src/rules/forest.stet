@@ -2,7 +2,9 @@
 import ./accounts { gifts, gifts_are_safe, holding, keeps_all_sugar, only_shares, outlasts_a_fade }
 import ./ground { Point, Stone, surface }
 import ./tree { Light, Tree }
-import ./web { Knot, Strength, Thread, Web, longest_reach }
+import ./web {
+  Knot, Strength, Thread, Web, crossings, longest_reach, may_join, meal, most_strength,
+}
 
 // How far a parcel moves in one tick.
 pub const parcel_speed = 17
@@ -101,6 +103,19 @@ pub fn Forest.send(edit self, from: Int, to: Int, take route: List<Int>) -> igno
     }
   }
 
+  // However long the route is, each of its threads gets a meal, and no other thread does.
+  claim if result {
+    every thread, was in old @web.threads {
+      @web.threads.get(thread) == min(was + meal * crossings(old route, thread), most_strength)
+    }
+  }
+
+  claim if result {
+    gifts(self).last() is some(gift)
+      and (gift.from, gift.to) == (from, to)
+      and gift.route == old route
+  }
+
   // Giving never leaves a tree poorer than the one that it gave to.
   claim if result { @trees[from].sugar > @trees[to].sugar }
   claim only_shares(old self, self)
@@ -148,6 +163,9 @@ pub fn Forest.fade(edit self) {
   claim keeps_all_sugar(old self, self) and identical(@web.knots, old @web.knots)
   claim every parcel in @parcels { (old @parcels).has(parcel) }
   claim if gifts_are_safe(old self) { gifts(self) == gifts(old self) }
+  claim every thread, was in old @web.threads {
+    was - 1 - was / 300 <= (@web.threads.get(thread) else 0) < was
+  }
 
   @web.fade()
   prove if gifts_are_safe(old self) {
@@ -172,12 +190,15 @@ pub fn Forest.add_knot(edit self, knot: Knot) -> Int {
 
 pub fn Forest.spin(edit self, thread: Thread, strength: Strength) -> ignorable Bool {
   claim keeps_all_sugar(old self, self) and only_shares(old self, self)
+  claim result == (may_join(@web.knots, @web.stones, thread) and not (old @web.threads).has(thread))
+  claim if result { @web.threads.get(thread) == strength }
 
   @web.spin(thread, strength)
 }
 
 pub fn Forest.add_stone(edit self, stone: Stone) {
   claim keeps_all_sugar(old self, self) and identical(@web.knots, old @web.knots)
+  claim @web.stones == old @web.stones + [stone]
 
   @web.add_stone(stone)
   @arrived += deliver_stranded(edit @parcels, edit @trees, @web)

@@ -50,7 +50,7 @@ pub type Web {
   claim @next_id >= 0
   claim every id, _ in @knots { 0 <= id < @next_id }
 
-spec fn may_join(knots: Map<Int, Knot>, stones: [Stone], thread: Thread) -> Bool {
+pub spec fn may_join(knots: Map<Int, Knot>, stones: [Stone], thread: Thread) -> Bool {
   from = knots.get(thread.later) else return false
   to = knots.get(thread.earlier) else return false
   thread.earlier < thread.later
@@ -140,7 +140,7 @@ pub fn Web.feed(edit self, route: [Int]) {
 }
 
 // How many times a route goes along a thread.
-spec fn crossings(route: [Int], thread: Thread) -> Int {
+pub spec fn crossings(route: [Int], thread: Thread) -> Int {
   claim result >= 0
 
   if route.size < 2 { return 0 }
@@ -155,6 +155,9 @@ pub fn Web.fade(edit self) {
   claim identical(@knots, old @knots) and identical(@stones, old @stones)
   claim every thread, now in @threads { (old @threads).get(thread) is some(was) and now < was }
   claim every thread, was in old @threads { @threads.has(thread) == (was > 1) }
+  claim every thread, now in @threads {
+    now >= (old @threads)[thread] - 1 - (old @threads)[thread] / 300
+  }
 
   @threads.retain((_, strength) => strength > 1)
   for _, edit strength in @threads { strength -= 1 + max(strength - hair_strength, 0) / 300 }
