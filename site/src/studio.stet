@@ -27,7 +27,13 @@ var before_gesture: Forest? = none
 
 pub fn choose(choice: Tool) { @tool = choice }
 pub fn set_reach(value: Reach) { @reach = value }
-pub fn tick() { @life.tick(edit @forest) }
+
+pub fn tick() {
+  claim identical(@forest.web.knots, old @forest.web.knots)
+
+  @life.tick(edit @forest)
+}
+
 pub fn repaint() { @revision += 1 }
 
 pub fn press(at: Position) {

@@ -2,6 +2,7 @@
 import ./growth/brush { Stroke }
 import ./growth/erasing
 import ./growth/planting { Obstacle }
+import ./rules/accounts { holding, keeps_all_roots, keeps_all_sugar, only_adds }
 import ./rules/forest { Forest }
 import ./rules/ground { Point, Stone, largest_stone, smallest_stone }
 import ./rules/tree { Light }
@@ -50,6 +51,9 @@ pub fn Gesture.new(tool: Tool, start: Position, reach: Reach) -> Gesture {
 }
 
 pub fn Gesture.move(edit self, edit forest: Forest, to: Position) {
+  claim keeps_all_sugar(old forest, forest)
+  claim @tool == :eraser or keeps_all_roots(old forest, forest)
+
   if to.distance_to(@start) > click_slack { @is_click = false }
   match @tool {
     :root if to.is_in_sky() or not to.is_in_picture() => @stroke.tip = none
@@ -74,6 +78,17 @@ pub fn Gesture.stone(self) -> Stone? {
 
 // A click in the sky tends the trees with any tool, since there's nothing else to do up there.
 pub fn Gesture.finish(self, edit forest: Forest) fails Obstacle {
+  claim @tool == :eraser or only_adds(old forest, forest)
+
+  // Felling a tree takes no line that was drawn by hand, and no other tree's sugar.
+  claim every id, knot in old forest.web.knots {
+    knot.tree is not none or forest.web.knots.get(id) == knot
+  }
+
+  claim every id, _ in old forest.trees {
+    not forest.trees.has(id) or holding(forest, id) == holding(old forest, id)
+  }
+
   if @stone() is some(stone) {
     if forest.web.stones.size >= most_stones { fail Obstacle.full }
     forest.add_stone(stone)

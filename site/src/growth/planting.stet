@@ -1,5 +1,6 @@
 // Planting a tree, which puts down roots of its own.
 import math { pi }
+import ../rules/accounts { only_adds }
 import ../rules/forest { Forest }
 import ../rules/ground { Point }
 import ../rules/tree { Light, Tree }
@@ -46,6 +47,8 @@ pub fn tree_near(forest: Forest, x: F64) -> Int? {
 }
 
 pub fn plant(edit forest: Forest, x: F64, light: Light) fails Obstacle {
+  claim only_adds(old forest, forest)
+
   spot = spot_for(x)
   if obstacle_at(forest, spot) is some(obstacle) { fail obstacle }
   foot = forest.add_knot(Knot { at: spot, reach: root_reach, tree: spot.x })
@@ -70,6 +73,8 @@ fn grow_root(
   length: Int,
   edit dice: Dice,
 ) -> List<Int> {
+  claim only_adds(old forest, forest)
+
   var ids = List<Int>(), angle = heading
   for _ in 0..length {
     parent = ids.last() else from

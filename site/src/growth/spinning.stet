@@ -1,5 +1,5 @@
 // Chooses which threads a knot throws. The web has the last word on whether each is allowed.
-import ../rules/accounts { only_shares }
+import ../rules/accounts { only_adds, only_shares }
 import ../rules/forest { Forest }
 import ../rules/web { Knot, Strength, Thread, Web, hair_strength }
 import ./noise { Dice }
@@ -13,6 +13,8 @@ const threads_per_tree_knot = 3
 // Adds a knot and throws its threads, and returns its id. The first goes to the best target, and
 // the rest go to any.
 pub fn grow_knot(edit forest: Forest, knot: Knot) -> Int {
+  claim only_adds(old forest, forest)
+
   id = forest.add_knot(knot)
   var targets = targets_of(forest.web, id), dice = Dice(id)
   count = if knot.tree is none { threads_per_knot } else { threads_per_tree_knot }

@@ -16,6 +16,16 @@ pub spec fn keeps_all_sugar(before: Forest, after: Forest) -> Bool {
   }
 }
 
+// Every point of every root is still there, just as it was drawn.
+pub spec fn keeps_all_roots(before: Forest, after: Forest) -> Bool {
+  every id, knot in before.web.knots { after.web.knots.get(id) == knot }
+}
+
+// Things may have been added, but no root and no sugar has gone.
+pub spec fn only_adds(before: Forest, after: Forest) -> Bool {
+  keeps_all_roots(before, after) and keeps_all_sugar(before, after)
+}
+
 // The units that have set out in the latest tick.
 pub spec fn gifts(forest: Forest) -> [Parcel] {
   forest.parcels.filter(parcel => parcel.sent_at == forest.age)

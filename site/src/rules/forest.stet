@@ -1,5 +1,7 @@
 // The trees, the web beneath them, and the sugar that's on its way from one tree to another.
-import ./accounts { gifts, gifts_are_safe, holding, keeps_all_sugar, only_shares, outlasts_a_fade }
+import ./accounts {
+  gifts, gifts_are_safe, holding, keeps_all_sugar, only_adds, only_shares, outlasts_a_fade,
+}
 import ./ground { Point, Stone, surface }
 import ./tree { Light, Tree }
 import ./web {
@@ -183,7 +185,7 @@ pub fn Forest.fade(edit self) {
 }
 
 pub fn Forest.add_knot(edit self, knot: Knot) -> Int {
-  claim keeps_all_sugar(old self, self)
+  claim only_adds(old self, self)
 
   @web.add_knot(knot)
 }
