@@ -1,6 +1,6 @@
 // These open drawings that were saved with known values, and read back what's painted.
 import json
-import test_tabs { BrowserTab, open_blank_tab, wait }
+import test_tabs { BrowserTab, TestColor, css, open_blank_tab, wait }
 import ./helpers { color_at, figure, visit }
 import ./sketch { SavedTree, Sketch }
 
@@ -31,6 +31,39 @@ test "the stronger a thread is, the heavier it's painted, and the strong ones co
   weights = [0, 1, 2, 4, 5].map(i => weight_at(tab, 400 + 60 * i))
   expect weights[0] > 0
   for i in 1..weights.size { expect weights[i] * 2 > weights[i - 1] * 3 }
+}
+
+// Each unit of the picture is then two of the canvas's pixels.
+fn open_close_up(sketch: Sketch) -> BrowserTab {
+  tab = open_paused(sketch)
+  tab.resize(1600, 1000, pixel_ratio: 2.0)
+  wait(300ms)
+  tab
+}
+
+fn close_color_at(tab: BrowserTab, x: F64, y: F64) -> TestColor {
+  tab.color_at(css("canvas.web"), x, y)
+}
+
+test "a cord that skims a stone is painted clear of it" {
+  set_time_limit(120s)
+
+  // The heavy cords at each end would bend the level one down, into the stone.
+  tab = open_close_up(Sketch {
+    knots: [(440, 500), (560, 500), (400, 460), (600, 460)].map(
+      ((x, y)) => (x, y, u8(120), none, none)
+    ),
+    threads: [(0, 1, 4000), (0, 2, 45_000), (1, 3, 45_000)],
+    stones: [(500, 521, 20)],
+  })
+
+  // Going down, there's the gold of the cord, then a gap, and then the grey of the stone.
+  for x in [494.0, 500.0, 506.0] {
+    colors = List.filled_by(24, i => close_color_at(tab, x, 497.0 + 0.5 * F64(i)))
+    gold = colors.find_last_where(color => color.a > 100 and color.r > 200)
+    grey = colors.find_where(color => color.a > 100 and color.r < 200)
+    expect gold is some(last) and grey is some(first) and last + 1 < first
+  }
 }
 
 // How many of some spots in the crown of the fir at 400 are solid green.

@@ -16,7 +16,7 @@ pub fn paint(pen: Pen, stone: Stone) {
   shading.add_color_stop(0.6, "hsl({hue} 9% 28%)")
   shading.add_color_stop(1, "hsl({hue} 13% 16%)")
   pen.fill_style = shading
-  trace_outline(pen, x, y, radius - 1.0, edit dice)
+  trace_outline(pen, corners_of(stone, edit dice))
   pen.fill()
 
   for color in ["rgb(255 255 255 / 0.09)", "rgb(0 0 0 / 0.16)"] {
@@ -31,14 +31,18 @@ pub fn paint(pen: Pen, stone: Stone) {
   }
 }
 
-// An uneven polygon with its corners rounded off.
-fn trace_outline(pen: Pen, x: F64, y: F64, radius: F64, edit dice: Dice) {
-  corners = List.filled_by(corner_count, i => {
+// An uneven polygon.
+fn corners_of(stone: Stone, edit dice: Dice) -> List<(F64, F64)> {
+  (x, y, radius) = (F64(stone.center.x), F64(stone.center.y), F64(stone.radius) - 1.0)
+  List.filled_by(corner_count, i => {
     angle = tau * (F64(i) + dice.between(-0.3, 0.3)) / F64(corner_count)
-    distance = radius * dice.between(0.88, 1.02)
+    distance = radius * dice.between(0.88, 1.0)
     (x + angle.cos() * distance, y + angle.sin() * distance)
   })
+}
 
+// Rounds off the corners, so the outline stays inside any circle that they're in.
+fn trace_outline(pen: Pen, corners: [(F64, F64)]) {
   pen.begin_path()
   for i in 0..=corner_count {
     (corner, next) = (corners[i % corner_count], corners[(i + 1) % corner_count])
@@ -48,5 +52,16 @@ fn trace_outline(pen: Pen, x: F64, y: F64, radius: F64, edit dice: Dice) {
     } else {
       pen.quadratic_curve_to(corner.0, corner.1, to_x, to_y)
     }
+  }
+}
+
+test "a pebble nearly fills its circle, and leaves room for a hair that skims it" (
+  stone: Stone,
+  seed: u32,
+) {
+  var dice = Dice(seed)
+  for (x, y) in corners_of(stone, edit dice) {
+    distance = (x - F64(stone.center.x)).hypot(y - F64(stone.center.y))
+    expect 0.8 * F64(stone.radius) < distance < F64(stone.radius) - 0.5
   }
 }
