@@ -1,5 +1,7 @@
 // Steps and questions that the page's tests share. Positions are in the picture's units.
+import json
 import test_tabs { BrowserTab, TestColor, css, open_blank_tab, wait }
+import ./sketch { Sketch }
 
 // The window is half as wide as the picture, so each pixel is two units.
 pub fn visit(tab: BrowserTab) {
@@ -24,6 +26,14 @@ pub fn visit_bare_soil(tab: BrowserTab) {
 pub fn open_page() -> BrowserTab {
   tab = open_blank_tab()
   visit_bare_soil(tab)
+  tab
+}
+
+pub fn open_paused(sketch: Sketch) -> BrowserTab {
+  tab = open_blank_tab()
+  tab.set_reduced_motion(true)
+  tab.store(:local, "sketch", json.encode(sketch))
+  visit(tab)
   tab
 }
 

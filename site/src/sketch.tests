@@ -11,13 +11,17 @@ fn lines_of(forest: Forest) -> List<(Point, Point?, Int)> {
     )
 }
 
+fn reaches_of(forest: Forest) -> List<(Reach, Across?)> {
+  forest.web.knots.values().map(knot => (knot.reach, knot.tree))
+}
+
 test "a forest comes back as it was saved, even with gaps where roots were erased" {
   var forest = Scene.whorl.grow()
   for x in 500..700 by 10 { erasing.rub(edit forest, Point { x, y: 700 }) }
   restored = json.decode<Sketch>(json.encode(Sketch.of(forest))).restore()
   expect restored.web.next_id < forest.web.next_id and not forest.parcels.is_empty()
   expect lines_of(restored) == lines_of(forest) and restored.web.stones == forest.web.stones
-  expect restored.trees.keys() == forest.trees.keys()
+  expect reaches_of(restored) == reaches_of(forest) and restored.trees.keys() == forest.trees.keys()
   for id, tree in restored.trees {
     expect tree.sugar == forest.wealth(id) and tree.light == forest.trees[id].light
     expect restored.web.knots[tree.foot].at == Point { x: id, y: 300 }

@@ -1,18 +1,9 @@
 // These open drawings that were saved with known values, and read back what's painted.
-import json
-import test_tabs { BrowserTab, TestColor, css, open_blank_tab, wait }
-import ./helpers { color_at, figure, visit }
+import test_tabs { BrowserTab, TestColor, css, wait }
+import ./helpers { color_at, figure, open_paused, shows_root, sugars }
 import ./sketch { SavedTree, Sketch }
 
 with test_tabs
-
-fn open_paused(sketch: Sketch) -> BrowserTab {
-  tab = open_blank_tab()
-  tab.set_reduced_motion(true)
-  tab.store(:local, "sketch", json.encode(sketch))
-  visit(tab)
-  tab
-}
 
 // How much paint there is across a level thread at this depth.
 fn weight_at(tab: BrowserTab, y: Int) -> Int {
@@ -81,4 +72,56 @@ fn green_spots(sugar: u8) -> Int {
 
 test "a well-fed tree is green, and a starving one isn't" {
   expect green_spots(40) > 5 and green_spots(5) == 0
+}
+
+// How many of some spots all over the crown of the fir at 400 are covered.
+fn covered_spots(tab: BrowserTab) -> Int {
+  List
+    .filled_by(80, i => color_at(tab, "life", 366 + 7 * (i % 10), 170 + 10 * (i / 10)))
+    .count(color => color.a == 255)
+}
+
+test "a tree drops its leaves as it starves" {
+  set_time_limit(120s)
+  tab = open_paused(Sketch {
+    knots: [(400, 300, 60, none, 400)],
+    trees: [SavedTree { foot: 0, light: :shade, sugar: 32 }],
+  })
+
+  wait(200ms)
+  full = covered_spots(tab)
+  tab.set_frame_rate(8)
+  tab.click("Fast forward")
+  wait(15s)
+  tab.click("Pause")
+  wait(300ms)
+
+  // It has about a fifth of the sugar that a full crown takes, and its branches cover a little too.
+  expect sugars(tab) == [6] and full > 40 and covered_spots(tab) * 3 < full
+}
+
+test "hand-drawn roots are painted just as before, once their threads have faded" {
+  set_time_limit(120s)
+  var sketch = Sketch {
+    knots: [(200, 300, 30, none, 200)],
+    trees: [SavedTree { foot: 0, light: :sun, sugar: 30 }],
+  }
+
+  // Two long roots, which a faint thread joins at their right ends.
+  for y in [501, 601] {
+    for step in 0..120 {
+      parent = if step == 0 { none } else { some(sketch.knots.size - 1) }
+      sketch.knots.push((200 + 10 * step, y, u8(if step == 119 { 100 } else { 30 }), parent, none))
+    }
+  }
+
+  sketch.threads.push((120, 240, 5))
+  tab = open_paused(sketch)
+  spots = List.filled_by(24, i => (205 + 100 * (i / 2), 501 + 100 * (i % 2)))
+  before = spots.map(((x, y)) => color_at(tab, "web", x, y))
+  expect figure(tab, "threads") == 1 and spots.all(((x, y)) => shows_root(tab, x, y))
+  tab.click("Play")
+  wait(2s)
+  expect figure(tab, "threads") == 0
+  expect spots.map(((x, y)) => color_at(tab, "web", x, y)) == before
 }

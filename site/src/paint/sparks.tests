@@ -13,6 +13,10 @@ test "a spark moves along its route at a steady speed, round a corner and agains
   curves = Curves.of(web)
   expect place_of(parcel, web, curves, 0.0) == (100.0, 350.0)
   expect place_of(Parcel { ..parcel, traveled: 108 }, web, curves, 1.0) == (125.0, 400.0)
+
+  // These are off the middle of a step, where a spark that ran backward would be in the same place.
+  expect place_of(Parcel { ..parcel, traveled: 52 }, web, curves, 0.0) == (100.0, 352.0)
+  expect place_of(Parcel { ..parcel, traveled: 122 }, web, curves, 0.0) == (122.0, 400.0)
   expect place_of(Parcel { ..parcel, traveled: 199 }, web, curves, 0.5) is none
 }
 
