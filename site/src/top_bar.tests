@@ -1,5 +1,7 @@
-import test_tabs { becomes_true, role }
-import ./helpers { drag_through, open_page }
+import test_tabs { becomes_true, role, wait }
+import ./helpers { drag_through, figure, open_page, open_paused }
+import ./png_reader { Picture }
+import ./sketch { SavedTree, Sketch }
 
 with test_tabs
 
@@ -20,6 +22,41 @@ test "Save a picture gives a PNG of the whole drawing, even when zoomed in" {
 
   // A PNG's width and height come at these offsets.
   expect file.body.be32(16) == 3200 and file.body.be32(20) == 1920
+}
+
+test "the saved picture has the sky, the soil, the trees, the web and the sparks, each in its place" {
+  set_time_limit(180s)
+  tab = open_paused(Sketch {
+    knots: [
+      (400, 300, 120, none, 400), (520, 300, 120, none, 520), (1580, 950, 30, none, none),
+      (1590, 950, 30, 2, none),
+    ],
+    threads: [(0, 1, 900)],
+    stones: [(30, 930, 20)],
+    trees: [
+      SavedTree { foot: 0, light: :shade, sugar: 40 },
+      SavedTree { foot: 1, light: :sun, sugar: 90 },
+    ],
+  })
+
+  tab.click("Play")
+  wait(500ms)
+  tab.click("Pause")
+  expect figure(tab, "on-its-way") > 1
+  tab.click("Save a picture")
+  expect becomes_true(30s, () => tab.downloads().size == 1)
+
+  // The file has two pixels to each unit of the picture.
+  picture = Picture.read(tab.downloads()[0].body)
+  (sky, soil) = (picture.color_at(3199, 0), picture.color_at(3199, 1919))
+  expect sky.a == 255 and sky.b > 180 and soil.a == 255 and soil.r < 30
+  (root, stone) = (picture.color_at(3166, 1900), picture.color_at(60, 1860))
+  expect (root.r, root.g, root.b) == (0xA8, 0x60, 0x3C)
+  expect stone.b > stone.r > 50
+  crown = List.filled_by(10, i => picture.color_at(820, 340 + 16 * i))
+  expect crown.count(color => color.g > color.r + 20 and color.r < 90) > 5
+  route = List.filled_by(160, i => picture.color_at(840 + i, 600))
+  expect route.any(color => (color.r, color.g, color.b) == (0xFF, 0xFE, 0xF6))
 }
 
 test "the help opens, keeps its keys from the drawing, and closes" {
