@@ -1,5 +1,6 @@
 import ./growth/chart { Chart, Whim }
 import ./growth/life { Life }
+import ./sketch { Sketch }
 
 // Positions on a coarse grid, so that gestures often meet. Some are in the sky or off the edge.
 type Cell = Int where 0 <= it <= 8
@@ -75,7 +76,7 @@ fn expect_routes_wherever_connected(forest: Forest) {
   }
 }
 
-test "in any session, only the eraser removes a root, and connected trees have a route" (
+test "in any session, only the eraser removes a root, connected trees have a route, and a save is whole" (
   steps: [Step; 8],
 ) {
   set_time_limit(120s)
@@ -90,6 +91,10 @@ test "in any session, only the eraser removes a root, and connected trees have a
   }
 
   expect_routes_wherever_connected(forest)
+
+  // Opening a save leaves out whatever breaks a rule, and nothing that a tool has made does.
+  saved = Sketch.of(forest)
+  expect Sketch.of(saved.restore()) == saved
 }
 
 test "when the soil is full, a stroke stops and says so, until something is erased" {

@@ -74,3 +74,23 @@ test "cords fade when both trees are in the sun, and come back when one is shade
   pass(edit forest, 60)
   expect forest.web.cord_count() > 10 and forest.trees[300].received > 40
 }
+
+test "trees share along one long and winding root, and all that they send arrives" {
+  var forest = Forest(), corners = List<Point>()
+  for lap in 0..5 {
+    left = 300 + 200 * lap
+    corners += [(left, 400), (left, 900), (left + 100, 900), (left + 100, 500)].map(
+      ((x, y)) => Point { x, y }
+    )
+  }
+
+  // It's over 5,000 long, which is half a minute's journey.
+  brush.draw(edit forest, 30, corners + [Point { x: 1200, y: 400 }])
+  planting.plant(edit forest, 240.0, :sun) catch _ { panic("there's room") }
+  planting.plant(edit forest, 1260.0, :shade) catch _ { panic("there's room") }
+  pass(edit forest, 20)
+  sent = forest.sent
+  expect sent > 30 and forest.arrived == 0 and forest.parcels.all(parcel => parcel.length > 4000)
+  pass(edit forest, 40)
+  expect forest.trees[1260].received >= sent
+}
