@@ -263,6 +263,11 @@ pub fn Forest.remove_tree(edit self, id: Int) {
 // A parcel whose route has just been cut arrives at once, as if it had slipped through ahead of
 // the cut. So no sugar is lost, and none is seen to cross a gap.
 fn deliver_stranded(edit parcels: List<Parcel>, edit trees: Map<Int, Tree>, web: Web) -> Size {
+  claim every parcel in parcels {
+    (old parcels).has(parcel)
+      and (every i in 1..parcel.route.size { web.joins(parcel.route[i - 1], parcel.route[i]) })
+  }
+
   deliver(edit parcels, edit trees, parcel => not is_unbroken(web, parcel.route))
 }
 
@@ -327,7 +332,6 @@ fn length_of(web: Web, route: [Int]) -> Int {
     invariant 0 <= length <= 1000 * longest_reach * (i - 1)
 
     (from, to) = (web.knots[route[i - 1]].at, web.knots[route[i]].at)
-    prove web.joins(route[i - 1], route[i])
     (across, down) = (to.x - from.x, to.y - from.y)
     square = across * across + down * down
     prove square <= longest_reach * longest_reach
