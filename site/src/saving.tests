@@ -1,6 +1,7 @@
 import test_tabs { css, open_blank_tab, wait }
 import ./helpers {
-  click_at, drag_through, figure, join_the_pair, open_page, plant_a_pair, shows_root, visit,
+  click_at, drag_through, figure, join_the_pair, move_to, open_page, plant_a_pair, shows_root,
+  visit,
 }
 
 with test_tabs
@@ -39,6 +40,22 @@ test "two tabs take turns with one drawing, and neither loses the other's work" 
   expect second.is_enabled("Undo")
     and shows_root(second, 1000, 700)
     and second.count(css(".tag")) == 1
+}
+
+test "a stroke that was left unfinished in one tab doesn't wipe out what's drawn in another" {
+  set_time_limit(120s)
+  first = open_page()
+  second = open_blank_tab()
+  visit(second)
+  move_to(first, 600, 600)
+  first.pointer_down()
+  first.hide()
+  drag_through(second, [(900, 700), (1100, 700)])
+  first.show()
+  first.pointer_up()
+  wait(200ms)
+  expect shows_root(second, 1000, 700) and second.is_enabled("Undo")
+  expect shows_root(first, 1000, 700)
 }
 
 test "a save that can't be read gives the grove" {
