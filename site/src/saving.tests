@@ -1,8 +1,11 @@
-import test_tabs { css, open_blank_tab, wait }
+import json
+import test_tabs { BrowserTab, css, open_blank_tab, wait }
 import ./helpers {
   click_at, drag_through, figure, join_the_pair, move_to, open_page, plant_a_pair, shows_root,
   visit,
 }
+import ./rules/ground { Across }
+import ./sketch { SavedTree }
 
 with test_tabs
 
@@ -56,6 +59,47 @@ test "a stroke that was left unfinished in one tab doesn't wipe out what's drawn
   wait(200ms)
   expect shows_root(second, 1000, 700) and second.is_enabled("Undo")
   expect shows_root(first, 1000, 700)
+}
+
+type Doing = nothing | stroke | idle_eraser
+type Next = wait | let_go | give_up | undo | draw
+
+// A drawing with a tree, so that time passes in it, and with a dot to know it by.
+fn marked_drawing(mark: Across) -> Sketch {
+  Sketch {
+    knots: [(200, 300, 30, none, 200), (mark, 900, 30, none, none)],
+    trees: [SavedTree { foot: 0, light: :sun, sugar: 30 }],
+  }
+}
+
+fn saved_sketch(tab: BrowserTab) -> Sketch {
+  json.decode<Sketch>(tab.stored(:local, "sketch") else "") catch _ { panic("there's a save") }
+}
+
+// A tab that the browser has frozen isn't told of other tabs' saves.
+test "whatever a tab is doing, it never saves over another tab's edit that it hasn't shown" {
+  set_time_limit(240s)
+  (doing, is_heard) = (each(Doing.all), each(true, false))
+  tab = open_page()
+  tab.set_frame_rate(1)
+  click_at(tab, 200, 200)
+  for i, next in Next.all {
+    tab.press("r")
+    drag_through(tab, [(600, 500), (640, 500)])
+    if doing == :idle_eraser { tab.press("e") }
+    move_to(tab, 800, 600)
+    if doing != :nothing { tab.pointer_down() }
+    mark = 1000 + 50 * i
+    tab.store(:local, "sketch", json.encode(marked_drawing(mark)), is_heard: is_heard)
+
+    if next == :give_up { tab.press("escape") }
+    if next == :undo { tab.press("ctrl+z") }
+    if next == :wait { wait(16s) }
+    if doing != :nothing { tab.pointer_up() }
+    if next == :draw { click_at(tab, 600, 700) }
+    wait(16s)
+    expect saved_sketch(tab).knots.has((mark, 900, 30, none, none))
+  }
 }
 
 test "a save that can't be read gives the grove" {
