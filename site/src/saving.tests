@@ -102,6 +102,30 @@ test "whatever a tab is doing, it never saves over another tab's edit that it ha
   }
 }
 
+test "a tab that missed an edit catches up when it's shown, or else says that its own wasn't kept" {
+  tab = open_page()
+  tab.hide()
+  tab.store(:local, "sketch", json.encode(marked_drawing(1000)), is_heard: false)
+  tab.show()
+  wait(200ms)
+  expect tab.count(css(".tag")) == 1
+  tab.store(:local, "sketch", "\{}", is_heard: false)
+  drag_through(tab, [(600, 500), (700, 500)])
+  expect tab.is_visible("Another tab changed the drawing first, so that change wasn't kept.")
+  expect tab.count(css(".tag")) == 0 and not shows_root(tab, 650, 500)
+}
+
+test "a stroke is kept if another tab saves only its growth meanwhile" {
+  tab = helpers.open_paused(marked_drawing(1000))
+  move_to(tab, 600, 500)
+  tab.pointer_down()
+  grown = Sketch { ..marked_drawing(1000), trees: [SavedTree { foot: 0, light: :sun, sugar: 60 }] }
+  tab.store(:local, "sketch", json.encode(grown), is_heard: each(true, false))
+  move_to(tab, 700, 500)
+  tab.pointer_up()
+  expect saved_sketch(tab).knots.size == 2 + 11
+}
+
 test "a save that can't be read gives the grove" {
   set_time_limit(120s)
   tab = open_blank_tab()

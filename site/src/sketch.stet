@@ -56,6 +56,13 @@ pub fn Sketch.of(forest: Forest) -> Sketch {
 
 fn saved_sugar(forest: Forest, id: Int) -> Sugar { forest.wealth(id) }
 
+// Whether the two differ only in what time changes, which is the threads and the sugar.
+pub fn Sketch.is_same_drawing_as(self, other: Sketch) -> Bool {
+  @knots == other.knots and @stones == other.stones and @plantings() == other.plantings()
+}
+
+fn Sketch.plantings(self) -> List<(Size, Light)> { @trees.map(tree => (tree.foot, tree.light)) }
+
 // Saved text can be changed by hand, so this leaves out any part that breaks the rules.
 pub fn Sketch.restore(self) -> Forest {
   var forest = Forest()

@@ -99,8 +99,10 @@ pub fn redo() {
   if @history.redo(edit @forest) { finish_edit() }
 }
 
-// Takes on another tab's drawing. An Undo from before then would erase that tab's work.
+// Takes on another tab's drawing. A gesture or an Undo from before then would erase that tab's work.
 pub fn adopt(take other: Forest) {
+  @gesture = none
+  @before_gesture = none
   @forest = other
   @history.clear()
   repaint()

@@ -83,11 +83,14 @@ test "in any session, only the eraser removes a root, connected trees have a rou
   var forest = busy_pair(), life = Life(forest)
   expect not forest.parcels.is_empty()
   for step in steps {
-    before = copy forest.web.knots
+    before = copy forest
     take_step(edit forest, edit life, step) catch _ {}
     if step is not (:gesture(:eraser, _, _) | :click(:eraser, _)) {
-      expect before.all((id, knot) => forest.web.knots.get(id) == knot)
+      expect before.web.knots.all((id, knot) => forest.web.knots.get(id) == knot)
     }
+
+    // Another tab has to tell an edit from growth by the saves alone.
+    expect Sketch.of(before).is_same_drawing_as(Sketch.of(forest)) != was_edited(before, forest)
   }
 
   expect_routes_wherever_connected(forest)
