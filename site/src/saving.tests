@@ -31,6 +31,18 @@ test "cords that grew after the last edit are saved too" {
   expect figure(tab, "cords") > 0 and tab.count(css(".tag.shade")) == 1
 }
 
+test "cords that grow after a reload are saved, though nothing has been edited since" {
+  set_time_limit(120s)
+  tab = open_page()
+  plant_a_pair(tab)
+  join_the_pair(tab)
+  tab.reload()
+  expect figure(tab, "cords") == 0
+  wait(16s)
+  tab.reload()
+  expect figure(tab, "cords") > 0
+}
+
 test "two tabs take turns with one drawing, and neither loses the other's work" {
   set_time_limit(120s)
   first = open_page()
