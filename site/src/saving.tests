@@ -2,7 +2,7 @@ import json
 import test_tabs { BrowserTab, css, open_blank_tab, wait }
 import ./helpers {
   click_at, drag_through, figure, join_the_pair, move_to, open_page, plant_a_pair, shows_root,
-  visit,
+  sugars, visit,
 }
 import ./rules/ground { Across }
 import ./sketch { SavedTree }
@@ -112,6 +112,32 @@ test "whatever a tab is doing, it never saves over another tab's edit that it ha
     wait(16s)
     expect saved_sketch(tab).knots.has((mark, 900, 30, none, none))
   }
+}
+
+type Editor = closed | hidden | paused | running
+
+test "growth is saved by whichever tab is running, and costs the tab that drew it nothing" {
+  set_time_limit(240s)
+  editor = open_page()
+  watcher = open_blank_tab()
+  visit(watcher)
+  for tab in [editor, watcher] { tab.set_frame_rate(2) }
+  click_at(editor, 400, 200)
+  state = each(Editor.all)
+  match state {
+    :closed => editor.close()
+    :hidden => editor.hide()
+    :paused => editor.click("Pause")
+    :running => {}
+  }
+
+  // A seedling has 30 sugar, and at this frame rate gains about one a second.
+  wait(41s)
+  shown = sugars(watcher)[0]
+  expect shown > 50 and saved_sketch(watcher).trees[0].sugar >= shown - 8
+  if state == :closed { return }
+  expect editor.is_enabled("Undo")
+  expect if state == :paused { sugars(editor)[0] < 33 } else { sugars(editor)[0] >= shown - 8 }
 }
 
 test "a tab that missed an edit catches up when it's shown, or else says that its own wasn't kept" {
