@@ -1,19 +1,21 @@
 // Keeps the drawing in the browser, so that it's there after a reload and the same in every tab.
 import storage
 import widgets/toasts
+import ./clock
 import ./rules/forest { Forest }
 import ./sketch { Sketch }
 import ./studio
 
 live slot = storage.slot("sketch", Sketch {}, on.outside_change: follow_other_tab())
 
-// The save that this tab last read or wrote.
+// The save that this tab last read or wrote, and whether it was this tab that wrote it.
 var last_seen = @slot.found
+var wrote_last = false
 
 var has_unsaved_edit = false
 
-// Only the tab that made the latest edit saves its growth.
-var has_latest_edit = false
+// The forest's age when it was last saved or opened. A hidden or paused one gets no older.
+var saved_age = 0
 
 pub fn saved_forest() -> Forest? { @slot.found?.restore() }
 
@@ -24,14 +26,17 @@ pub fn save_edit() {
   if @has_unsaved_edit { write() }
 }
 
-// The veins go on changing between edits.
+// The veins go on changing between edits. The tab that saved last goes on saving them, and the
+// others wait a little longer, so that one takes over only if that tab has stopped.
 task save_growth {
-  run while @has_latest_edit and not studio.forest.trees.is_empty() and not @slot.has_failed
+  run while @slot.found is not none and not @slot.has_failed
+  restart on @last_seen
 
   loop {
-    await sleep(10s)
+    await sleep(if @wrote_last { 10s } else { 15s })
     @slot.read_again()
-    if @has_latest_edit and studio.gesture is none { write() }
+    has_grown = studio.forest.age != @saved_age
+    if has_grown and studio.gesture is none and @slot.found is not none { write() }
   }
 }
 
@@ -46,23 +51,26 @@ task catch_up_when_shown {
 fn write() {
   @slot.set(Sketch.of(studio.forest))
   @last_seen = @slot.found
+  @wrote_last = true
   @has_unsaved_edit = false
-  @has_latest_edit = true
+  @saved_age = studio.forest.age
 }
 
 // Another tab's edit may stand for hours of work, so it comes before a stroke that's under way
-// here. Its growth doesn't.
+// here. Its growth doesn't, and doesn't disturb a paused picture either.
 fn follow_other_tab() {
-  @has_latest_edit = false
   saved = @slot.found else return
-  is_busy = @has_unsaved_edit or studio.gesture is not none
   is_edit = not (@last_seen is some(seen) and seen.is_same_drawing_as(saved))
+  is_busy = @has_unsaved_edit or studio.gesture is not none
   @last_seen = saved
-  if is_busy and not is_edit { return }
+  @wrote_last = false
+  if not is_edit and (is_busy or clock.is_paused) { return }
   if is_busy {
     toasts.show("Another tab changed the drawing first, so that change wasn't kept.")
   }
 
-  @has_unsaved_edit = false
+  if is_edit { studio.forget_edits() }
   studio.adopt(saved.restore())
+  @has_unsaved_edit = false
+  @saved_age = studio.forest.age
 }

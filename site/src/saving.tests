@@ -155,6 +155,7 @@ test "a tab that missed an edit catches up when it's shown, or else says that it
 
 test "a stroke is kept if another tab saves only its growth meanwhile" {
   tab = helpers.open_paused(marked_drawing(1000))
+  tab.click("Play")
   move_to(tab, 600, 500)
   tab.pointer_down()
   grown = Sketch { ..marked_drawing(1000), trees: [SavedTree { foot: 0, light: :sun, sugar: 60 }] }
@@ -170,4 +171,15 @@ test "a save that can't be read gives the grove" {
   tab.store(:local, "sketch", `{"stones": [[5, 5, 5]]}`)
   visit(tab)
   expect tab.count(css(".tag")) == 6
+}
+
+test "the grove that stands in for a missing or unreadable save isn't saved until it's edited" {
+  set_time_limit(120s)
+  text = each(none, some("not a sketch"))
+  tab = open_blank_tab()
+  tab.store(:local, "sketch", text)
+  visit(tab)
+  tab.set_frame_rate(1)
+  wait(16s)
+  expect tab.stored(:local, "sketch") == text
 }

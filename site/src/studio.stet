@@ -99,13 +99,17 @@ pub fn redo() {
   if @history.redo(edit @forest) { finish_edit() }
 }
 
-// Takes on another tab's drawing. A gesture or an Undo from before then would erase that tab's work.
+// Takes on another tab's forest.
 pub fn adopt(take other: Forest) {
+  @forest = other
+  repaint()
+}
+
+// Once another tab has edited the drawing, a gesture or an Undo from before would erase its work.
+pub fn forget_edits() {
   @gesture = none
   @before_gesture = none
-  @forest = other
   @history.clear()
-  repaint()
 }
 
 fn finish_edit() {
