@@ -122,3 +122,13 @@ test "a root breaks off at the edge of the picture, and doesn't run along it" {
 
   expect forest.web.knots.values().map(knot => knot.at.y) == [500, 800]
 }
+
+test "an eraser that's dragged off the picture doesn't rub along its edge" {
+  var forest = Forest(), gesture = Gesture(:eraser, Position { x: 200.0, y: 340.0 }, 70)
+  brush.draw(edit forest, 70, [Point { x: 10, y: 400 }, Point { x: 10, y: 800 }])
+  for (x, y) in [(200.0, 340.0), (-200.0, 340.0), (-200.0, 850.0)] {
+    gesture.move(edit forest, Position { x, y })
+  }
+
+  expect forest.web.knots.size == 41
+}
