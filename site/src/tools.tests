@@ -132,3 +132,51 @@ test "an eraser that's dragged off the picture doesn't rub along its edge" {
 
   expect forest.web.knots.size == 41
 }
+
+// Positions all round the bottom left corner of the picture, and up into the sky.
+type Offset = Int where -300 <= it <= 300
+data Place { across: Offset, down: Offset }
+
+fn Place.position(self) -> Position { Position { x: F64(@across), y: 650.0 + 1.6 * F64(@down) } }
+
+// How close a drag comes to a point, found by trying every unit of its way.
+fn closest_pass(from: Position, to: Position, point: Point) -> F64 {
+  distances = List.filled_by(1201, i => {
+    share = F64(i) / 1200.0
+    (x, y) = (from.x + (to.x - from.x) * share, from.y + (to.y - from.y) * share)
+    (x - F64(point.x)).hypot(y - F64(point.y))
+  })
+
+  distances.min() else panic("there are 1,201")
+}
+
+test "wherever a drag of the eraser goes, it removes the roots on its way and no others" (
+  from: Place,
+  to: Place,
+) {
+  set_time_limit(120s)
+  var forest = Forest()
+  for y in 300..=960 by 30 {
+    for x in [0, 15, 150] {
+      _ = forest.add_knot(web.Knot { at: Point { x, y }, reach: 30 })
+    }
+  }
+
+  before = copy forest.web.knots
+  use_tool(edit forest, :eraser, from.position(), to.position())
+  for id, knot in before {
+    distance = closest_pass(from.position(), to.position(), knot.at)
+
+    // The eraser's radius is 18. It rubs every 9 units or so, and so can miss the soil's very edge.
+    if distance > 20.0 { expect forest.web.knots.has(id) }
+    if distance < 16.0 and knot.at.x == 150 and 330 <= knot.at.y <= 930 {
+      expect not forest.web.knots.has(id)
+    }
+  }
+}
+
+test "the Tree tool plants only if it's let go inside the picture" (to: Place) {
+  var forest = Forest()
+  use_tool(edit forest, :tree, Position { x: 200.0, y: 200.0 }, to.position())
+  expect forest.trees.size == (if to.across >= 0 and to.down <= 193 { 1 } else { 0 })
+}
