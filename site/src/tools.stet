@@ -25,7 +25,11 @@ pub fn Position.is_in_picture(self) -> Bool {
   0.0 <= @x <= F64(ground.width) and 0.0 <= @y <= F64(ground.height)
 }
 
-pub fn Position.in_soil(self) -> Point { Point.nearest(@x, @y) }
+// It's none in the sky and off the picture, so that no tool acts on the nearest edge instead.
+fn Position.in_soil(self) -> Point? {
+  if @is_in_sky() or not @is_in_picture() { return none }
+  Point.nearest(@x, @y)
+}
 
 fn Position.distance_to(self, other: Position) -> F64 { (other.x - @x).hypot(other.y - @y) }
 
@@ -56,9 +60,9 @@ pub fn Gesture.move(edit self, edit forest: Forest, to: Position) {
 
   if to.distance_to(@start) > click_slack { @is_click = false }
   match @tool {
-    :root if to.is_in_sky() or not to.is_in_picture() => @stroke.tip = none
     :root if @is_click and @start.is_in_sky() => {}
-    :root => @stroke.extend(edit forest, to.in_soil())
+    :root if to.in_soil() is some(point) => @stroke.extend(edit forest, point)
+    :root => @stroke.tip = none
     :eraser => rub_along(edit forest, @latest, to)
     :tree | :stone | :move => {}
   }
@@ -68,10 +72,10 @@ pub fn Gesture.move(edit self, edit forest: Forest, to: Position) {
 
 // The stone that letting go now would leave.
 pub fn Gesture.stone(self) -> Stone? {
-  if @tool != :stone or @start.is_in_sky() { return none }
+  if @tool != :stone { return none }
   dragged = @start.distance_to(@latest).to_int_clamped(smallest_stone, largest_stone)
   Stone {
-    center: @start.in_soil(),
+    center: try @start.in_soil(),
     radius: u8(if @is_click { clicked_stone_radius } else { dragged }),
   }
 }
@@ -93,7 +97,7 @@ pub fn Gesture.finish(self, edit forest: Forest) fails Obstacle {
     if forest.web.stones.size >= most_stones { fail Obstacle.full }
     forest.add_stone(stone)
   } else if @tool == :tree {
-    tend(edit forest, @latest.x)
+    if @latest.is_in_picture() { tend(edit forest, @latest.x) }
   } else if @is_click and @start.is_in_sky() {
     if @tool == :eraser { fell_near(edit forest, @start.x) } else { tend(edit forest, @start.x) }
   } else if @tool == :root and brush.is_full(forest) {
@@ -128,6 +132,6 @@ fn rub_along(edit forest: Forest, from: Position, to: Position) {
   for step in 1..=steps {
     share = F64(step) / F64(steps)
     at = Position { x: from.x + (to.x - from.x) * share, y: from.y + (to.y - from.y) * share }
-    if not at.is_in_sky() { erasing.rub(edit forest, at.in_soil()) }
+    if at.in_soil() is some(point) { erasing.rub(edit forest, point) }
   }
 }
