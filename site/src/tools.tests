@@ -180,3 +180,12 @@ test "the Tree tool plants only if it's let go inside the picture" (to: Place) {
   use_tool(edit forest, :tree, Position { x: 200.0, y: 200.0 }, to.position())
   expect forest.trees.size == (if to.across >= 0 and to.down <= 193 { 1 } else { 0 })
 }
+
+test "the eraser takes a stone by the part that sticks up, and leaves the tree beside it" {
+  var forest = Forest()
+  planting.plant(edit forest, 400.0, :sun)
+  forest.add_stone(Stone { center: Point { x: 460, y: 310 }, radius: 110 })
+  top = Position { x: 462.0, y: 250.0 }
+  use_tool(edit forest, :eraser, top, top)
+  expect forest.trees.size == 1 and forest.web.stones.is_empty()
+}
