@@ -189,3 +189,26 @@ test "the eraser takes a stone by the part that sticks up, and leaves the tree b
   use_tool(edit forest, :eraser, top, top)
   expect forest.trees.size == 1 and forest.web.stones.is_empty()
 }
+
+// Places round a tree at 400, above and below the surface.
+type Near = Int where -120 <= it <= 120
+type Shallow = Int where 300 <= it <= 420
+
+test "a click of the eraser takes the stone that it's on, or else the tree, and never both" (
+  click: (Near, Near),
+  center: (Near, Shallow),
+  radius: ground.Radius,
+) {
+  var forest = Forest()
+  foot = forest.add_knot(web.Knot { at: Point { x: 400, y: 300 }, reach: 60, tree: 400 })
+  forest.add_tree(400, tree.Tree { foot, light: :sun })
+  forest.add_stone(Stone { center: Point { x: 400 + center.0, y: center.1 }, radius })
+  at = Position { x: F64(400 + click.0), y: F64(300 + click.1) }
+  use_tool(edit forest, :eraser, at, at)
+
+  (across, down) = (click.0 - center.0, 300 + click.1 - center.1)
+  is_on_stone = across * across + down * down <= Int(radius) * radius
+  is_on_tree = click.1 < 0 and click.0.abs() < 65
+  expect forest.web.stones.is_empty() == is_on_stone
+  expect forest.trees.is_empty() == (is_on_tree and not is_on_stone)
+}
