@@ -63,7 +63,7 @@ pub fn Gesture.move(edit self, edit forest: Forest, to: Position) {
     :root if @is_click and @start.is_in_sky() => {}
     :root if to.in_soil() is some(point) => @stroke.extend(edit forest, point)
     :root => @stroke.tip = none
-    :eraser => rub_along(edit forest, @latest, to)
+    :eraser => if rub_along(edit forest, @latest, to) { @is_click = false }
     :tree | :stone | :move => {}
   }
 
@@ -126,12 +126,17 @@ fn fell_near(edit forest: Forest, x: F64) {
   if planting.tree_near(forest, x) is some(id) { erasing.fell(edit forest, id) }
 }
 
-// A quick drag reports only a few positions, so this fills in the ones between.
-fn rub_along(edit forest: Forest, from: Position, to: Position) {
+// A quick drag reports only a few positions, so this fills in the ones between. Returns whether it
+// erased anything, in which case the press wasn't meant for a tree.
+fn rub_along(edit forest: Forest, from: Position, to: Position) -> Bool {
+  before = (forest.web.knots.size, forest.web.stones.size)
   steps = (from.distance_to(to) / F64(erasing.radius / 2)).ceil().to_int_clamped(1, 200)
   for step in 1..=steps {
     share = F64(step) / F64(steps)
     at = Position { x: from.x + (to.x - from.x) * share, y: from.y + (to.y - from.y) * share }
     if at.in_soil() is some(point) { erasing.rub(edit forest, point) }
+    if at.is_in_picture() { erasing.lift_stones(edit forest, at.x, at.y) }
   }
+
+  (forest.web.knots.size, forest.web.stones.size) != before
 }

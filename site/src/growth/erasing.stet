@@ -5,8 +5,8 @@ import ../rules/ground { Point }
 
 pub const radius: u8 = 18
 
-// Rubs out the hand-drawn roots and the stones that are under the eraser. A tree's own roots stay
-// for as long as the tree does.
+// Rubs out the hand-drawn roots that are under the eraser. A tree's own roots stay for as long as
+// the tree does.
 pub fn rub(edit forest: Forest, at: Point) {
   claim keeps_all_sugar(old forest, forest)
   claim every id, knot in old forest.web.knots {
@@ -25,7 +25,18 @@ pub fn rub(edit forest: Forest, at: Point) {
 
   prove every _, tree in forest.trees { not ids.has(tree.foot) }
   if ids.size > 0 { forest.remove_knots(ids) }
-  if forest.web.stones.any(stone => stone.covers(at)) { forest.remove_stones_at(at) }
+}
+
+// Removes the stones that are at this position. It may be in the sky, where a stone can stick up.
+pub fn lift_stones(edit forest: Forest, x: F64, y: F64) {
+  claim keeps_all_sugar(old forest, forest) and identical(forest.web.knots, old forest.web.knots)
+
+  under = forest.web.stones.filter(stone => {
+    (across, down) = (x - F64(stone.center.x), y - F64(stone.center.y))
+    across * across + down * down <= F64(stone.radius) * F64(stone.radius)
+  })
+
+  for stone in under { forest.remove_stone(stone) }
 }
 
 // Removes a tree, with its own roots.

@@ -2,7 +2,7 @@
 import ./accounts {
   gifts, gifts_are_safe, holding, keeps_all_sugar, only_adds, only_shares, outlasts_a_fade,
 }
-import ./ground { Point, Stone, surface }
+import ./ground { Stone, surface }
 import ./tree { Light, Tree }
 import ./web {
   Knot, Strength, Thread, Web, crossings, longest_reach, may_join, meal, most_strength,
@@ -206,10 +206,10 @@ pub fn Forest.add_stone(edit self, stone: Stone) {
   @arrived += deliver_stranded(edit @parcels, edit @trees, @web)
 }
 
-pub fn Forest.remove_stones_at(edit self, point: Point) {
+pub fn Forest.remove_stone(edit self, stone: Stone) {
   claim keeps_all_sugar(old self, self) and identical(@web.knots, old @web.knots)
 
-  @web.remove_stones_at(point)
+  @web.remove_stone(stone)
 }
 
 // The foot of a standing tree stays, even if it's among these.

@@ -1,3 +1,5 @@
+import ./ground { Point }
+
 // A rich tree at 100 and a poor one at 300. Their feet are knots 0 and 2, and threads join each of
 // those to knot 1, halfway between them.
 fn two_trees() -> Forest {

@@ -177,10 +177,11 @@ pub fn Web.add_stone(edit self, stone: Stone) {
   @stones.push(stone)
 }
 
-pub fn Web.remove_stones_at(edit self, point: Point) {
+pub fn Web.remove_stone(edit self, stone: Stone) {
+  claim @stones == (old @stones).filter(other => other != stone)
   claim identical(@knots, old @knots) and identical(@threads, old @threads)
 
-  @stones.retain(stone => not stone.covers(point))
+  @stones.retain(other => other != stone)
 }
 
 // Removes these knots, and the threads that hang from them.

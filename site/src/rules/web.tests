@@ -33,7 +33,7 @@ test "a stone cuts the thread under it, and keeps it cut until the stone is remo
   web.add_stone(stone_at(130, 510))
   expect web.threads.keys() == [Thread.between(1, 2)]
   expect not web.spin(Thread.between(0, 1), 500)
-  web.remove_stones_at(Point { x: 135, y: 515 })
+  web.remove_stone(stone_at(130, 510))
   expect web.spin(Thread.between(0, 1), 500)
 }
 
