@@ -1,5 +1,5 @@
 import test_tabs { BrowserTab, css, open_blank_tab, wait }
-import ./helpers { click_at, drag_through, open_page, shows_root }
+import ./helpers { click_at, drag_through, open_page, saved_sketch, shows_root }
 
 with test_tabs
 
@@ -88,4 +88,15 @@ test "the page fits a phone" {
   expect not tab.overflows_horizontally(css(".top"))
     and not tab.overflows_horizontally(css(".dock"))
   expect tab.bounding_box(css(stage)).height > 500.0
+}
+
+test "moving the mouse away doesn't sweep the keyboard's eraser across the drawing" {
+  tab = open_page()
+  drag_through(tab, [(600, 400), (600, 800)])
+  tab.click("Erase")
+  helpers.move_to(tab, 200, 600)
+  tab.press_in(css(stage), "space")
+  tab.hover("Pause")
+  for key in ["right", "space"] { tab.press(key) }
+  expect saved_sketch(tab).knots.size == 41
 }

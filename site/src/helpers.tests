@@ -37,6 +37,10 @@ pub fn open_paused(sketch: Sketch) -> BrowserTab {
   tab
 }
 
+pub fn saved_sketch(tab: BrowserTab) -> Sketch {
+  json.decode<Sketch>(tab.stored(:local, "sketch") else "") catch _ { panic("there's a save") }
+}
+
 pub fn choose_scene(tab: BrowserTab, scene: Str) {
   tab.click("New")
   tab.click(scene)

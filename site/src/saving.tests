@@ -1,8 +1,8 @@
 import json
-import test_tabs { BrowserTab, css, open_blank_tab, wait }
+import test_tabs { css, open_blank_tab, wait }
 import ./helpers {
-  click_at, drag_through, figure, join_the_pair, move_to, open_page, plant_a_pair, shows_root,
-  sugars, visit,
+  click_at, drag_through, figure, join_the_pair, move_to, open_page, plant_a_pair, saved_sketch,
+  shows_root, sugars, visit,
 }
 import ./rules/ground { Across }
 import ./sketch { SavedTree }
@@ -82,10 +82,6 @@ fn marked_drawing(mark: Across) -> Sketch {
     knots: [(200, 300, 30, none, 200), (mark, 900, 30, none, none)],
     trees: [SavedTree { foot: 0, light: :sun, sugar: 30 }],
   }
-}
-
-fn saved_sketch(tab: BrowserTab) -> Sketch {
-  json.decode<Sketch>(tab.stored(:local, "sketch") else "") catch _ { panic("there's a save") }
 }
 
 // A tab that the browser has frozen isn't told of other tabs' saves.
