@@ -1,5 +1,6 @@
 import test_tabs { BrowserTab, css, open_blank_tab, wait }
 import ./helpers { click_at, drag_through, open_page, saved_sketch, shows_root }
+import ./sketch { Sketch }
 
 with test_tabs
 
@@ -99,4 +100,25 @@ test "moving the mouse away doesn't sweep the keyboard's eraser across the drawi
   tab.hover("Pause")
   for key in ["right", "space"] { tab.press(key) }
   expect saved_sketch(tab).knots.size == 41
+}
+
+test "a keyboard's gesture comes out the same, whatever the mouse does meanwhile" {
+  set_time_limit(120s)
+  tool = each("Root", "Stone", "Erase")
+  tab = helpers.open_paused(Sketch {})
+  drag_through(tab, [(400, 400), (400, 800)])
+  tab.click(tool)
+  var results = List<Sketch>()
+  for mouse in ["still", "moves", "leaves"] {
+    helpers.move_to(tab, 360, 600)
+    tab.press_in(css(stage), "space")
+    tab.press("right")
+    if mouse == "moves" { helpers.move_to(tab, 420, 400) }
+    if mouse == "leaves" { tab.hover("Play") }
+    for key in ["down", "space"] { tab.press(key) }
+    results.push(saved_sketch(tab))
+    tab.click("Undo")
+  }
+
+  expect results.all(result => result == results[0]) and results[0] != saved_sketch(tab)
 }
