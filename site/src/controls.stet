@@ -23,6 +23,9 @@ var pointers = gestures.Pointers.new()
 // The press that's using the tool. Any other pointer that's down moves the camera.
 var holder: PointerEvent? = none
 
+// While the keyboard has the tool down, only the keyboard moves the cursor.
+live keys_hold_tool = @holder is none and studio.gesture is not none
+
 pub fn resize(width: F64, height: F64) { @camera = Camera.filling(width, height) }
 
 pub fn zoom(scale: F64) {
@@ -56,7 +59,7 @@ pub fn pointer_down(event: PointerEvent) {
 
 pub fn pointer_move(event: PointerEvent) {
   at = position_at(event.x, event.y)
-  @cursor = at
+  if not @keys_hold_tool { @cursor = at }
   motion = @pointers.move(event)
   if @holder is some(held) {
     if held.id == event.id { studio.drag(at) }
@@ -79,7 +82,9 @@ pub fn pointer_cancel(event: PointerEvent) {
   studio.interrupt()
 }
 
-pub fn pointer_leave() { @cursor = none }
+pub fn pointer_leave() {
+  if not @keys_hold_tool { @cursor = none }
+}
 
 pub fn wheel(event: PointerEvent) {
   event.prevent_default()
@@ -103,7 +108,7 @@ pub fn key_down(event: KeyEvent) {
 
 // A stroke from the keyboard ends if the focus moves on.
 pub fn blur() {
-  if @holder is none { studio.interrupt() }
+  if @keys_hold_tool { studio.interrupt() }
 }
 
 fn cursor_or_middle() -> Position {
