@@ -122,3 +122,11 @@ test "a keyboard's gesture comes out the same, whatever the mouse does meanwhile
 
   expect results.all(result => result == results[0]) and results[0] != saved_sketch(tab)
 }
+
+test "with the Move tool, Space in the sky plants nothing" {
+  tab = open_page()
+  tab.click("Move")
+  helpers.move_to(tab, 400, 200)
+  tab.press_in(css(stage), "space")
+  expect tab.count(css(".tag")) == 0
+}
