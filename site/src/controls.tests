@@ -1,6 +1,7 @@
 import test_tabs { BrowserTab, css, open_blank_tab, wait }
 import ./helpers { click_at, drag_through, open_page, saved_sketch, shows_root }
-import ./sketch { Sketch }
+import ./sketch { SavedTree, Sketch }
+import ./tools { Tool }
 
 with test_tabs
 
@@ -129,4 +130,33 @@ test "with the Move tool, Space in the sky plants nothing" {
   helpers.move_to(tab, 400, 200)
   tab.press_in(css(stage), "space")
   expect tab.count(css(".tag")) == 0
+}
+
+test "with any tool, Space does just what a click does" {
+  set_time_limit(120s)
+  tool = each(Tool.all)
+  var results = List<Sketch>()
+  for uses_keys in [false, true] {
+    tab = helpers.open_paused(Sketch {
+      knots: [(400, 300, 60, none, 400), (400, 600, 60, none, none)],
+      trees: [SavedTree { foot: 0, light: :sun, sugar: 30 }],
+    })
+
+    tab.click(tool.title)
+    for (x, y) in [(400, 200), (800, 200), (400, 600)] {
+      helpers.move_to(tab, x, y)
+      if uses_keys {
+        // In the soil, a second press picks the tool up again.
+        presses = if y > 300 and tool != :tree { 2 } else { 1 }
+        for _ in 0..presses { tab.press_in(css(stage), "space") }
+      } else {
+        click_at(tab, x, y)
+      }
+    }
+
+    results.push(saved_sketch(tab))
+    tab.close()
+  }
+
+  expect results[0] == results[1]
 }
