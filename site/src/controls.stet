@@ -37,6 +37,8 @@ fn position_at(x: F64, y: F64) -> Position {
   Position { x: across, y: down }
 }
 
+fn can_use_tool(at: Position) -> Bool { studio.tool != :move and at.is_in_picture() }
+
 pub fn pointer_down(event: PointerEvent) {
   if @holder is some(first) and first.id != event.id {
     // A hand that rests on the screen beside a pen is ignored.
@@ -51,7 +53,7 @@ pub fn pointer_down(event: PointerEvent) {
   @holder = none
   @pointers.press(event)
   at = position_at(event.x, event.y)
-  if @pointers.count() == 1 and event.button == 0 and studio.tool != :move and at.is_in_picture() {
+  if @pointers.count() == 1 and event.button == 0 and can_use_tool(at) {
     @holder = event
     studio.press(at)
   }
@@ -130,7 +132,7 @@ fn toggle_tool() {
   @cursor = at
   if studio.gesture is not none {
     studio.release()
-  } else if at.is_in_picture() {
+  } else if can_use_tool(at) {
     studio.press(at)
 
     // Tending a tree is a click, with nothing to drag.
