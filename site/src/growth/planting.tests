@@ -41,3 +41,10 @@ test "a tree is joined to a line whenever any of its roots comes within reach" {
     expect is_near == forest.web.threads.any((thread, _) => knots[thread.earlier].tree is none)
   }
 }
+
+test "a click on the outer leaves of an oak finds the oak, and not its neighbor" {
+  var forest = Forest()
+  for x in [800.0, 670.0] { plant(edit forest, x, :sun) }
+  expect species_at(800) == :oak and species_at(670) == :birch
+  expect tree_near(forest, 870.0) == 800 and tree_near(forest, 732.0) == 800
+}
