@@ -20,10 +20,11 @@ pub table Obstacle | message: Str {
   full             | "The soil can't hold any more of that. Erase something to make room."
 }
 
-pub table Species | title: Str {
-  oak             | "oak"
-  birch           | "birch"
-  fir             | "fir"
+// A click within its `spread` of the trunk is a click on the tree.
+pub table Species | title: Str | spread: F64 {
+  oak             | "oak"      | 100.0
+  birch           | "birch"    | 65.0
+  fir             | "fir"      | 65.0
 }
 
 // What grows depends on the spot, so a tree is the same each time that it's painted.
@@ -41,10 +42,14 @@ pub fn obstacle_at(forest: Forest, spot: Point) -> Obstacle? {
   none
 }
 
-// The tree whose trunk or crown is over `x`.
+// The tree whose trunk or crown is over `x`. Where crowns overlap, it's the one that `x` is deeper
+// in.
 pub fn tree_near(forest: Forest, x: F64) -> Int? {
-  forest.trees.keys().first_where(id => (F64(id) - x).abs() < F64(tree_spacing / 2))
+  forest.trees.keys().filter(id => way_out(id, x) < 1.0).min_by(id => way_out(id, x))
 }
+
+// How far `x` is from a tree's trunk, where 1 is the edge of its crown.
+fn way_out(id: Int, x: F64) -> F64 { (F64(id) - x).abs() / species_at(id).spread }
 
 pub fn plant(edit forest: Forest, x: F64, light: Light) fails Obstacle {
   claim only_adds(old forest, forest)
