@@ -2,7 +2,7 @@
 import ./growth/brush { Stroke }
 import ./growth/erasing
 import ./growth/planting { Obstacle }
-import ./rules/accounts { holding, keeps_all_roots, keeps_all_sugar, only_adds }
+import ./rules/accounts { holding, keeps_all_sugar, only_adds, only_draws }
 import ./rules/forest { Forest }
 import ./rules/ground { Point, Stone, largest_stone, smallest_stone }
 import ./rules/tree { Light }
@@ -56,7 +56,8 @@ pub fn Gesture.new(tool: Tool, start: Position, reach: Reach) -> Gesture {
 
 pub fn Gesture.move(edit self, edit forest: Forest, to: Position) {
   claim keeps_all_sugar(old forest, forest)
-  claim @tool == :eraser or keeps_all_roots(old forest, forest)
+  claim @tool == :eraser or only_adds(old forest, forest)
+  claim only_draws(old forest, forest, old @stroke.reach) and @stroke.reach == old @stroke.reach
 
   if to.distance_to(@start) > click_slack { @is_click = false }
   match @tool {
@@ -84,9 +85,14 @@ pub fn Gesture.stone(self) -> Stone? {
 pub fn Gesture.finish(self, edit forest: Forest) fails Obstacle {
   claim @tool == :eraser or only_adds(old forest, forest)
 
-  // Felling a tree takes no line that was drawn by hand, and no other tree's sugar.
+  // One tree at most is felled. That takes no root but its own, and no other tree's sugar.
+  claim every a, _ in old forest.trees {
+    every b, _ in old forest.trees { a == b or forest.trees.has(a) or forest.trees.has(b) }
+  }
+
   claim every id, knot in old forest.web.knots {
-    knot.tree is not none or forest.web.knots.get(id) == knot
+    (knot.tree is some(tree) and (old forest.trees).has(tree) and not forest.trees.has(tree))
+      or forest.web.knots.get(id) == knot
   }
 
   claim every id, _ in old forest.trees {
@@ -129,9 +135,13 @@ fn fell_near(edit forest: Forest, x: F64) {
 // A quick drag reports only a few positions, so this fills in the ones between. Returns whether it
 // erased anything, in which case the press wasn't meant for a tree.
 fn rub_along(edit forest: Forest, from: Position, to: Position) -> Bool {
+  claim every id, _ in forest.web.knots { (old forest.web.knots).has(id) }
+
   before = (forest.web.knots.size, forest.web.stones.size)
   steps = (from.distance_to(to) / F64(erasing.radius / 2)).ceil().to_int_clamped(1, 200)
   for step in 1..=steps {
+    invariant every id, _ in forest.web.knots { (old forest.web.knots).has(id) }
+
     share = F64(step) / F64(steps)
     at = Position { x: from.x + (to.x - from.x) * share, y: from.y + (to.y - from.y) * share }
     if at.in_soil() is some(point) { erasing.rub(edit forest, point) }

@@ -1,6 +1,6 @@
 // Turns the path of the pointer into a root, which finds its way round any stones.
 import math { pi }
-import ../rules/accounts { only_adds }
+import ../rules/accounts { only_adds, only_draws }
 import ../rules/forest { Forest }
 import ../rules/ground { Point, Stone }
 import ../rules/web { Knot, Reach }
@@ -19,7 +19,7 @@ pub fn is_full(forest: Forest) -> Bool { forest.web.knots.size >= most_knots }
 
 // Grows the root toward the pointer. It waits while the pointer is over a stone or behind a wall.
 pub fn Stroke.extend(edit self, edit forest: Forest, target: Point) {
-  claim only_adds(old forest, forest)
+  claim only_adds(old forest, forest) and only_draws(old forest, forest, @reach)
 
   for at in @points_toward(forest, target) {
     if is_full(forest) { return }

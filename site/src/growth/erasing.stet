@@ -9,6 +9,7 @@ pub const radius: u8 = 18
 // the tree does.
 pub fn rub(edit forest: Forest, at: Point) {
   claim keeps_all_sugar(old forest, forest)
+  claim every id, _ in forest.web.knots { (old forest.web.knots).has(id) }
   claim every id, knot in old forest.web.knots {
     forest.web.knots.get(id)
       == (if knot.tree is none and at.is_within(radius, knot.at) { none } else { some(knot) })

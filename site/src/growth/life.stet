@@ -36,8 +36,9 @@ pub type Life { dice: Dice, chart: Chart, ticks: Int = 0 }
 pub fn Life.new(forest: Forest) -> Life { Life { dice: Dice(1), chart: Chart.of(forest.web) } }
 
 pub fn Life.tick(edit self, edit forest: Forest) {
-  // Time never removes or moves any part of a root.
+  // Time never removes or moves any part of a root, or a stone.
   claim identical(forest.web.knots, old forest.web.knots)
+  claim identical(forest.web.stones, old forest.web.stones)
 
   // Apart from what it makes or burns, a tree loses just what it sends, and gains what it's sent.
   claim every id, was in old forest.trees {

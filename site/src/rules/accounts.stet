@@ -21,9 +21,22 @@ pub spec fn keeps_all_roots(before: Forest, after: Forest) -> Bool {
   every id, knot in before.web.knots { after.web.knots.get(id) == knot }
 }
 
-// Things may have been added, but no root and no sugar has gone.
+pub spec fn keeps_all_stones(before: Forest, after: Forest) -> Bool {
+  every stone in before.web.stones { after.web.stones.has(stone) }
+}
+
+// Things may have been added, but no root, no stone and no sugar has gone.
 pub spec fn only_adds(before: Forest, after: Forest) -> Bool {
-  keeps_all_roots(before, after) and keeps_all_sugar(before, after)
+  keeps_all_roots(before, after)
+    and keeps_all_stones(before, after)
+    and keeps_all_sugar(before, after)
+}
+
+// Every point that's new counts as drawn by hand, with this reach.
+pub spec fn only_draws(before: Forest, after: Forest, reach: Int) -> Bool {
+  every id, knot in after.web.knots {
+    before.web.knots.has(id) or (knot.reach == reach and knot.tree is none)
+  }
 }
 
 // The units that have set out in the latest tick.
@@ -61,6 +74,7 @@ pub spec fn is_sturdy(web: Web, a: Int, b: Int) -> Bool {
 // All that has happened is that some gifts have set out, and some threads have been spun.
 pub spec fn only_shares(before: Forest, after: Forest) -> Bool {
   identical(after.web.knots, before.web.knots)
+    and identical(after.web.stones, before.web.stones)
     and after.age == before.age
     and (every parcel in after.parcels {
       parcel.sent_at == after.age or before.parcels.has(parcel)
