@@ -1,6 +1,8 @@
-import ../rules/ground { Down, Point }
+import ../advice
+import ../rules/ground { Down, Point, Stone }
 import ./brush
 import ./planting
+import ./scenes { Scene }
 
 fn rule_lines(edit forest: Forest, depths: [Down], from: ground.Across, to: ground.Across) {
   for y in depths {
@@ -21,7 +23,11 @@ fn grove(end: ground.Across = 900) -> Forest {
 
 fn pass(edit forest: Forest, seconds: Int) {
   var life = Life(forest)
-  for _ in 0..seconds * ticks_per_second { life.tick(edit forest) }
+  life.pass(edit forest, seconds)
+}
+
+fn Life.pass(edit self, edit forest: Forest, seconds: Int) {
+  for _ in 0..seconds * ticks_per_second { @tick(edit forest) }
 }
 
 fn strengths_below(forest: Forest, y: Int) -> List<Int> {
@@ -93,4 +99,51 @@ test "trees share along one long and winding root, and all that they send arrive
   expect sent > 30 and forest.arrived == 0 and forest.parcels.all(parcel => parcel.length > 4000)
   pass(edit forest, 40)
   expect forest.trees[1260].received >= sent
+}
+
+// Two trees in the sun, over three roots in a row. The first root ends at 560, and the second gap
+// is 80 wide.
+fn three_roots(middle_start: ground.Across) -> Forest {
+  var forest = Forest()
+  for (from, to) in [(380, 560), (middle_start, 760), (840, 1020)] {
+    brush.draw(edit forest, 85, [Point { x: from, y: 440 }, Point { x: to, y: 440 }])
+  }
+
+  for x in [400.0, 1000.0] {
+    planting.plant(edit forest, x, :sun) catch _ { panic("there's room") }
+  }
+
+  forest
+}
+
+test "a tree that's shaded after its threads have faded is joined again, and fed" {
+  var forest = three_roots(640)
+  var life = Life(forest)
+  life.pass(edit forest, 240)
+  forest.set_light(1000, :shade)
+  life.pass(edit forest, 30)
+  expect Chart.of(forest.web).connects(forest.trees[400].foot, forest.trees[1000].foot)
+  life.pass(edit forest, 30)
+  expect forest.trees[1000].received > 0
+}
+
+test "a tree stays cut off behind a gap that's too wide, or that has a stone in it" {
+  has_stone = each(false, true)
+  var forest = three_roots(if has_stone { 640 } else { 660 })
+  if has_stone {
+    forest.add_stone(Stone { center: Point { x: 600, y: 440 }, radius: 42 })
+  }
+
+  var life = Life(forest)
+  life.pass(edit forest, 240)
+  forest.set_light(1000, :shade)
+  life.pass(edit forest, 300)
+  expect forest.sent == 0 and advice.for_forest(forest).contains("in the middle is cut off")
+}
+
+test "the grove's last birch gets nothing if nobody draws" {
+  set_time_limit(120s)
+  var forest = Scene.grove.grow()
+  pass(edit forest, 300)
+  expect forest.trees[1470].received == 0
 }
