@@ -1,6 +1,9 @@
 import ../advice
 import ../rules/ground { Down, Point, Stone }
+import ../rules/tree { Light, Tree }
+import ../rules/web { Knot, Reach, hair_strength }
 import ./brush
+import ./erasing
 import ./planting
 import ./scenes { Scene }
 
@@ -146,4 +149,121 @@ test "the grove's last birch gets nothing if nobody draws" {
   var forest = Scene.grove.grow()
   pass(edit forest, 300)
   expect forest.trees[1470].received == 0
+}
+
+// A tree with no roots but its foot.
+fn stand(edit forest: Forest, x: ground.Across, light: Light, reach: Reach) {
+  foot = forest.add_knot(Knot { at: Point { x, y: 300 }, reach, tree: x })
+  forest.add_tree(x, Tree { foot, light, sugar: 100 })
+}
+
+// The shaded trees from which a chain of links leads to a sunny one, found the slow way.
+fn linked_to_sun(forest: Forest, is_link: fn(Thread) -> Bool) -> List<Int> {
+  var waiting = forest.trees.values().filter(tree => tree.light == :sun).map(tree => tree.foot)
+  var found = Set.of(waiting)
+  while waiting.pop() is some(id) {
+    for other, _ in forest.web.knots {
+      if not found.has(other) and is_link(Thread.between(id, other)) {
+        found.add(other)
+        waiting.push(other)
+      }
+    }
+  }
+
+  trees = forest.trees
+  trees.keys().filter(id => trees[id].light == :shade and found.has(trees[id].foot))
+}
+
+fn joined_trees(forest: Forest) -> List<Int> {
+  linked_to_sun(forest, link => forest.web.joins(link.earlier, link.later))
+}
+
+fn joinable_trees(forest: Forest) -> List<Int> {
+  linked_to_sun(forest, link => {
+    (from, to) = (forest.web.knots[link.later], forest.web.knots[link.earlier])
+    from.parent == link.earlier
+      or (from.at.distance_to(to.at) <= F64(from.reach)
+        and forest.web.stones.all(stone => not stone.is_between(from.at, to.at)))
+  })
+}
+
+fn somewhere(edit dice: Dice) -> Point {
+  Point.nearest(dice.between(50.0, 1100.0), dice.between(300.0, 520.0))
+}
+
+// Eight trees, over scraps of root that are only just close enough to join some of them. All their
+// threads have faded.
+fn scraps(edit dice: Dice) -> Forest {
+  var forest = Forest()
+  for i in 0..8 {
+    stand(edit forest, 100 + 135 * i, if dice.below(3) == 0 { :sun } else { :shade }, 90)
+    for _ in 0..9 {
+      knot = Knot { at: somewhere(edit dice), reach: u8(30 + dice.below(91)) }
+      parent = forest.add_knot(knot)
+      _ = forest.add_knot(Knot { ..knot, at: Point { ..knot.at, x: knot.at.x + 10 }, parent })
+    }
+  }
+
+  forest
+}
+
+type Upset = nothing | light | stone | lifted_stones | rub | felling | dot
+
+fn Upset.befall(self, edit forest: Forest, edit dice: Dice) {
+  (at, id) = (somewhere(edit dice), forest.trees.keys()[dice.below(forest.trees.size)])
+  match self {
+    :nothing => {}
+    :light => forest.set_light(id, forest.trees[id].light.opposite())
+    :stone => forest.add_stone(Stone { center: at, radius: u8(20 + dice.below(91)) })
+    :lifted_stones => for stone in copy forest.web.stones { forest.remove_stone(stone) }
+    :rub => for y in 300..520 by 20 { erasing.rub(edit forest, Point { ..at, y }) }
+    :felling => erasing.fell(edit forest, id)
+    :dot => brush.draw(edit forest, 120, [at])
+  }
+}
+
+test "whatever cuts trees off, hairs join just those that can be joined, within 30 seconds" (
+  seed: u16,
+  upsets: [Upset; 3],
+) {
+  set_time_limit(120s)
+  var dice = Dice(seed)
+  var forest = scraps(edit dice)
+  var life = Life(forest)
+  for upset in upsets {
+    upset.befall(edit forest, edit dice)
+    var joined = Set<Int>()
+    for tick in 1..=30 * ticks_per_second {
+      before = copy forest.web.threads
+      life.tick(edit forest)
+      expect forest.web.threads.all((thread, now) => before.has(thread) or now <= hair_strength)
+      if tick % 15 == 0 {
+        for id in joined_trees(forest) { joined.add(id) }
+      }
+    }
+
+    expect joined == Set.of(joinable_trees(forest))
+  }
+}
+
+// Dots that are just within reach of each other wind to and fro over the whole of the soil.
+test "a tree is joined across 900 gaps, though a feeler on the way fades at every tick" {
+  set_time_limit(120s)
+  var forest = Forest()
+  stand(edit forest, 100, :sun, 30)
+  for column in 0..44 {
+    (x, is_down) = (100 + 31 * column, column % 2 == 0)
+    depths = List.filled_by(21, row => if is_down { 330 + 30 * row } else { 930 - 30 * row })
+    for y in depths { _ = forest.add_knot(Knot { at: Point { x, y }, reach: 30 }) }
+    turn = Point { x: x + 15, y: if is_down { 950 } else { 310 } }
+    _ = forest.add_knot(Knot { at: turn, reach: 30 })
+  }
+
+  stand(edit forest, 1470, :sun, 30)
+  var life = Life(forest)
+  life.pass(edit forest, 40)
+  forest.set_light(1470, :shade)
+  expect joined_trees(forest).is_empty() and joinable_trees(forest) == [1470]
+  life.pass(edit forest, 30)
+  expect joined_trees(forest) == [1470] and forest.sent > 0
 }
