@@ -40,3 +40,19 @@ test "doing what the first screen says rescues its birch" {
   wait(3s)
   expect tab.count(css(".tag")) == 6 and tab.count(css(".tag.hungry")) == 0
 }
+
+test "a tree that's shaded after four minutes in the sun is soon joined again, and fed" {
+  set_time_limit(240s)
+  tab = open_page()
+  for (from, to) in [(380, 560), (640, 760), (840, 1020)] {
+    drag_through(tab, [(from, 440), (to, 440)])
+  }
+
+  for x in [400, 1000] { click_at(tab, x, 200) }
+  tab.click("Fast forward")
+  wait(60s)
+  click_at(tab, 1000, 200)
+  wait(6s)
+  expect hint(tab).starts_with("Every shaded tree is joined to a sunny one.")
+  expect helpers.figure(tab, "delivered") > 0
+}

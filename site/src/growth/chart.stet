@@ -64,6 +64,10 @@ fn Chart.flood_from(edit self, start: Int) {
   }
 }
 
+pub fn Chart.island_of(self, id: Int) -> Int {
+  @junctions[id].island else panic("the knot is on the chart")
+}
+
 pub fn Chart.connects(self, a: Int, b: Int) -> Bool {
   island = @junctions.get(a)?.island else return false
   @junctions.get(b)?.island == island

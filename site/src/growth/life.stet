@@ -2,8 +2,9 @@
 import ../rules/accounts { gained, holding, only_shares, traffic }
 import ../rules/forest { Forest, Parcel, parcel_speed }
 import ../rules/ground { Point }
-import ../rules/web { Thread, meal }
+import ../rules/web { Thread, hair_strength, meal }
 import ./chart { Chart, Whim }
+import ./lifelines { Scout }
 import ./noise { Dice }
 import ./spinning
 
@@ -26,12 +27,17 @@ const knots_per_sprout = 250
 const most_sprouts = 6
 const sprout_strength = 1500
 
-// Each knot also tries a faint thread about this often, so that a web which has faded right away
-// can come back once it's needed.
+// Each knot also tries a faint thread about this often, so that sugar can find new ways through a
+// web which has faded.
 const ticks_per_feeler = 900
 const feeler_strength = 300
 
-pub type Life { dice: Dice, chart: Chart, ticks: Int = 0 }
+// This often, each shaded tree that's cut off is joined to a sunny one, if threads can do it. That
+// takes a chart that's just been made.
+const ticks_per_search = 4 * ticks_per_chart
+const lifeline_strength = hair_strength - meal
+
+pub type Life { dice: Dice, chart: Chart, scout: Scout = Scout(), ticks: Int = 0 }
 
 pub fn Life.new(forest: Forest) -> Life { Life { dice: Dice(1), chart: Chart.of(forest.web) } }
 
@@ -72,6 +78,7 @@ pub fn Life.tick(edit self, edit forest: Forest) {
 
   if forest.trees.is_empty() { return }
   if @ticks % ticks_per_chart == 0 { @chart = Chart.of(forest.web) }
+  is_search_due = @ticks % ticks_per_search == 0
   @ticks += 1
   forest.feed_trees()
   forest.carry()
@@ -81,7 +88,9 @@ pub fn Life.tick(edit self, edit forest: Forest) {
     (old forest.parcels).has(Parcel { ..parcel, traveled: parcel.traveled - parcel_speed })
   }
 
-  for _ in 0..min(forest.trees.size / 2, parcels_per_tick) {
+  // One unit along a new way keeps its faintest threads from fading, and leaves the new ones hairs.
+  has_new_way = is_search_due and @throw_lifelines(edit forest)
+  for _ in 0..min(forest.trees.size / 2, if has_new_way { 1 } else { parcels_per_tick }) {
     invariant only_shares(carried, forest)
 
     @share(edit forest)
@@ -95,6 +104,20 @@ pub fn Life.tick(edit self, edit forest: Forest) {
 
   @put_out_feelers(edit forest)
   forest.fade()
+}
+
+// Returns whether there were any to throw.
+fn Life.throw_lifelines(edit self, edit forest: Forest) -> Bool {
+  claim only_shares(old forest, forest)
+  claim every thread, strength in forest.web.threads {
+    (old forest.web.threads).has(thread) or strength <= hair_strength
+  }
+
+  threads = @scout.lifelines(forest, @chart)
+  if threads.is_empty() { return false }
+  for thread in threads { forest.spin(thread, lifeline_strength) }
+  @chart = Chart.of(forest.web)
+  true
 }
 
 // Picks one tree that can spare sugar and one that needs it, and sends a unit between them.

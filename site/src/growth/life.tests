@@ -130,6 +130,20 @@ test "a tree that's shaded after its threads have faded is joined again, and fed
   expect forest.trees[1000].received > 0
 }
 
+test "joining a tree takes one hair for each gap, and brings no other shading back" {
+  var forest = three_roots(640)
+  rule_lines(edit forest, [500, 540], 660, 740)
+  pass(edit forest, 240)
+  expect forest.web.threads.all((_, strength) => strength <= feeler_strength)
+  forest.set_light(1000, :shade)
+
+  // That's too soon for any sugar to set out. There's a gap under each tree, and two between roots.
+  pass(edit forest, 1)
+  lifelines = forest.web.threads.values().filter(strength => strength > feeler_strength)
+  expect joined_trees(forest) == [1000] and forest.sent == 0
+  expect 1 <= lifelines.size <= 4 and lifelines.all(strength => strength <= hair_strength)
+}
+
 test "a tree stays cut off behind a gap that's too wide, or that has a stone in it" {
   has_stone = each(false, true)
   var forest = three_roots(if has_stone { 640 } else { 660 })
