@@ -1,5 +1,7 @@
-import test_tabs { becomes_true, role, wait }
-import ./helpers { drag_through, figure, open_page, open_paused }
+import test_tabs { BrowserTab, becomes_true, css, role, wait }
+import ./helpers {
+  choose_scene, drag_through, figure, open_first_screen, open_page, open_paused, shows_root,
+}
 import ./png_reader { Picture }
 import ./sketch { SavedTree, Sketch }
 
@@ -67,3 +69,27 @@ test "the help opens, keeps its keys from the drawing, and closes" {
   tab.press("escape")
   expect tab.count(role(:dialog)) == 0 and tab.attribute("Root", "aria-pressed") == "true"
 }
+
+test "New asks before it replaces a drawing, and agreeing is one step to undo" {
+  set_time_limit(120s)
+  tab = open_first_screen()
+  choose_scene(tab, "Bare soil")
+  expect not is_asking(tab) and tab.count(css(".tag")) == 0
+  drag_through(tab, [(100, 800), (200, 800)])
+  choose_scene(tab, "Two whorls")
+  expect is_asking(tab)
+  tab.click("Cancel")
+  expect not is_asking(tab) and shows_root(tab, 150, 800)
+  tab.reload()
+  wait(200ms)
+  expect shows_root(tab, 150, 800)
+  choose_scene(tab, "Two whorls")
+  tab.click("Replace")
+  wait(200ms)
+  expect tab.count(css(".tag")) == 4 and not shows_root(tab, 150, 800)
+  tab.click("Undo")
+  wait(200ms)
+  expect tab.count(css(".tag")) == 0 and shows_root(tab, 150, 800) and tab.is_disabled("Undo")
+}
+
+fn is_asking(tab: BrowserTab) -> Bool { tab.count(css("dialog"), showing: "will be replaced") == 1 }
