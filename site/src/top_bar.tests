@@ -1,6 +1,8 @@
+import json
 import test_tabs { BrowserTab, becomes_true, css, role, wait }
 import ./helpers {
-  choose_scene, drag_through, figure, open_first_screen, open_page, open_paused, shows_root,
+  choose_scene, click_at, drag_through, figure, open_first_screen, open_page, open_paused,
+  saved_sketch, shows_root,
 }
 import ./png_reader { Picture }
 import ./sketch { SavedTree, Sketch }
@@ -93,3 +95,68 @@ test "New asks before it replaces a drawing, and agreeing is one step to undo" {
 }
 
 fn is_asking(tab: BrowserTab) -> Bool { tab.count(css("dialog"), showing: "will be replaced") == 1 }
+
+// Each way in which the picture can have come to be as it is.
+table Past            | is_work: Bool {
+  laid_out            | false
+  grown               | false
+  grown_in_other_tab  | false
+  stroke_given_up     | false
+  all_erased          | false
+  drawn_on            | true
+  half_drawn_on       | true
+  shaded              | true
+  only_a_stone        | true
+  reloaded            | true
+  brought_back        | true
+  edited_in_other_tab | true
+}
+
+test "New asks just when there's work to lose, and saying no changes nothing" {
+  set_time_limit(240s)
+  past = each(Past.all)
+  tab = open_paused(Sketch {})
+  if past is not (:all_erased | :only_a_stone) { choose_scene(tab, "The stone wall") }
+  match past {
+    :laid_out => {}
+    :grown => {
+      tab.click("Play")
+      wait(500ms)
+      tab.click("Pause")
+    }
+    :grown_in_other_tab => store(tab, Sketch { ..saved_sketch(tab), threads: [] })
+    :edited_in_other_tab => store(tab, Sketch { ..saved_sketch(tab), stones: [] })
+    :stroke_given_up | :half_drawn_on => {
+      tab.press_in(css(".stage"), "space")
+      if past == :stroke_given_up { tab.press("escape") }
+    }
+    :all_erased | :only_a_stone => {
+      for key in ["s", if past == :all_erased { "e" } else { "m" }] {
+        tab.press(key)
+        click_at(tab, 100, 800)
+      }
+    }
+    :drawn_on => click_at(tab, 100, 800)
+    :shaded => click_at(tab, 200, 200)
+    :reloaded => tab.reload()
+    :brought_back => {
+      click_at(tab, 100, 800)
+      choose_scene(tab, "Bare soil")
+      for label in ["Replace", "Undo"] { tab.click(label) }
+    }
+  }
+
+  tab.focus("New")
+  before = (saved_sketch(tab), tab.is_enabled("Undo"), tab.is_enabled("Redo"))
+  choose_scene(tab, "Bare soil")
+  expect is_asking(tab) == past.is_work
+  if past.is_work {
+    for key in ["ctrl+z", "escape"] { tab.press(key) }
+    expect not is_asking(tab)
+    expect (saved_sketch(tab), tab.is_enabled("Undo"), tab.is_enabled("Redo")) == before
+  } else {
+    expect saved_sketch(tab) == Sketch {}
+  }
+}
+
+fn store(tab: BrowserTab, sketch: Sketch) { tab.store(:local, "sketch", json.encode(sketch)) }
