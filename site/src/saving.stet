@@ -17,6 +17,7 @@ var has_unsaved_edit = false
 // The forest's age when it was last saved or opened. A hidden or paused one gets no older.
 var saved_age = 0
 
+pub fn has_save() -> Bool { @slot.found is not none }
 pub fn saved_forest() -> Forest? { @slot.found?.restore() }
 
 // If another tab turns out to have edited first, its drawing is kept, and this edit isn't.

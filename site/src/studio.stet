@@ -1,5 +1,6 @@
 // The drawing that's open, and every way in which it changes.
 import extra/undo { History }
+import widgets/dialog
 import widgets/toasts
 import ./growth/life { Life }
 import ./growth/scenes { Scene }
@@ -14,6 +15,9 @@ const most_undo_steps = 40
 pub var forest = saving.saved_forest() else Scene.grove.grow()
 var life = Life(@forest)
 pub var history = History<Forest>.new(max_steps: most_undo_steps)
+
+// Whether the forest is a scene that this tab has laid out, and that nobody has edited since.
+var is_untouched_scene = not saving.has_save()
 
 // This goes up whenever the web needs to be painted from scratch.
 pub var revision = 0
@@ -83,10 +87,27 @@ pub fn click_tree(id: Int) {
   release()
 }
 
-pub fn start_from(scene: Scene) {
+// There's only one save, and Undo doesn't outlast a reload, so this asks before it replaces work.
+pub action start_from(scene: Scene) {
+  skip if running
+
   interrupt()
+  if has_work() {
+    is_agreed = await dialog.confirm(
+      "Start again from “{scene.title}”?",
+      detail: "Your drawing will be replaced.",
+      accept: "Replace",
+      is_destructive: true,
+    )
+    if not is_agreed { return }
+  }
+
   @history.record(replace(edit @forest, scene.grow()))
-  finish_edit()
+  finish_edit(is_new_scene: true)
+}
+
+fn has_work() -> Bool {
+  not @is_untouched_scene and not (@forest.web.knots.is_empty() and @forest.web.stones.is_empty())
 }
 
 pub fn undo() {
@@ -110,9 +131,11 @@ pub fn forget_edits() {
   @gesture = none
   @before_gesture = none
   @history.clear()
+  @is_untouched_scene = false
 }
 
-fn finish_edit() {
+fn finish_edit(is_new_scene: Bool = false) {
+  @is_untouched_scene = is_new_scene
   saving.save_edit()
   repaint()
 }

@@ -127,6 +127,7 @@ test "New asks just when there's work to lose, and saying no changes nothing" {
     :grown_in_other_tab => store(tab, Sketch { ..saved_sketch(tab), threads: [] })
     :edited_in_other_tab => store(tab, Sketch { ..saved_sketch(tab), stones: [] })
     :stroke_given_up | :half_drawn_on => {
+      helpers.move_to(tab, 100, 800)
       tab.press_in(css(".stage"), "space")
       if past == :stroke_given_up { tab.press("escape") }
     }
