@@ -145,7 +145,7 @@ test "a tab that missed an edit catches up when it's shown, or else says that it
   expect tab.count(css(".tag")) == 1
   tab.store(:local, "sketch", "\{}", is_heard: false)
   drag_through(tab, [(600, 500), (700, 500)])
-  expect tab.is_visible("Another tab changed the drawing first, so that change wasn't kept.")
+  expect tab.is_visible(not_kept)
   expect tab.count(css(".tag")) == 0 and not shows_root(tab, 650, 500)
 }
 
@@ -178,4 +178,21 @@ test "the grove that stands in for a missing or unreadable save isn't saved unti
   tab.set_frame_rate(1)
   wait(16s)
   expect tab.stored(:local, "sketch") == text
+}
+
+const not_kept = "Another tab changed the drawing first, so that change wasn't kept."
+
+test "after a failed save, a tab doesn't wipe out what another has drawn" {
+  set_time_limit(120s)
+  first = open_page()
+  second = open_blank_tab()
+  visit(second)
+  first.set_storage_full(true)
+  drag_through(first, [(200, 600), (240, 600)])
+  first.set_storage_full(false)
+  drag_through(second, [(1000, 800), (1040, 800)])
+  drag_through(first, [(200, 400), (240, 400)])
+  expect shows_root(first, 1020, 800) and shows_root(second, 1020, 800)
+  expect saved_sketch(first).knots.map(knot => knot.1) == List.filled(5, 800) + List.filled(5, 400)
+  expect first.is_visible(not_kept)
 }
