@@ -196,3 +196,44 @@ test "after a failed save, a tab doesn't wipe out what another has drawn" {
   expect saved_sketch(first).knots.map(knot => knot.1) == List.filled(5, 800) + List.filled(5, 400)
   expect first.is_visible(not_kept)
 }
+
+type Change = nothing | growth | drawing
+
+// When a tab can first learn of another's save.
+type News = at_once | when_shown | at_next_edit
+
+test "whichever save has failed, another tab's edit wins, and otherwise the next edit saves all" {
+  set_time_limit(240s)
+  (failed, others) = (each(Change.growth, Change.drawing), each(Change.all))
+  news = if others == :nothing { News.at_once } else { each(News.all) }
+  tab = helpers.open_paused(marked_drawing(1000))
+  tab.set_frame_rate(1)
+  tab.click("Play")
+  tab.set_storage_full(true)
+  if failed == :growth { wait(16s) } else { click_at(tab, 500, 500) }
+  tab.set_storage_full(false)
+  expect tab.is_visible("Your changes couldn't be saved on this device.")
+
+  // The person goes to the other tab, and stays there for longer than a passing notice lasts.
+  if news != :at_next_edit { tab.hide() }
+  theirs = Sketch {
+    ..marked_drawing(if others == :drawing { 1100 } else { 1000 }),
+    trees: [SavedTree { foot: 0, light: :sun, sugar: 60 }],
+  }
+
+  if others != :nothing {
+    tab.store(:local, "sketch", json.encode(theirs), is_heard: news == :at_once)
+  }
+
+  wait(20s)
+  if news != :at_next_edit { tab.show() }
+  for x in [600, 700] { click_at(tab, x, 500) }
+
+  loses_first = others == :drawing and failed == :drawing
+  loses_next = others == :drawing and news == :at_next_edit
+  var marks: List<Across> = [200, theirs.knots[1].0]
+  if failed == :drawing and not loses_first { marks.push(500) }
+  if not loses_next { marks.push(600) }
+  expect saved_sketch(tab).knots.map(knot => knot.0) == marks + [700]
+  expect tab.is_visible(not_kept) == (loses_first or loses_next)
+}
