@@ -1,4 +1,5 @@
 // Keeps the drawing in the browser, so that it's there after a reload and the same in every tab.
+import json
 import storage
 import widgets/toasts
 import ./clock
@@ -6,7 +7,12 @@ import ./rules/forest { Forest }
 import ./sketch { Sketch }
 import ./studio
 
-live slot = storage.slot("sketch", Sketch {}, on.outside_change: follow_other_tab())
+const save_key = "sketch"
+
+live slot = storage.slot(save_key, Sketch {}, on.outside_change: follow_other_tab())
+
+// Once a save has failed, the slot holds on to what it couldn't save, and is deaf to other tabs.
+live other_tabs = storage.watch(save_key, on.outside_change: if @slot.has_failed { catch_up() })
 
 // The save that this tab last read or wrote, and whether it was this tab that wrote it.
 var last_seen = @slot.found
@@ -23,7 +29,7 @@ pub fn saved_forest() -> Forest? { @slot.found?.restore() }
 // If another tab turns out to have edited first, its drawing is kept, and this edit isn't.
 pub fn save_edit() {
   @has_unsaved_edit = true
-  @slot.read_again()
+  catch_up()
   if @has_unsaved_edit { write() }
 }
 
@@ -35,7 +41,7 @@ task save_growth {
 
   loop {
     await sleep(if @wrote_last { 10s } else { 15s })
-    @slot.read_again()
+    catch_up()
     has_grown = studio.forest.age != @saved_age
     if has_grown and studio.gesture is none and @slot.found is not none { write() }
   }
@@ -45,12 +51,22 @@ task save_growth {
 task catch_up_when_shown {
   loop {
     await Window.wait_for(["visibilitychange"])
-    @slot.read_again()
+    catch_up()
   }
+}
+
+fn catch_up() {
+  if @slot.has_failed { follow_other_tab() } else { @slot.read_again() }
+}
+
+fn newest_save() -> Sketch? {
+  if not @slot.has_failed { return @slot.found }
+  json.try_decode<Sketch>(try Storage.get(:local, save_key))
 }
 
 fn write() {
   @slot.set(Sketch.of(studio.forest))
+  if @slot.has_failed { return }
   @last_seen = @slot.found
   @wrote_last = true
   @has_unsaved_edit = false
@@ -60,14 +76,21 @@ fn write() {
 // Another tab's edit may stand for hours of work, so it comes before a stroke that's under way
 // here. Its growth doesn't, and doesn't disturb a paused picture either.
 fn follow_other_tab() {
-  saved = @slot.found else return
+  saved = newest_save() else return
+  if saved == @last_seen { return }
   is_edit = not (@last_seen is some(seen) and seen.is_same_drawing_as(saved))
   is_busy = @has_unsaved_edit or studio.gesture is not none
   @last_seen = saved
   @wrote_last = false
   if not is_edit and (is_busy or clock.is_paused) { return }
   if is_busy {
-    toasts.show("Another tab changed the drawing first, so that change wasn't kept.")
+    // Work that couldn't be saved is lost while the person is in the other tab, so that notice
+    // stays.
+    duration = if @slot.has_failed { 0s } else { 5s }
+    toasts.show(
+      "Another tab changed the drawing first, so that change wasn't kept.",
+      duration: duration,
+    )
   }
 
   if is_edit { studio.forget_edits() }

@@ -192,7 +192,7 @@ test "after a failed save, a tab doesn't wipe out what another has drawn" {
   first.set_storage_full(false)
   drag_through(second, [(1000, 800), (1040, 800)])
   drag_through(first, [(200, 400), (240, 400)])
-  expect shows_root(first, 1020, 800) and shows_root(second, 1020, 800)
+  expect shows_root(first, 1006, 800) and shows_root(second, 1006, 800)
   expect saved_sketch(first).knots.map(knot => knot.1) == List.filled(5, 800) + List.filled(5, 400)
   expect first.is_visible(not_kept)
 }
