@@ -160,3 +160,21 @@ test "with any tool, Space does just what a click does" {
 
   expect results[0] == results[1]
 }
+
+test "a palm that lands before the pen leaves no mark, and doesn't move the view" {
+  tab = open_on_touch_screen()
+  tab.finger_down(css(stage), 600.0, 400.0)
+  wait(1s)
+  drag_through(tab, [(400, 600), (200, 600)])
+  tab.finger_move(css(stage), 500.0, 350.0)
+  tab.finger_up()
+  wait(200ms)
+  expect marks(tab) == List.filled_by(21, i => (400 - 10 * i, 600)) and shows_root(tab, 350, 600)
+  tab.click("Undo")
+  expect marks(tab).is_empty() and tab.is_disabled("Undo")
+}
+
+// Where the hand-drawn points of the save are.
+fn marks(tab: BrowserTab) -> List<(Int, Int)> {
+  saved_sketch(tab).knots.filter(knot => knot.4 is none).map(knot => (Int(knot.0), Int(knot.1)))
+}
