@@ -178,3 +178,72 @@ test "a palm that lands before the pen leaves no mark, and doesn't move the view
 fn marks(tab: BrowserTab) -> List<(Int, Int)> {
   saved_sketch(tab).knots.filter(knot => knot.4 is none).map(knot => (Int(knot.0), Int(knot.1)))
 }
+
+// How a hand meets the screen. If it spreads, a second part lands a second after the first.
+type Hand = away | one_part | two_parts | spreads | spreads_and_rocks | lands_late
+
+test "with any tool, a pen does the same however a hand rests beside it" {
+  set_time_limit(240s)
+  tool = each(Tool.all)
+  var results = List<(Sketch, F64, Sketch, Bool)>()
+  for hand in Hand.all {
+    tab = helpers.open_paused(Sketch {
+      knots: [(800, 300, 60, none, 800), (1000, 500, 60, none, none), (600, 500, 60, none, none)],
+      trees: [SavedTree { foot: 0, light: :shade, sugar: 30 }],
+    })
+
+    for label in ["Zoom in", tool.title] { tab.click(label) }
+    if hand is not (:away | :lands_late) {
+      tab.finger_down(css(stage), 600.0, 350.0)
+      tab.finger_move(css(stage), 600.0, 200.0)
+    }
+
+    if hand is :spreads | :spreads_and_rocks { wait(1s) }
+    if hand is :two_parts | :spreads | :spreads_and_rocks {
+      tab.finger_down(css(stage), 650.0, 300.0, finger: 2)
+    }
+
+    if hand == :spreads_and_rocks { tab.finger_up(finger: 2) }
+    tab.point_at(css(stage), 200.0, 350.0)
+    tab.pointer_down()
+    if hand == :lands_late { tab.finger_down(css(stage), 600.0, 350.0) }
+    if hand != :away { tab.finger_move(css(stage), 550.0, 300.0) }
+    tab.point_at(css(stage), 190.0, 200.0)
+    tab.pointer_up()
+    if hand != :away {
+      tab.finger_move(css(stage), 500.0, 250.0)
+      tab.finger_up()
+    }
+
+    if hand is :two_parts | :spreads { tab.finger_up(finger: 2) }
+    (drawn, view) = (saved_sketch(tab), tab.bounding_box(css(".tag.shade")).x)
+    tab.press("ctrl+z")
+    results.push((drawn, view, saved_sketch(tab), tab.is_enabled("Undo")))
+    tab.close()
+    expect (hand, results[results.size - 1]) == (hand, results[0])
+  }
+}
+
+test "a pen takes over from a palm when it presses a button too" {
+  tab = open_on_touch_screen()
+  click_at(tab, 400, 200)
+  tab.finger_down(css(stage), 600.0, 400.0)
+  wait(1s)
+  tab.click(each(css(".tag"), "Undo"))
+  tab.finger_up()
+  expect marks(tab).is_empty() and tab.count(css(".tag.sun")) == 0
+}
+
+test "a finger's stroke is kept if a second finger comes later, and the two then pinch" {
+  tab = open_on_touch_screen()
+  click_at(tab, 900, 200)
+  tab.finger_down(css(stage), 150.0, 300.0)
+  tab.finger_move(css(stage), 200.0, 300.0)
+  wait(1s)
+  tab.finger_down(css(stage), 300.0, 300.0, finger: 2)
+  tab.finger_move(css(stage), 400.0, 300.0, finger: 2)
+  for finger in each([1, 2], [2, 1]) { tab.finger_up(finger: finger) }
+  expect middle_of_tag(tab) == 700.0 and marks(tab) == List.filled_by(11, i => (300 + 10 * i, 600))
+  tab.click("Undo")
+  expect marks(tab).is_empty() and tab.count(css(".tag")) == 1
+}
