@@ -6,9 +6,10 @@ import ./dock { Dock }
 import ./hint { Hint }
 import ./stage { Stage }
 import ./top_bar { TopBar }
+import ./controls
 
 view Page() {
-  <main class="app dark" on.keydown={commands.hear(event)}>
+  <main class="app dark" on.keydown={commands.hear(event)} on.pointerdown={controls.take_over(event)}>
     <TopBar/>
     <div class="scene">
       <Stage/>

@@ -20,8 +20,15 @@ pub var cursor: Position? = none
 
 var pointers = gestures.Pointers.new()
 
+// The presses that `pointers` is following. Either all of them are fingers, or none is. Any other
+// finger is part of a resting hand, and is ignored until it lifts.
+var followed = List<PointerEvent>()
+
 // The press that's using the tool. Any other pointer that's down moves the camera.
 var holder: PointerEvent? = none
+
+// Once a second finger has joined the holder, both move the camera.
+var is_pinching = false
 
 // While the keyboard has the tool down, only the keyboard moves the cursor.
 live keys_hold_tool = @holder is none and studio.gesture is not none
@@ -39,31 +46,45 @@ fn position_at(x: F64, y: F64) -> Position {
 
 fn can_use_tool(at: Position) -> Bool { studio.tool != :move and at.is_in_picture() }
 
+// A pen or a mouse that presses anywhere on the page takes over from the fingers on the stage.
+pub fn take_over(event: PointerEvent) {
+  if event.touch or not @followed.any(press => press.touch) { return }
+  if @holder.take() is not none { studio.abandon() }
+  @pointers = gestures.Pointers.new()
+  @followed.clear()
+}
+
 pub fn pointer_down(event: PointerEvent) {
+  if event.touch and @followed.any(press => not press.touch) { return }
+  take_over(event)
   if @holder is some(first) and first.id != event.id {
-    // A hand that rests on the screen beside a pen is ignored.
     if not first.touch { return }
+    @is_pinching = true
     if event.time_stamp - first.time_stamp < pinch_milliseconds {
       studio.abandon()
     } else {
-      studio.interrupt()
+      studio.suspend()
     }
+  } else {
+    @holder = none
   }
 
-  @holder = none
   @pointers.press(event)
+  @followed.push(event)
   at = position_at(event.x, event.y)
   if @pointers.count() == 1 and event.button == 0 and can_use_tool(at) {
     @holder = event
+    @is_pinching = false
     studio.press(at)
   }
 }
 
 pub fn pointer_move(event: PointerEvent) {
+  if event.touch and not @followed.any(press => press.id == event.id) { return }
   at = position_at(event.x, event.y)
   if not @keys_hold_tool { @cursor = at }
   motion = @pointers.move(event)
-  if @holder is some(held) {
+  if @holder is some(held) and not @is_pinching {
     if held.id == event.id { studio.drag(at) }
   } else if motion is some(step) {
     @camera.follow(step)
@@ -72,6 +93,7 @@ pub fn pointer_move(event: PointerEvent) {
 
 pub fn pointer_up(event: PointerEvent) {
   @pointers.lift(event)
+  @followed.retain(press => press.id != event.id)
   if @holder?.id != event.id { return }
   @holder = none
   studio.release()
@@ -79,6 +101,7 @@ pub fn pointer_up(event: PointerEvent) {
 
 pub fn pointer_cancel(event: PointerEvent) {
   @pointers.cancel(event)
+  @followed.retain(press => press.id != event.id)
   if @holder?.id != event.id { return }
   @holder = none
   studio.interrupt()

@@ -43,7 +43,7 @@ task save_growth {
     await sleep(if @wrote_last { 10s } else { 15s })
     catch_up()
     has_grown = studio.forest.age != @saved_age
-    if has_grown and studio.gesture is none and @slot.found is not none { write() }
+    if has_grown and not studio.is_editing() and @slot.found is not none { write() }
   }
 }
 
@@ -79,7 +79,7 @@ fn follow_other_tab() {
   saved = newest_save() else return
   if saved == @last_seen { return }
   is_edit = not (@last_seen is some(seen) and seen.is_same_drawing_as(saved))
-  is_busy = @has_unsaved_edit or studio.gesture is not none
+  is_busy = @has_unsaved_edit or studio.is_editing()
   @last_seen = saved
   @wrote_last = false
   if not is_edit and (is_busy or clock.is_paused) { return }

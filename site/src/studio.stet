@@ -29,6 +29,9 @@ pub var reach: Reach = 85
 pub var gesture: Gesture? = none
 var before_gesture: Forest? = none
 
+// Whether the forest may hold a change that could still be taken back.
+pub fn is_editing() -> Bool { @before_gesture is not none }
+
 pub fn choose(choice: Tool) { @tool = choice }
 pub fn set_reach(value: Reach) { @reach = value }
 
@@ -58,10 +61,15 @@ pub fn drag(to: Position) {
 }
 
 pub fn release() {
-  held = @gesture else return
-  held.finish(edit @forest) catch obstacle { toasts.show(obstacle.message) }
+  if @gesture is some(held) {
+    held.finish(edit @forest) catch obstacle { toasts.show(obstacle.message) }
+  }
+
   interrupt()
 }
+
+// Stops the gesture where it is, and leaves what it has done to be kept or taken back later.
+pub fn suspend() { @gesture = none }
 
 // Ends the gesture where it is. What it has drawn or erased so far is one step to undo.
 pub fn interrupt() {
