@@ -247,3 +247,13 @@ test "a finger's stroke is kept if a second finger comes later, and the two then
   tab.click("Undo")
   expect marks(tab).is_empty() and tab.count(css(".tag")) == 1
 }
+
+test "a resize of one pixel keeps the zoom" {
+  tab = open_page()
+  click_at(tab, 900, 200)
+  tab.click("Zoom in")
+  expect middle_of_tag(tab) == 500.0
+  tab.resize(800, 559)
+  wait(200ms)
+  expect middle_of_tag(tab) == 500.0
+}
