@@ -257,3 +257,71 @@ test "a resize of one pixel keeps the zoom" {
   wait(200ms)
   expect middle_of_tag(tab) == 500.0
 }
+
+// The stage's size, the scale, and the spot in the stage's middle.
+data Outlook { width: F64, height: F64, scale: F64, x: F64, y: F64 }
+
+// It's read back from the tags of two trees at 600 and 1000, which stand 7.2 pixels above the soil.
+fn outlook(tab: BrowserTab) -> Outlook {
+  (box, tags) = (tab.bounding_box(css(stage)), tab.bounding_boxes(css(".tag")))
+  scale = (tags[1].x - tags[0].x) / 400.0
+  x = 600.0 + (box.width / 2.0 - tags[0].x - tags[0].width / 2.0) / scale
+  y = 300.0 + (box.y + box.height / 2.0 - tags[0].y - tags[0].height - 7.2) / scale
+  Outlook { width: box.width, height: box.height, scale, x, y }
+}
+
+// How near to a spot the middle of a view can be, if it shows this much of the picture's length.
+fn as_near_as_fits(spot: F64, shown: F64, length: F64) -> F64 {
+  if shown >= length { length / 2.0 } else { spot.clamp(shown / 2.0, length - shown / 2.0) }
+}
+
+// The last three leave the view where it was.
+type Input = button | key | wheel | drag | pinch | arrows | nothing | cursor | blocked_drag
+
+test "however the view was moved, resizes keep its scale and middle, and otherwise it fills the stage" {
+  set_time_limit(240s)
+  input = each(Input.all)
+  tab = helpers.open_paused(Sketch {
+    knots: [(600, 300, 60, none, 600), (1000, 300, 60, none, 1000)],
+    trees: [0, 1].map(foot => SavedTree { foot, light: :sun, sugar: 30 }),
+  })
+
+  tab.resize(803, 701)
+  wait(200ms)
+  match input {
+    :button => tab.click("Zoom in")
+    :key => tab.press_in(css(stage), "-")
+    :wheel => tab.scroll_by(css(stage), 60.0, 0.0)
+    :drag | :blocked_drag => {
+      tab.click("Move")
+      drag_through(tab, [(800, 600), if input == :drag { (900, 600) } else { (800, 700) }])
+    }
+    :pinch => {
+      tab.finger_down(css(stage), 200.0, 400.0)
+      tab.finger_down(css(stage), 300.0, 400.0, finger: 2)
+      tab.finger_move(css(stage), 550.0, 400.0, finger: 2)
+      tab.cancel_touch()
+    }
+    :arrows => for _ in 0..36 { tab.press_in(css(stage), "left") }
+    :cursor => for key in ["left", "left", "up", "left"] { tab.press_in(css(stage), key) }
+    :nothing => {}
+  }
+
+  for (width, height) in [(803, 700), (390, 800), (400, 300), (1400, 900)] {
+    before = outlook(tab)
+    tab.resize(width, height)
+    wait(200ms)
+    now = outlook(tab)
+    (across, down) = (now.width / 1600.0, now.height / 960.0)
+    (scale, x, y) = if input is :nothing | :cursor | :blocked_drag {
+      (max(across, down), 800.0, 0.0)
+    } else {
+      (before.scale.clamp(min(across, down), 4.0 * max(across, down)), before.x, before.y)
+    }
+
+    // The page rounds the stage's size to whole pixels.
+    expect (now.scale - scale).abs() * 400.0 < 1.0
+    expect (now.x - as_near_as_fits(x, now.width / scale, 1600.0)).abs() < 3.0
+    expect (now.y - as_near_as_fits(y, now.height / scale, 960.0)).abs() < 3.0
+  }
+}
