@@ -8,9 +8,19 @@ const picture_height = F64(ground.height)
 // How far in the camera zooms, compared with filling the stage.
 const most_zoom = 4.0
 
+// A pan of fewer pixels than this is only an error of rounding.
+const least_pan = 0.001
+
 // The stage is `width` by `height` pixels. The picture's top left corner is drawn at (`x`, `y`),
 // and each of its units takes `scale` pixels.
-pub data Camera { width: F64, height: F64, x: F64 = 0.0, y: F64 = 0.0, scale: F64 = 1.0 }
+pub data Camera {
+  width: F64,
+  height: F64,
+  x: F64 = 0.0,
+  y: F64 = 0.0,
+  scale: F64 = 1.0,
+  is_moved: Bool = false,  // Whether someone has panned or zoomed it.
+}
 
 // Fills a stage of this size with the picture, keeping its top and its middle in view.
 pub fn Camera.filling(width: F64, height: F64) -> Camera {
@@ -26,9 +36,21 @@ pub fn Camera.most_scale(self) -> F64 { Camera.filling(@width, @height).scale * 
 pub fn Camera.follow(edit self, motion: Motion) {
   var place = gestures.Placement { x: @x, y: @y, scale: @scale }
   place.follow(motion, min_scale: @least_scale(), max_scale: @most_scale())
-  @scale = place.scale
-  @x = kept_in_view(place.x, @width - picture_width * @scale)
-  @y = kept_in_view(place.y, @height - picture_height * @scale)
+  x = kept_in_view(place.x, @width - picture_width * place.scale)
+  y = kept_in_view(place.y, @height - picture_height * place.scale)
+  if place.scale == @scale and (x - @x).hypot(y - @y) < least_pan { return }
+  self = Camera { ..self, x, y, scale: place.scale, is_moved: true }
+}
+
+// Once it's been moved, it keeps its scale and the spot in its middle, as far as it can.
+pub fn Camera.resized(self, width: F64, height: F64) -> Camera {
+  filling = Camera.filling(width, height)
+  if not @is_moved { return filling }
+  scale = @scale.clamp(filling.least_scale(), filling.most_scale())
+  (across, down) = @position_under(@width / 2.0, @height / 2.0)
+  x = kept_in_view(width / 2.0 - across * scale, width - picture_width * scale)
+  y = kept_in_view(height / 2.0 - down * scale, height - picture_height * scale)
+  Camera { ..self, width, height, x, y, scale }
 }
 
 // Each way, the picture covers the stage, or else is in the middle of it.

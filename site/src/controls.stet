@@ -13,8 +13,6 @@ const key_step = 12.0
 
 pub var camera = Camera.filling(1280.0, 720.0)
 
-pub live has_moved_camera = @camera != Camera.filling(@camera.width, @camera.height)
-
 // Where the pointer is, while it's over the stage.
 pub var cursor: Position? = none
 
@@ -33,7 +31,7 @@ var is_pinching = false
 // While the keyboard has the tool down, only the keyboard moves the cursor.
 live keys_hold_tool = @holder is none and studio.gesture is not none
 
-pub fn resize(width: F64, height: F64) { @camera = Camera.filling(width, height) }
+pub fn resize(width: F64, height: F64) { @camera = @camera.resized(width, height) }
 
 pub fn zoom(scale: F64) {
   @camera.follow(Motion { x: @camera.width / 2.0, y: @camera.height / 2.0, scale })

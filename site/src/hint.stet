@@ -25,7 +25,7 @@ pub view Hint() {
     role="status"
   >
     {@text}
-    if studio.tool != :move and not controls.has_moved_camera {
+    if studio.tool != :move and not controls.camera.is_moved {
       <span class="narrow-only">" Two fingers move the view."</span>
     }
   </p>
