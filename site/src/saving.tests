@@ -169,6 +169,17 @@ test "a save that can't be read gives the grove" {
   expect tab.count(css(".tag")) == 6
 }
 
+const unreadable = "The saved drawing couldn't be read. Your next edit will replace it."
+
+test "an unreadable save gets a notice, and a first visit doesn't" {
+  set_time_limit(120s)
+  text = each(none, some("not a sketch"))
+  tab = open_blank_tab()
+  tab.store(:local, "sketch", text)
+  visit(tab)
+  expect tab.count(css(".tag")) == 6 and tab.is_visible(unreadable) == (text is not none)
+}
+
 test "the grove that stands in for a missing or unreadable save isn't saved until it's edited" {
   set_time_limit(120s)
   text = each(none, some("not a sketch"))
