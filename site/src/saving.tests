@@ -1,5 +1,5 @@
 import json
-import test_tabs { css, open_blank_tab, wait }
+import test_tabs { becomes_true, css, open_blank_tab, wait }
 import ./helpers {
   click_at, drag_through, figure, join_the_pair, move_to, open_page, plant_a_pair, saved_sketch,
   shows_root, sugars, visit,
@@ -178,6 +178,29 @@ test "an unreadable save gets a notice, and a first visit doesn't" {
   tab.store(:local, "sketch", text)
   visit(tab)
   expect tab.count(css(".tag")) == 6 and tab.is_visible(unreadable) == (text is not none)
+}
+
+test "whatever is wrong with a save, the page says so for as long as the grove stands in for it" {
+  set_time_limit(240s)
+  (text, is_readable) = each(
+    ("", false),
+    ("[1]", false),
+    (`{"stones": [[500, 500, 50`, false),
+    (`{"stones": [[500, 500, 5]]}`, false),
+    (`{"trees": [{"foot": 0, "light": "dusk", "sugar": 5}]}`, false),
+    (`{"stones": [[500, 500, 50]]}`, true),
+  )
+  tab = open_blank_tab()
+  tab.set_reduced_motion(true)
+  tab.store(:local, "sketch", text)
+  visit(tab)
+  tab.set_frame_rate(1)
+  wait(12s)
+  expect tab.count(css(".tag")) == (if is_readable { 0 } else { 6 })
+  expect tab.is_visible(unreadable) != is_readable
+  click_at(tab, 100, 500)
+  expect becomes_true(2s, () => not tab.is_visible(unreadable))
+  expect saved_sketch(tab).knots.has((100, 500, 85, none, none))
 }
 
 test "the grove that stands in for a missing or unreadable save isn't saved until it's edited" {
