@@ -33,6 +33,14 @@ pub fn save_edit() {
   if @has_unsaved_edit { write() }
 }
 
+// The notice goes when this task stops, which is once the save has been replaced.
+task warn_of_unreadable_save {
+  run while @slot.is_unreadable
+
+  notice = "The saved drawing couldn't be read. Your next edit will replace it."
+  _ = await toasts.show_with_button(notice, "OK", kind: :warning, duration: 0s)
+}
+
 // The veins go on changing between edits. The tab that saved last goes on saving them, and the
 // others wait a little longer, so that one takes over only if that tab has stopped.
 task save_growth {
