@@ -56,3 +56,28 @@ test "a tree that's shaded after four minutes in the sun is soon joined again, a
   expect hint(tab).starts_with("Every shaded tree is joined to a sunny one.")
   expect helpers.figure(tab, "delivered") > 0
 }
+
+fn is_in_view(tab: BrowserTab, tag: Str) -> Bool {
+  (box, stage) = (tab.bounding_box(css(tag)), tab.bounding_box(css(".stage")))
+  stage.x <= box.x <= stage.x + stage.width - box.width
+    and stage.y <= box.y <= stage.y + stage.height - box.height
+}
+
+fn open_in_window(width: Int, height: Int, save: Str? = none) -> BrowserTab {
+  tab = test_tabs.open_blank_tab()
+  tab.set_reduced_motion(true)
+  tab.store(:local, "sketch", save)
+  tab.resize(width, height)
+  tab.set_frame_rate(10)
+  tab.visit("/")
+  wait(200ms)
+  tab
+}
+
+test "an upright phone opens with the starving birch in view" {
+  set_time_limit(120s)
+  tab = open_in_window(390, 800)
+  expect is_in_view(tab, ".tag.hungry")
+  expect hint(tab).starts_with("The birch on the right is cut off.")
+  expect hint(tab).ends_with("Two fingers move the view.")
+}
