@@ -1,5 +1,8 @@
+import json
 import test_tabs { BrowserTab, css, wait }
-import ./helpers { click_at, drag_through, open_first_screen, open_page }
+import ./helpers { choose_scene, click_at, drag_through, open_first_screen, open_page }
+import ./rules/ground { Across }
+import ./sketch { SavedTree, Sketch }
 
 with test_tabs
 
@@ -80,4 +83,41 @@ test "an upright phone opens with the starving birch in view" {
   expect is_in_view(tab, ".tag.hungry")
   expect hint(tab).starts_with("The birch on the right is cut off.")
   expect hint(tab).ends_with("Two fingers move the view.")
+}
+
+type Opening = first_visit | chosen_from_new | saved_on_the_left | saved_on_the_right
+
+test "however a drawing opens, and in any window, the tree that its first hint names is in view" {
+  set_time_limit(240s)
+  opening = each(Opening.all)
+  x: Across = if opening == :saved_on_the_left { 65 } else { 1535 }
+  pair = Sketch {
+    knots: [(800, 300, 60, none, 800), (x, 300, 60, none, x)],
+    trees: [
+      SavedTree { foot: 0, light: :sun, sugar: 90 },
+      SavedTree { foot: 1, light: :shade, sugar: 5 },
+    ],
+  }
+
+  tab = match opening {
+    :first_visit => open_in_window(320, 900)
+    :chosen_from_new => open_in_window(320, 900, save: "\{}")
+    else => open_in_window(320, 900, save: json.encode(pair))
+  }
+
+  if opening == :chosen_from_new { choose_scene(tab, "Old grove") }
+  expect hint(tab).contains("is cut off") and is_in_view(tab, ".tag.hungry")
+  for (width, height) in [(360, 560), (768, 1024), (900, 760), (844, 390), (390, 800)] {
+    tab.resize(width, height)
+    wait(200ms)
+    expect is_in_view(tab, ".tag.hungry")
+  }
+}
+
+test "a scene with no tree cut off shows its middle, even after the grove" {
+  set_time_limit(120s)
+  tab = open_in_window(390, 800)
+  choose_scene(tab, "Bare soil")
+  click_at(tab, 390, 800)
+  expect helpers.saved_sketch(tab).knots[0].0 == 800
 }
