@@ -33,10 +33,11 @@ pub fn for_forest(forest: Forest) -> Text {
   all_is_well
 }
 
-// The poorest shaded tree that shares no web with a sunny one.
-fn cut_off_tree(forest: Forest) -> Int? {
-  chart = Chart.of(forest.web)
+// The poorest shaded tree that shares no web with a sunny one, if any tree is sunny.
+pub fn cut_off_tree(forest: Forest) -> Int? {
   sunny = forest.trees.values().filter(tree => tree.light == :sun)
+  if sunny.is_empty() { return none }
+  chart = Chart.of(forest.web)
   forest.trees.keys()
     .filter(id => not sunny.any(tree => chart.connects(tree.foot, forest.trees[id].foot)))
     .min_by(id => forest.trees[id].sugar)

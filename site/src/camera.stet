@@ -11,6 +11,9 @@ const most_zoom = 4.0
 // A pan of fewer pixels than this is only an error of rounding.
 const least_pan = 0.001
 
+// How much of the picture is kept in view on each side of the subject. It fits a tree's crown.
+const subject_room = 100.0
+
 // The stage is `width` by `height` pixels. The picture's top left corner is drawn at (`x`, `y`),
 // and each of its units takes `scale` pixels.
 pub data Camera {
@@ -20,12 +23,21 @@ pub data Camera {
   y: F64 = 0.0,
   scale: F64 = 1.0,
   is_moved: Bool = false,  // Whether someone has panned or zoomed it.
+  subject: Int? = none,    // Until then, it keeps in view the tree that stands this far across.
 }
 
-// Fills a stage of this size with the picture, keeping its top and its middle in view.
-pub fn Camera.filling(width: F64, height: F64) -> Camera {
+// Fills a stage of this size with the picture, keeping its top in view. It's as near to the
+// middle as it can be while it shows the subject.
+pub fn Camera.filling(width: F64, height: F64, subject: Int? = none) -> Camera {
   scale = max(width / picture_width, height / picture_height)
-  Camera { width, height, x: (width - picture_width * scale) / 2.0, scale }
+  spare = width - picture_width * scale
+  var x = spare / 2.0
+  if subject is some(across) {
+    (pixel, room) = (F64(across) * scale, min(subject_room * scale, width / 2.0))
+    x = kept_in_view((x + pixel).clamp(room, width - room) - pixel, spare)
+  }
+
+  Camera { width, height, x, scale, subject }
 }
 
 // At this scale the whole picture shows.
@@ -44,7 +56,7 @@ pub fn Camera.follow(edit self, motion: Motion) {
 
 // Once it's been moved, it keeps its scale and the spot in its middle, as far as it can.
 pub fn Camera.resized(self, width: F64, height: F64) -> Camera {
-  filling = Camera.filling(width, height)
+  filling = Camera.filling(width, height, subject: @subject)
   if not @is_moved { return filling }
   scale = @scale.clamp(filling.least_scale(), filling.most_scale())
   (across, down) = @position_under(@width / 2.0, @height / 2.0)

@@ -1,6 +1,7 @@
 // Turns the mouse, fingers and keys on the stage into gestures of the tools and moves of the
 // camera.
 import extra/gestures { Motion }
+import ./advice
 import ./camera { Camera }
 import ./studio
 import ./tools { Position }
@@ -11,7 +12,8 @@ const pinch_milliseconds = 300.0
 // How many pixels an arrow key moves the cursor.
 const key_step = 12.0
 
-pub var camera = Camera.filling(1280.0, 720.0)
+// A drawing opens with the tree that its first hint names in view.
+pub var camera = Camera.filling(1280.0, 720.0, subject: advice.cut_off_tree(studio.forest))
 
 // Where the pointer is, while it's over the stage.
 pub var cursor: Position? = none
@@ -32,6 +34,11 @@ var is_pinching = false
 live keys_hold_tool = @holder is none and studio.gesture is not none
 
 pub fn resize(width: F64, height: F64) { @camera = @camera.resized(width, height) }
+
+pub fn frame_new_scene() {
+  if @camera.is_moved { return }
+  @camera = Camera.filling(@camera.width, @camera.height, subject: advice.cut_off_tree(studio.forest))
+}
 
 pub fn zoom(scale: F64) {
   @camera.follow(Motion { x: @camera.width / 2.0, y: @camera.height / 2.0, scale })

@@ -1,6 +1,5 @@
 // The drawing that's open, and every way in which it changes.
 import extra/undo { History }
-import widgets/dialog
 import widgets/toasts
 import ./growth/life { Life }
 import ./growth/scenes { Scene }
@@ -95,26 +94,14 @@ pub fn click_tree(id: Int) {
   release()
 }
 
-// There's only one save, and Undo doesn't outlast a reload, so this asks before it replaces work.
-pub action start_from(scene: Scene) {
-  skip if running
-
+pub fn start_from(scene: Scene) {
   interrupt()
-  if has_work() {
-    is_agreed = await dialog.confirm(
-      "Start again from “{scene.title}”?",
-      detail: "Your drawing will be replaced.",
-      accept: "Replace",
-      is_destructive: true,
-    )
-    if not is_agreed { return }
-  }
-
   @history.record(replace(edit @forest, scene.grow()))
   finish_edit(is_new_scene: true)
 }
 
-fn has_work() -> Bool {
+// Whether the picture holds anything that New couldn't lay out again.
+pub fn has_work() -> Bool {
   not @is_untouched_scene and not (@forest.web.knots.is_empty() and @forest.web.stones.is_empty())
 }
 

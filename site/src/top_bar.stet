@@ -1,11 +1,32 @@
 // The bar above the picture, with what can be done to the drawing as a whole.
 import icons { Icon }
+import widgets/dialog
 import widgets/menus
+import ./controls
 import ./growth/scenes { Scene }
 import ./help { Help }
 import ./icon_button { IconButton }
 import ./portrait
 import ./studio
+
+// There's only one save, and Undo doesn't outlast a reload, so this asks before it replaces work.
+action start_from(scene: Scene) {
+  skip if running
+
+  studio.interrupt()
+  if studio.has_work() {
+    is_agreed = await dialog.confirm(
+      "Start again from “{scene.title}”?",
+      detail: "Your drawing will be replaced.",
+      accept: "Replace",
+      is_destructive: true,
+    )
+    if not is_agreed { return }
+  }
+
+  studio.start_from(scene)
+  controls.frame_new_scene()
+}
 
 pub view TopBar() {
   var shows_help = false
@@ -17,7 +38,7 @@ pub view TopBar() {
         <Icon name={icons.sprout}/>"New"
       }
       for scene in Scene.all {
-        <menus.MenuItem on.click={studio.start_from(scene)}>{scene.title}</menus.MenuItem>
+        <menus.MenuItem on.click={start_from(scene)}>{scene.title}</menus.MenuItem>
       }
     </menus.Menu>
     <IconButton label="Undo" disabled={not studio.history.can_undo()} on.click={studio.undo()}>
