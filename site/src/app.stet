@@ -9,7 +9,11 @@ import ./stage { Stage }
 import ./top_bar { TopBar }
 
 view Page() {
-  <main class="app dark" on.keydown={commands.hear(event)} on.pointerdown={controls.take_over(event)}>
+  <main
+    class="app dark"
+    on.keydown={commands.hear(event)}
+    on.pointerdown={controls.take_over(event)}
+  >
     <TopBar/>
     <div class="scene">
       <Stage/>

@@ -37,7 +37,8 @@ pub fn resize(width: F64, height: F64) { @camera = @camera.resized(width, height
 
 pub fn frame_new_scene() {
   if @camera.is_moved { return }
-  @camera = Camera.filling(@camera.width, @camera.height, subject: advice.cut_off_tree(studio.forest))
+  subject = advice.cut_off_tree(studio.forest)
+  @camera = Camera.filling(@camera.width, @camera.height, subject: subject)
 }
 
 pub fn zoom(scale: F64) {

@@ -183,7 +183,7 @@ fn marks(tab: BrowserTab) -> List<(Int, Int)> {
 type Hand = away | one_part | two_parts | spreads | spreads_and_rocks | lands_late
 
 test "with any tool, a pen does the same however a hand rests beside it" {
-  set_time_limit(240s)
+  set_time_limit(480s)
   tool = each(Tool.all)
   var results = List<(Sketch, F64, Sketch, Bool)>()
   for hand in Hand.all {

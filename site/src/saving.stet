@@ -92,8 +92,7 @@ fn follow_other_tab() {
   @wrote_last = false
   if not is_edit and (is_busy or clock.is_paused) { return }
   if is_busy {
-    // Work that couldn't be saved is lost while the person is in the other tab, so that notice
-    // stays.
+    // After a failed save this comes while the person is in the other tab, so it waits for them.
     duration = if @slot.has_failed { 0s } else { 5s }
     toasts.show(
       "Another tab changed the drawing first, so that change wasn't kept.",
