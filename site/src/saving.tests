@@ -271,3 +271,15 @@ test "whichever save has failed, another tab's edit wins, and otherwise the next
   expect saved_sketch(tab).knots.map(knot => knot.0) == marks + [700]
   expect tab.is_visible(not_kept) == (loses_first or loses_next)
 }
+
+test "a tab whose save failed, and that has then followed another, can go back to an old drawing" {
+  tab = open_page()
+  tab.set_storage_full(true)
+  click_at(tab, 500, 500)
+  if each(false, true) { tab.press("ctrl+z") }
+  tab.set_storage_full(false)
+  tab.store(:local, "sketch", json.encode(marked_drawing(1000)))
+  helpers.choose_scene(tab, "Bare soil")
+  tab.click("Replace")
+  expect saved_sketch(tab) == Sketch {}
+}
