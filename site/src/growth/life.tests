@@ -158,6 +158,17 @@ test "a tree stays cut off behind a gap that's too wide, or that has a stone in 
   expect forest.sent == 0 and advice.for_forest(forest).contains("in the middle is cut off")
 }
 
+test "once the one gap that was too wide has been drawn across, threads cross the others" {
+  var forest = three_roots(660)
+  forest.set_light(1000, :shade)
+  var life = Life(forest)
+  life.pass(edit forest, 240)
+  brush.draw(edit forest, 85, [Point { x: 610, y: 440 }])
+  expect joined_trees(forest).is_empty()
+  life.pass(edit forest, 2)
+  expect joined_trees(forest) == [1000]
+}
+
 test "the grove's last birch gets nothing if nobody draws" {
   set_time_limit(120s)
   var forest = Scene.grove.grow()

@@ -23,7 +23,8 @@ pub fn Scout.new() -> Scout { Scout {} }
 // Each tree's way crosses as few gaps as it can. The chart has to be up to date.
 pub fn Scout.lifelines(edit self, forest: Forest, chart: Chart) -> List<Thread> {
   sunny = feet_in(:sun, forest)
-  cut_off = feet_in(:shade, forest).filter(foot => not sunny.any(other => chart.connects(foot, other)))
+  cut_off =
+    feet_in(:shade, forest).filter(foot => not sunny.any(other => chart.connects(foot, other)))
   if cut_off.is_empty() { return [] }
   plight = Plight { knots: forest.web.knots, stones: forest.web.stones, sunny, cut_off }
   if @hopeless == plight { return [] }
