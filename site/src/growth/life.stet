@@ -2,7 +2,7 @@
 import ../rules/accounts { gained, holding, only_shares, traffic }
 import ../rules/forest { Forest, Parcel, parcel_speed }
 import ../rules/ground { Point }
-import ../rules/web { Thread, hair_strength, meal }
+import ../rules/web { Thread, brush_strength, hair_strength, meal }
 import ./chart { Chart, Whim }
 import ./lifelines { Scout }
 import ./noise { Dice }
@@ -52,13 +52,24 @@ pub fn Life.tick(edit self, edit forest: Forest) {
       and holding(forest, id) == holding(old forest, id) + was.growth() + gained(forest, id)
   }
 
-  // Every idle thread gets thinner, but only a little. Every busy one gets thicker, unless it's
-  // nearly as thick as it can be, and by no more than the sugar that it has carried.
+  // Time never removes a kept thread, or thins it below the strength that the brush would give it.
+  claim identical(forest.web.wet, old forest.web.wet)
+  claim every thread, _ in old forest.web.threads {
+    if (old forest.web).keeps(thread) {
+      forest.web.threads.get(thread) is some(now)
+        and now >= brush_strength(forest.web.knots, thread)
+    }
+  }
+
+  // Every other idle thread gets thinner, but only a little. Every busy one gets thicker, unless
+  // it's nearly as thick as it can be, and by no more than the sugar that it has carried.
   claim if not old forest.trees.is_empty() {
     every thread, was in old forest.web.threads {
       now = forest.web.threads.get(thread) else 0
       meals = traffic(forest, thread)
-      if meals == 0 {
+      if meals == 0 and (old forest.web).is_at_rest(thread) {
+        now == was
+      } else if meals == 0 {
         was - 1 - was / 300 <= now < was
       } else {
         min(was, 44_000) < now < was + meal * meals

@@ -1,14 +1,11 @@
 // Chooses which threads a knot throws. The web has the last word on whether each is allowed.
 import ../rules/accounts { only_adds, only_shares }
 import ../rules/forest { Forest }
-import ../rules/web { Knot, Strength, Thread, Web, hair_strength }
+import ../rules/web { Knot, Strength, Thread, Web }
 import ./noise { Dice }
 
 // How far apart the knots of a root are.
 pub const knot_spacing = 10
-
-const threads_per_knot = 6
-const threads_per_tree_knot = 3
 
 // Adds a knot and throws its threads, and returns its id. The first goes to the best target, and
 // the rest go to any.
@@ -17,19 +14,12 @@ pub fn grow_knot(edit forest: Forest, knot: Knot) -> Int {
 
   id = forest.add_knot(knot)
   var targets = targets_of(forest.web, id), dice = Dice(id)
-  count = if knot.tree is none { threads_per_knot } else { threads_per_tree_knot }
-  for thrown in 0..min(count, targets.size) {
+  for thrown in 0..min(knot.most_threads(), targets.size) {
     target = targets.remove(if thrown == 0 { 0 } else { dice.below(targets.size) })
-    stretch = knot.at.distance_to(forest.web.knots[target].at) / F64(knot.reach)
-    forest.spin(Thread.between(target, id), strength_at(stretch))
+    forest.spin(Thread.between(target, id), knot.strength_to(forest.web.knots[target].at))
   }
 
   id
-}
-
-// A thread is fainter the more of its reach it uses, which gives the shading a soft edge.
-fn strength_at(stretch: F64) -> Strength {
-  (F64(hair_strength) * (1.0 - 0.6 * stretch * stretch)).to_int_clamped(1, hair_strength)
 }
 
 // Throws one more thread from a knot that's already there.

@@ -75,6 +75,7 @@ pub spec fn is_sturdy(web: Web, a: Int, b: Int) -> Bool {
 pub spec fn only_shares(before: Forest, after: Forest) -> Bool {
   identical(after.web.knots, before.web.knots)
     and identical(after.web.stones, before.web.stones)
+    and identical(after.web.wet, before.web.wet)
     and after.age == before.age
     and (every parcel in after.parcels {
       parcel.sent_at == after.age or before.parcels.has(parcel)

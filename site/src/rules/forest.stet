@@ -165,8 +165,10 @@ pub fn Forest.fade(edit self) {
   claim keeps_all_sugar(old self, self) and identical(@web.knots, old @web.knots)
   claim every parcel in @parcels { (old @parcels).has(parcel) }
   claim if gifts_are_safe(old self) { gifts(self) == gifts(old self) }
+  claim identical(@web.wet, old @web.wet)
   claim every thread, was in old @web.threads {
-    was - 1 - was / 300 <= (@web.threads.get(thread) else 0) < was
+    now = @web.threads.get(thread) else 0
+    if (old @web).is_at_rest(thread) { now == was } else { was - 1 - was / 300 <= now < was }
   }
 
   @web.fade()
@@ -197,6 +199,10 @@ pub fn Forest.spin(edit self, thread: Thread, strength: Strength) -> ignorable B
 
   @web.spin(thread, strength)
 }
+
+pub fn Forest.water(edit self, id: Int, ends: [Int]) { @web.water(id, ends) }
+
+pub fn Forest.dry(edit self, id: Int) { @web.dry(id) }
 
 pub fn Forest.add_stone(edit self, stone: Stone) {
   claim keeps_all_sugar(old self, self) and identical(@web.knots, old @web.knots)

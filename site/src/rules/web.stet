@@ -36,11 +36,28 @@ pub const meal = 700
 
 pub type Strength = Int where 1 <= it <= most_strength
 
+// The brush throws this many threads from a knot, if it can find that many targets.
+pub fn Knot.most_threads(self) -> Size {
+  if @tree is none { 6 } else { 3 }
+}
+
+// The strength that the brush gives a new thread. It's fainter the more of its reach it uses, which
+// gives the shading a soft edge.
+pub fn Knot.strength_to(self, target: Point) -> Strength {
+  claim result <= hair_strength
+
+  stretch = @at.distance_to(target) / F64(@reach)
+  (F64(hair_strength) * (1.0 - 0.6 * stretch * stretch)).to_int_clamped(1, hair_strength)
+}
+
 pub type Web {
   pub readonly knots: Map<Int, Knot> = Map(),
   pub readonly threads: Map<Thread, Strength> = Map(),
   pub readonly stones: List<Stone> = [],
   pub readonly next_id: Int = 0,
+
+  // Each wet knot's id, with the earlier ends of the threads that it keeps.
+  pub readonly wet: Map<Int, List<Int>> = Map(),
 }
   // Threads join only points within reach that have no stone between them.
   claim every thread, _ in @threads { may_join(@knots, @stones, thread) }
@@ -49,6 +66,37 @@ pub type Web {
   // An id is never used twice, so a new knot can't take the place of an old one.
   claim @next_id >= 0
   claim every id, _ in @knots { 0 <= id < @next_id }
+  // No point keeps more threads than the brush throws from one.
+  claim every id, ends in @wet { @knots.has(id) and ends.size <= @knots[id].most_threads() }
+  // Every kept thread is there, and is at least as strong as the brush would make it.
+  claim every later, ends in @wet {
+    every earlier in ends {
+      is_full_strength(@knots, @threads, Thread { earlier, later })
+    }
+  }
+
+spec fn is_full_strength(
+  knots: Map<Int, Knot>,
+  threads: Map<Thread, Strength>,
+  thread: Thread,
+) -> Bool {
+  threads.get(thread) is some(strength) and strength >= brush_strength(knots, thread)
+}
+
+pub spec fn brush_strength(knots: Map<Int, Knot>, thread: Thread) -> Int {
+  from = knots.get(thread.later) else return 0
+  to = knots.get(thread.earlier) else return 0
+  from.strength_to(to.at)
+}
+
+pub spec fn Web.keeps(self, thread: Thread) -> Bool {
+  @wet.get(thread.later) is some(ends) and ends.has(thread.earlier)
+}
+
+// Whether a thread is kept, and has thinned as far as it ever will.
+pub spec fn Web.is_at_rest(self, thread: Thread) -> Bool {
+  @keeps(thread) and @threads.get(thread) == brush_strength(@knots, thread)
+}
 
 pub spec fn may_join(knots: Map<Int, Knot>, stones: [Stone], thread: Thread) -> Bool {
   from = knots.get(thread.later) else return false
@@ -148,19 +196,61 @@ pub spec fn crossings(route: [Int], thread: Thread) -> Int {
   crossings(route[..route.size - 1], thread) + (if is_last { 1 } else { 0 })
 }
 
+// Wets a knot, and has it keep its threads to these earlier knots, as far as the rules allow.
+pub fn Web.water(edit self, id: Int, ends: [Int]) {
+  if not @knots.has(id) { return }
+  if not @wet.has(id) { @wet[id] = [] }
+  for earlier in ends { @keep(Thread { earlier, later: id }) }
+}
+
+// Spins a wet knot's thread, or else brings it up to the brush's strength, and keeps it there.
+fn Web.keep(edit self, thread: Thread) {
+  ends = @wet.get(thread.later) else return
+  from = @knots[thread.later]
+  to = @knots.get(thread.earlier) else return
+  if ends.size >= from.most_threads() or ends.has(thread.earlier) { return }
+  least = from.strength_to(to.at)
+  if edit @threads.get(thread) is some(strength) {
+    strength = max(strength, least)
+  } else if not @spin(thread, least) {
+    return
+  }
+
+  @wet[thread.later].push(thread.earlier)
+}
+
+pub fn Web.dry(edit self, id: Int) { @wet.swap_remove(id) }
+
 // Thins every thread a little, and removes those that have nothing left. A cord loses more than a
-// hair does, so each thread settles at a thickness that matches its traffic.
+// hair does, so each thread settles at a thickness that matches its traffic. A kept thread stops at
+// the strength that the brush would give it.
 pub fn Web.fade(edit self) {
   // Fading never removes a hand-drawn line.
   claim identical(@knots, old @knots) and identical(@stones, old @stones)
-  claim every thread, now in @threads { (old @threads).get(thread) is some(was) and now < was }
-  claim every thread, was in old @threads { @threads.has(thread) == (was > 1) }
+  claim identical(@wet, old @wet)
+  claim every thread, now in @threads {
+    (old @threads).get(thread) is some(was)
+      and (if (old self).is_at_rest(thread) { now == was } else { now < was })
+  }
+
+  claim every thread, was in old @threads { @threads.has(thread) == (was > 1 or @keeps(thread)) }
   claim every thread, now in @threads {
     now >= (old @threads)[thread] - 1 - (old @threads)[thread] / 300
   }
 
-  @threads.retain((_, strength) => strength > 1)
-  for _, edit strength in @threads { strength -= 1 + max(strength - hair_strength, 0) / 300 }
+  @threads.retain((thread, strength) => strength > 1 or is_kept(@wet, thread))
+  for thread, edit strength in @threads {
+    if is_kept(@wet, thread)
+        and strength == @knots[thread.later].strength_to(@knots[thread.earlier].at) {
+      continue
+    }
+
+    strength -= 1 + max(strength - hair_strength, 0) / 300
+  }
+}
+
+fn is_kept(wet: Map<Int, List<Int>>, thread: Thread) -> Bool {
+  wet.get(thread.later) is some(ends) and ends.has(thread.earlier)
 }
 
 // A stone cuts the threads that it lands on, and no others. Roots carry on behind it.
@@ -174,6 +264,10 @@ pub fn Web.add_stone(edit self, stone: Stone) {
   @threads.retain(
     (thread, _) => not stone.is_between(knots[thread.later].at, knots[thread.earlier].at)
   )
+  for later, edit ends in @wet {
+    ends.retain(earlier => @threads.has(Thread { earlier, later }))
+  }
+
   @stones.push(stone)
 }
 
@@ -192,6 +286,8 @@ pub fn Web.remove_knots(edit self, ids: Set<Int>) {
 
   @threads.retain((thread, _) => not ids.has(thread.earlier) and not ids.has(thread.later))
   @knots.retain((id, _) => not ids.has(id))
+  @wet.retain((id, _) => not ids.has(id))
+  for _, edit ends in @wet { ends.retain(earlier => not ids.has(earlier)) }
 }
 
 // Whether sugar can pass straight between two knots, along a root or a thread.
