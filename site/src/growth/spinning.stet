@@ -49,7 +49,7 @@ fn targets_of(web: Web, id: Int) -> List<Int> {
 
 // The stretch of its own root that leads up to a knot. Threads to that would only double the line,
 // but a root that curls back on itself does catch its earlier part.
-fn just_behind(web: Web, knot: Knot) -> List<Int> {
+pub fn just_behind(web: Web, knot: Knot) -> List<Int> {
   var ids = List<Int>(), next = knot.parent
   while next is some(id) and ids.size * knot_spacing < Int(knot.reach) * 3 / 2 {
     ids.push(id)

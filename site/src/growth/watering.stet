@@ -1,0 +1,73 @@
+// Chooses which threads a watered knot keeps. The web has the last word on whether each is allowed.
+import ../rules/forest { Forest }
+import ../rules/ground { Point, Stone }
+import ../rules/web { Web, longest_reach }
+import ./noise { Dice }
+import ./spinning
+
+// Gives each of these knots as many kept threads as the brush would throw from it now. Those that
+// it keeps already come first, then the others that it has, from the oldest on, and then new ones.
+pub fn water(edit forest: Forest, ids: Set<Int>) {
+  if ids.size == 0 { return }
+  var thrown = Map<Int, List<Int>>(), survey = Survey {}
+  for thread, _ in forest.web.threads {
+    if ids.has(thread.later) { thrown.get_or_insert(thread.later, []).push(thread.earlier) }
+  }
+
+  for id in ids {
+    targets = survey.targets_of(forest.web, id)
+    var ends = copy forest.web.wet.get(id) else []
+    for earlier in (thrown.get(id) else []) + targets {
+      if ends.size < targets.size and not ends.has(earlier) { ends.push(earlier) }
+    }
+
+    forest.water(id, ends)
+  }
+}
+
+// The brush ranks every target of one knot at a time. That's too slow for the thousands that one
+// click can wet, so this divides the soil into square patches, and stops once it has found enough.
+type Survey { patches: Map<Point, Patch> = Map() }
+
+const patch_size = 120
+
+// All that a thread from anywhere in one patch could touch. The knots are shuffled.
+data Patch { knots: List<(Int, Point)>, stones: List<Stone> }
+
+fn Patch.around(middle: Point, web: Web) -> Patch {
+  range = F64(longest_reach) + 0.75 * F64(patch_size)
+  var knots = List<(Int, Point)>(), dice = Dice(middle.x * ground.height + middle.y)
+  for id, knot in web.knots {
+    if middle.distance_to(knot.at) > range { continue }
+    knots.push((id, knot.at))
+    knots.swap(knots.size - 1, dice.below(knots.size))
+  }
+
+  stones = web.stones.filter(stone => middle.distance_to(stone.center) <= range + F64(stone.radius))
+  Patch { knots, stones }
+}
+
+fn middle_of_patch(at: Point) -> Point {
+  (left, top) = (at.x - at.x % patch_size, at.y - at.y % patch_size)
+  Point.nearest(F64(left + patch_size / 2), F64(top + patch_size / 2))
+}
+
+// As many of a knot's targets as the brush would throw threads to, picked at random.
+fn Survey.targets_of(edit self, web: Web, id: Int) -> List<Int> {
+  knot = web.knots[id]
+  middle = middle_of_patch(knot.at)
+  patch = @patches.get_or_insert_by(middle, () => Patch.around(middle, web))
+  if patch.stones.any(stone => stone.covers(knot.at)) { return [] }
+  behind = spinning.just_behind(web, knot)
+  first = Dice(id).below(patch.knots.size)
+  var found = List<Int>()
+  for i in first..first + patch.knots.size {
+    (other, at) = patch.knots[i % patch.knots.size]
+    if other >= id or not knot.at.is_within(knot.reach, at) or behind.has(other) { continue }
+    if patch.stones.any(stone => stone.is_between(knot.at, at)) { continue }
+    found.push(other)
+    if found.size == knot.most_threads() { break }
+  }
+
+  found
+}
