@@ -12,6 +12,7 @@ pub data Sketch {
   threads: List<(Size, Size, Strength)> = [],
   stones: List<(Across, Down, Radius)> = [],
   trees: List<SavedTree> = [],
+  wet: List<(Size, List<Size>)> = [],  // A wet knot, and the earlier ends of its kept threads.
 }
 
 // A tree can pass 100 if much arrives at once, but never comes near this. The limit only refuses
@@ -35,6 +36,12 @@ pub fn Sketch.of(forest: Forest) -> Sketch {
     sketch.knots.push((knot.at.x, knot.at.y, knot.reach, parent, knot.tree))
   }
 
+  // These go in the knots' order, so that the same drawing always gives the same list.
+  for id, _ in forest.web.knots {
+    ends = forest.web.wet.get(id) else continue
+    sketch.wet.push((positions[id], ends.map(earlier => positions[earlier])))
+  }
+
   for thread, strength in forest.web.threads {
     sketch.threads.push((positions[thread.earlier], positions[thread.later], strength))
   }
@@ -56,9 +63,13 @@ pub fn Sketch.of(forest: Forest) -> Sketch {
 
 fn saved_sugar(forest: Forest, id: Int) -> Sugar { forest.wealth(id) }
 
-// Whether the two differ only in what time changes, which is the threads and the sugar.
+// Whether the two differ only in what time changes, which is the threads and the sugar. Time
+// never changes which threads are kept.
 pub fn Sketch.is_same_drawing_as(self, other: Sketch) -> Bool {
-  @knots == other.knots and @stones == other.stones and @plantings() == other.plantings()
+  @knots == other.knots
+    and @stones == other.stones
+    and @wet == other.wet
+    and @plantings() == other.plantings()
 }
 
 fn Sketch.plantings(self) -> List<(Size, Light)> { @trees.map(tree => (tree.foot, tree.light)) }
@@ -73,6 +84,7 @@ pub fn Sketch.restore(self) -> Forest {
   }
 
   for (earlier, later, strength) in @threads { forest.spin(Thread { earlier, later }, strength) }
+  for (id, ends) in @wet { forest.water(id, ends.map(position => Int(position))) }
   for tree in @trees {
     id = forest.web.knots.get(tree.foot)?.tree else continue
     forest.add_tree(id, Tree { foot: tree.foot, light: tree.light, sugar: tree.sugar })

@@ -1,6 +1,7 @@
 import ./growth/erasing
 import ./growth/life { Life }
 import ./growth/scenes { Scene }
+import ./growth/watering
 
 // Each root's and thread's ends, which don't depend on how the knots are numbered.
 fn lines_of(forest: Forest) -> List<(Point, Point?, Int)> {
@@ -69,4 +70,43 @@ test "a saved tree is left out if its foot isn't under its trunk" {
   }
 
   expect sketch.restore().trees.keys() == [900]
+}
+
+// Where each wet point is, and where its kept threads end.
+fn wet_places(forest: Forest) -> Map<(Point, List<Point>), Int> {
+  var places = Map<(Point, List<Point>), Int>()
+  for id, ends in forest.web.wet {
+    places.increment((forest.web.knots[id].at, ends.map(end => forest.web.knots[end].at)))
+  }
+
+  places
+}
+
+test "wet points and kept threads come back as they were saved, even after erasing" {
+  var forest = Scene.whorl.grow()
+  watering.water(edit forest, Set.of(forest.web.knots.keys().filter(id => id % 3 > 0).reversed()))
+  for x in 500..700 by 10 { erasing.rub(edit forest, Point { x, y: 700 }) }
+  saved = Sketch.of(forest)
+  restored = json.decode<Sketch>(json.encode(saved)).restore()
+  expect forest.web.wet.size > 500 and wet_places(restored) == wet_places(forest)
+  expect lines_of(restored) == lines_of(forest) and Sketch.of(restored) == saved
+}
+
+test "a save from before there was water opens dry, and so does every scene" {
+  text = `{"knots":[[100,400,50,null,null],[150,400,50,null,null]],"threads":[[0,1,900]],"stones":[],"trees":[]}`
+  forest = json.decode<Sketch>(text).restore()
+  expect forest.web.threads.values() == [900] and forest.web.wet.is_empty()
+  for scene in Scene.all { expect scene.grow().web.wet.is_empty() }
+}
+
+test "a saved kept thread is left out if it's too long, crosses a stone or is one too many" {
+  sketch = Sketch {
+    knots: [100, 230, 160, 161, 162, 163, 164, 165, 166, 170].map(
+      x => (x, 400, u8(60), none, none)
+    ),
+    stones: [(200, 400, 20)],
+    wet: [(9, [0, 1, 9, 99, 2, 3, 4]), (9, [4, 5, 6, 7, 8]), (99, [0])],
+  }
+
+  expect Sketch.of(sketch.restore()).wet == [(9, [2, 3, 4, 5, 6, 7])]
 }
