@@ -49,6 +49,8 @@ view ToolButton(tool: Tool) {
     :tree => icons.tree_deciduous
     :stone => icons.stone
     :eraser => icons.eraser
+    :water => icons.droplet
+    :dry => icons.droplet_off
     :move => icons.hand
   }
 

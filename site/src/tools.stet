@@ -2,6 +2,7 @@
 import ./growth/brush { Stroke }
 import ./growth/erasing
 import ./growth/planting { Obstacle }
+import ./growth/watering
 import ./rules/accounts { holding, keeps_all_sugar, only_adds, only_draws }
 import ./rules/forest { Forest }
 import ./rules/ground { Point, Stone, largest_stone, smallest_stone }
@@ -13,6 +14,8 @@ pub table Tool | title: Str | key: Str | advice: Str {
   tree         | "Tree"     | "t"      | "Click to plant a tree. Click a tree to move it between sun and shade."
   stone        | "Stone"    | "s"      | "Click for a stone, or drag to size it. No thread can pass through one."
   eraser       | "Erase"    | "e"      | "Drag over your roots and stones to rub them out, or click a tree to fell it."
+  water        | "Water"    | "w"      | "Drag over roots to bring their shading back and keep it. Wet roots are blue."
+  dry          | "Dry"      | "d"      | "Drag over wet roots, which are blue, to let their shading fade again."
   move         | "Move"     | "m"      | "Drag to look around. Two fingers or the wheel do that with any tool."
 }
 
@@ -33,6 +36,29 @@ fn Position.in_soil(self) -> Point? {
 
 fn Position.distance_to(self, other: Position) -> F64 { (other.x - @x).hypot(other.y - @y) }
 
+// Where a straight drag enters the soil, and where it leaves it.
+fn part_in_soil(from: Position, to: Position) -> (Point, Point)? {
+  var enters = 0.0, leaves = 1.0
+  for (start, end, low, high) in [
+    (from.x, to.x, 0.0, F64(ground.width)),
+    (from.y, to.y, F64(ground.surface), F64(ground.height)),
+  ] {
+    if max(start, end) < low or min(start, end) > high { return none }
+    if start == end { continue }
+    (at_low, at_high) = ((low - start) / (end - start), (high - start) / (end - start))
+    enters = max(enters, min(at_low, at_high))
+    leaves = min(leaves, max(at_low, at_high))
+  }
+
+  if enters > leaves { return none }
+  (first, last) = (from.toward(to, enters), from.toward(to, leaves))
+  (Point.nearest(first.x, first.y), Point.nearest(last.x, last.y))
+}
+
+fn Position.toward(self, other: Position, share: F64) -> Position {
+  Position { x: @x + (other.x - @x) * share, y: @y + (other.y - @y) * share }
+}
+
 // A press that strays farther than this is a drag, and not a click.
 const click_slack = 16.0
 
@@ -48,6 +74,7 @@ pub type Gesture {
   latest: Position,
   stroke: Stroke,
   is_click: Bool = true,
+  swept: Set<Int> = Set(),  // The knots that Water or Dry has reached.
 }
 
 pub fn Gesture.new(tool: Tool, start: Position, reach: Reach) -> Gesture {
@@ -65,10 +92,30 @@ pub fn Gesture.move(edit self, edit forest: Forest, to: Position) {
     :root if to.in_soil() is some(point) => @stroke.extend(edit forest, point)
     :root => @stroke.tip = none
     :eraser => if rub_along(edit forest, @latest, to) { @is_click = false }
+    :water => watering.water(edit forest, @sweep(forest, to))
+    :dry => for id in @sweep(forest, to) { forest.dry(id) }
     :tree | :stone | :move => {}
   }
 
   @latest = to
+}
+
+// The knots that this move brings under Water or Dry for the first time. If there are any, the
+// press wasn't meant for a tree.
+fn Gesture.sweep(edit self, forest: Forest, to: Position) -> Set<Int> {
+  var ids = Set<Int>()
+  (first, last) = part_in_soil(@latest, to) else return ids
+  for id, knot in forest.web.knots {
+    // The drag comes close enough just if it would touch a stone of that size at the knot.
+    is_near = Stone { center: knot.at, radius: watering.radius }.is_between(first, last)
+    if is_near and not @swept.has(id) {
+      ids.add(id)
+      @swept.add(id)
+      @is_click = false
+    }
+  }
+
+  ids
 }
 
 // The stone that letting go now would leave.
@@ -115,6 +162,7 @@ pub fn Gesture.finish(self, edit forest: Forest) fails Obstacle {
 pub fn was_edited(before: Forest, after: Forest) -> Bool {
   before.web.knots != after.web.knots
     or before.web.stones != after.web.stones
+    or before.web.wet != after.web.wet
     or lights_of(before) != lights_of(after)
 }
 
@@ -142,8 +190,7 @@ fn rub_along(edit forest: Forest, from: Position, to: Position) -> Bool {
   for step in 1..=steps {
     invariant every id, _ in forest.web.knots { (old forest.web.knots).has(id) }
 
-    share = F64(step) / F64(steps)
-    at = Position { x: from.x + (to.x - from.x) * share, y: from.y + (to.y - from.y) * share }
+    at = from.toward(to, F64(step) / F64(steps))
     if at.in_soil() is some(point) { erasing.rub(edit forest, point) }
     if at.is_in_picture() { erasing.lift_stones(edit forest, at.x, at.y) }
   }

@@ -212,3 +212,140 @@ test "a click of the eraser takes the stone that it's on, or else the tree, and 
   expect forest.web.stones.is_empty() == is_on_stone
   expect forest.trees.is_empty() == (is_on_tree and not is_on_stone)
 }
+
+fn is_in_soil(at: Position) -> Bool { 0.0 <= at.x <= 1600.0 and 300.0 <= at.y <= 960.0 }
+
+test "wherever a drag of Water or Dry goes, it takes the points within 60 of its way through the soil" (
+  from: Place,
+  to: Place,
+) {
+  set_time_limit(120s)
+  var forest = Forest()
+  for y in 300..=960 by 30 {
+    for x in [0, 40, 150] {
+      _ = forest.add_knot(web.Knot { at: Point { x, y }, reach: 30 })
+    }
+  }
+
+  (start, end) = (from.position(), to.position())
+  way = List
+    .filled_by(1201, i => {
+      share = F64(i) / 1200.0
+      Position { x: start.x + (end.x - start.x) * share, y: start.y + (end.y - start.y) * share }
+    })
+    .filter(is_in_soil)
+
+  var soaked = copy forest
+  watering.water(edit soaked, Set.of(soaked.web.knots.keys()))
+  before = copy forest.web.knots
+  use_tool(edit forest, :water, start, end)
+  use_tool(edit soaked, :dry, start, end)
+  for id, knot in before {
+    expect forest.web.wet.has(id) != soaked.web.wet.has(id)
+
+    // The ends of a drag are rounded to whole units, and `way` has one position to each unit or so.
+    distances = way.map(at => (at.x - F64(knot.at.x)).hypot(at.y - F64(knot.at.y)))
+    if distances.any(distance => distance < 59.0) { expect forest.web.wet.has(id) }
+    if way.size > 0 and distances.all(distance => distance > 62.0) { expect soaked.web.wet.has(id) }
+  }
+}
+
+fn sweep(edit forest: Forest, tool: Tool, from: (Int, Int), to: (Int, Int)) {
+  (start, end) =
+    (Position { x: F64(from.0), y: F64(from.1) }, Position { x: F64(to.0), y: F64(to.1) })
+  use_tool(edit forest, tool, start, end) catch _ { panic("there's room") }
+}
+
+test "a quick drag takes a point that's exactly 60 from its middle, and none that's 61" {
+  var forest = Forest()
+  for (x, y) in [(536, 552), (536, 551), (464, 648), (463, 648)] {
+    _ = forest.add_knot(web.Knot { at: Point { x, y }, reach: 30 })
+  }
+
+  sweep(edit forest, :water, (100, 300), (900, 900))
+  expect forest.web.wet.keys() == [0, 2]
+}
+
+test "a click of Water or Dry in the sky tends a tree and wets nothing, and one that slips into the soil doesn't" {
+  tool = each(Tool.water, Tool.dry)
+  var forest = Forest()
+  sweep(edit forest, tool, (400, 295), (400, 299))
+  expect forest.trees.size == 1 and forest.web.wet.is_empty()
+  sweep(edit forest, tool, (400, 295), (400, 305))
+  expect forest.trees[400].light == :sun and forest.web.wet.is_empty() == (tool == :dry)
+}
+
+fn pass_minutes(edit forest: Forest, minutes: Int) {
+  var life = Life(forest)
+  for _ in 0..minutes * 600 { life.tick(edit forest) }
+}
+
+fn two_roots(from: ground.Across, to: ground.Across, depths: [ground.Down]) -> Forest {
+  var forest = Forest()
+  for y in depths {
+    brush.draw(edit forest, 85, [Point { x: from, y }, Point { x: to, y }])
+  }
+
+  forest
+}
+
+// The threads that the hand-drawn points have thrown.
+fn drawn_threads(forest: Forest) -> Map<web.Thread, web.Strength> {
+  forest.web.threads.filter((thread, _) => forest.web.knots[thread.later].tree is none)
+}
+
+fn kept_count(forest: Forest) -> Int { forest.web.wet.values().sum(ends => ends.size) }
+
+test "a faded pair gets its shading back, keeps it through time and a reload, and loses it once it's dry" {
+  set_time_limit(120s)
+  var forest = two_roots(200, 600, [700, 760])
+  planting.plant(edit forest, 1400.0, :sun)
+  pass_minutes(edit forest, 4)
+  expect 0 < drawn_threads(forest).size < 40
+  sweep(edit forest, :water, (200, 730), (600, 730))
+  watered = drawn_threads(forest)
+  expect watered.size == 246 and kept_count(forest) == 246 and forest.web.cord_count() == 0
+  for _ in 0..2 {
+    pass_minutes(edit forest, 10)
+    expect watered.all((thread, strength) => forest.web.threads.get(thread) == strength)
+    expect kept_count(forest) == 246 and drawn_threads(forest).size < 246 + 40
+    forest = Sketch.of(forest).restore()
+  }
+
+  before = copy forest.web.threads
+  sweep(edit forest, :dry, (200, 730), (600, 730))
+  expect forest.web.threads == before and forest.web.wet.is_empty()
+  pass_minutes(edit forest, 4)
+  expect drawn_threads(forest).size < 40
+}
+
+test "kept threads swell into cords, and thin back to just what they were once the tree is felled" {
+  set_time_limit(120s)
+  var forest = two_roots(380, 820, [420, 460])
+  sweep(edit forest, :water, (380, 440), (820, 440))
+  watered = copy forest.web.threads
+  expect watered.size == 270 and kept_count(forest) == 270
+  for x in [400, 800, 800] { sweep(edit forest, :tree, (x, 200), (x, 200)) }
+  expect forest.web.wet.size == 90
+  pass_minutes(edit forest, 3)
+  expect forest.trees[800].received > 0
+  expect watered.any((thread, _) => forest.web.threads[thread] >= web.cord_strength)
+  sweep(edit forest, :eraser, (800, 200), (800, 200))
+  pass_minutes(edit forest, 10)
+  expect forest.web.cord_count() == 0
+  expect watered.all((thread, strength) => forest.web.threads.get(thread) == strength)
+}
+
+test "a felled tree takes the kept threads that end on its roots, and time doesn't replace them" {
+  var forest = Forest()
+  planting.plant(edit forest, 400.0, :sun)
+  planting.plant(edit forest, 1400.0, :sun)
+  brush.draw(edit forest, 85, [Point { x: 380, y: 440 }, Point { x: 420, y: 440 }])
+  brush.draw(edit forest, 85, [Point { x: 380, y: 500 }])
+  sweep(edit forest, :water, (400, 300), (400, 500))
+  expect kept_count(forest) > 100
+  sweep(edit forest, :eraser, (400, 200), (400, 200))
+  left = kept_count(forest)
+  pass_minutes(edit forest, 4)
+  expect forest.web.wet.size == 6 and left <= 5 and kept_count(forest) == left
+}

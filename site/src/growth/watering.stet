@@ -5,6 +5,9 @@ import ../rules/web { Web, longest_reach }
 import ./noise { Dice }
 import ./spinning
 
+// How far from the pointer Water and Dry act.
+pub const radius: u8 = 60
+
 // Gives each of these knots as many kept threads as the brush would throw from it now. Those that
 // it keeps already come first, then the others that it has, from the oldest on, and then new ones.
 pub fn water(edit forest: Forest, ids: Set<Int>) {

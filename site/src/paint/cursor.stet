@@ -2,6 +2,7 @@
 import browser
 import ../growth/erasing
 import ../growth/planting
+import ../growth/watering
 import ../rules/forest { Forest }
 import ../rules/ground { Stone }
 import ../rules/web { Reach }
@@ -19,6 +20,8 @@ pub fn paint(pen: Pen, forest: Forest, tool: Tool, at: Position, reach: Reach) {
     _ if at.is_in_sky() => paint_ghost_tree(pen, forest, at.x)
     :root => paint_ring(pen, at, F64(reach), "rgb(230 240 240 / 0.25)")
     :stone => paint_ring(pen, at, F64(tools.clicked_stone_radius), "rgb(210 215 235 / 0.55)")
+    :water => paint_ring(pen, at, F64(watering.radius), "rgb(90 190 255 / 0.9)")
+    :dry => paint_ring(pen, at, F64(watering.radius), "rgb(240 205 140 / 0.9)")
   }
 }
 
