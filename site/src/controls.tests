@@ -325,3 +325,18 @@ test "however the view was moved, resizes keep its scale and middle, and otherwi
     expect (now.y - as_near_as_fits(y, now.height / scale, 960.0)).abs() < 3.0
   }
 }
+
+test "a finger waters and the keyboard dries, all along their way" {
+  tab = open_on_touch_screen()
+  helpers.draw_two_roots(tab)
+  tab.tap("Water")
+  tab.finger_down(css(stage), 100.0, 365.0)
+  tab.finger_move(css(stage), 300.0, 365.0)
+  tab.finger_up()
+  expect helpers.kept_count(tab) == 246
+
+  // Each press of an arrow is 24 units.
+  helpers.move_to(tab, 200, 820)
+  for key in ["d", "space", "right", "right", "space"] { tab.press_in(css(stage), key) }
+  expect helpers.kept_count(tab) == 246 - 5 * 6
+}

@@ -1,6 +1,11 @@
 // Steps and questions that the page's tests share. Positions are in the picture's units.
 import json
 import test_tabs { BrowserTab, TestColor, css, open_blank_tab, wait }
+import ./growth/brush
+import ./growth/life { Life }
+import ./growth/planting
+import ./rules/forest { Forest }
+import ./rules/ground { Point }
 import ./sketch { Sketch }
 
 // The window is half as wide as the picture, so each pixel is two units.
@@ -90,4 +95,39 @@ pub fn plant_a_pair(tab: BrowserTab) {
 // Two webbed lines that pass under both of those trees.
 pub fn join_the_pair(tab: BrowserTab) {
   for y in [420, 460] { drag_through(tab, [(380, y), (820, y)]) }
+}
+
+// Two long roots, whose 246 threads are thrown by the second.
+pub fn draw_two_roots(tab: BrowserTab) {
+  for y in [700, 760] { drag_through(tab, [(200, y), (600, y)]) }
+}
+
+pub fn drag_along_the_roots(tab: BrowserTab, tool: Str) {
+  tab.click(tool)
+  drag_through(tab, [(200, 730), (600, 730)])
+}
+
+// The same two roots, four minutes after a tree was planted far away.
+pub fn faded_roots() -> Sketch {
+  var forest = Forest()
+  for y in [700, 760] {
+    brush.draw(edit forest, 85, [Point { x: 200, y }, Point { x: 600, y }])
+  }
+
+  planting.plant(edit forest, 1400.0, :sun) catch _ { panic("there's room") }
+  var life = Life(forest)
+  for _ in 0..2400 { life.tick(edit forest) }
+  Sketch.of(forest)
+}
+
+pub fn kept_count(tab: BrowserTab) -> Int { saved_sketch(tab).wet.sum(((_, ends)) => ends.size) }
+
+pub fn wet_points(tab: BrowserTab) -> List<(Int, Int)> {
+  sketch = saved_sketch(tab)
+  sketch.wet.map(((id, _)) => (Int(sketch.knots[id].0), Int(sketch.knots[id].1)))
+}
+
+// How much paint there is on the web, along a level line from `x` on.
+pub fn shading_at(tab: BrowserTab, x: Int, y: Int) -> Int {
+  List.filled_by(20, i => color_at(tab, "web", x + 2 * i, y).a).sum()
 }

@@ -1,8 +1,8 @@
 import json
 import test_tabs { becomes_true, css, open_blank_tab, wait }
 import ./helpers {
-  click_at, drag_through, figure, join_the_pair, move_to, open_page, plant_a_pair, saved_sketch,
-  shows_root, sugars, visit,
+  click_at, drag_along_the_roots, drag_through, figure, join_the_pair, kept_count, move_to,
+  open_page, plant_a_pair, saved_sketch, shading_at, shows_root, sugars, visit,
 }
 import ./rules/ground { Across }
 import ./sketch { SavedTree }
@@ -282,4 +282,39 @@ test "a tab whose save failed, and that has then followed another, can go back t
   helpers.choose_scene(tab, "Bare soil")
   tab.click("Replace")
   expect saved_sketch(tab) == Sketch {}
+}
+
+test "watering and drying reach a paused tab, and outlast its edit and a reload" {
+  set_time_limit(120s)
+  first = helpers.open_paused(helpers.faded_roots())
+  second = open_blank_tab()
+  second.set_reduced_motion(true)
+  visit(second)
+  expect second.is_visible("Play") and shading_at(second, 380, 730) < 100
+  drag_along_the_roots(first, "Water")
+  expect shading_at(second, 380, 730) > 500
+    and figure(second, "threads") == figure(first, "threads")
+  drag_through(second, [(1000, 900), (1040, 900)])
+  first.reload()
+  wait(200ms)
+  expect shows_root(first, 1006, 900) and kept_count(first) == 246
+  drag_along_the_roots(first, "Dry")
+  expect second.is_disabled("Undo")
+  click_at(second, 1200, 900)
+  expect saved_sketch(first).wet.is_empty() and saved_sketch(first).threads.size > 246
+}
+
+test "making up what a wet point lacks is an edit to another tab too" {
+  dots = Sketch {
+    knots: [(400, 700, 85, none, none), (400, 760, 85, none, none)],
+    wet: [(0, []), (1, [])],
+  }
+
+  first = helpers.open_paused(dots)
+  second = open_blank_tab()
+  second.set_reduced_motion(true)
+  visit(second)
+  expect figure(second, "threads") == 0
+  drag_along_the_roots(first, "Water")
+  expect figure(second, "threads") == 1
 }

@@ -106,6 +106,8 @@ table Past            | is_work: Bool {
   drawn_on            | true
   half_drawn_on       | true
   shaded              | true
+  watered             | true
+  dried_while_dry     | false
   only_a_stone        | true
   reloaded            | true
   brought_back        | true
@@ -139,6 +141,10 @@ test "New asks just when there's work to lose, and saying no changes nothing" {
     }
     :drawn_on => click_at(tab, 100, 800)
     :shaded => click_at(tab, 200, 200)
+    :watered | :dried_while_dry => {
+      tab.press(if past == :watered { "w" } else { "d" })
+      click_at(tab, 400, 600)
+    }
     :reloaded => tab.reload()
     :brought_back => {
       click_at(tab, 100, 800)
