@@ -1,4 +1,4 @@
-// The picture is three canvases, one over another, so that each is painted only when it has to be.
+// The picture is a stack of canvases, so that each is painted only when it has to be.
 import browser
 import extra/zoomable/buttons
 import ./clock
@@ -8,7 +8,9 @@ import ./paint/cursor
 import ./paint/curves { Curves }
 import ./paint/grove { Grove }
 import ./paint/pen { Pen, wipe }
+import ./paint/roots
 import ./paint/sparks
+import ./paint/threads
 import ./paint/underground
 import ./rules/ground
 import ./studio
@@ -38,6 +40,9 @@ pub view Stage() {
   >
     <canvas class="backdrop" on.mount={await show_backdrop(element)}></canvas>
     <canvas class="web" on.mount={await show_web(element)}></canvas>
+    if studio.tool is :water | :dry {
+      <canvas class="wet" on.mount={await show_wet(element)}></canvas>
+    }
     <canvas class="life" on.mount={await show_life(element)}></canvas>
   </div>
   <Tags camera={controls.camera}/>
@@ -69,12 +74,28 @@ fn show_web(canvas: HTMLCanvasElement) {
     underground.paint(pen, studio.forest.web, @curves)
     painted = (controls.camera, studio.revision)
     var first_unpainted = studio.forest.web.next_id
+    var gains_painted = studio.gesture?.gains.size else 0
     while (controls.camera, studio.revision) == painted {
       if studio.forest.web.next_id > first_unpainted {
         underground.paint_fresh(pen, studio.forest.web, @curves, first_unpainted)
         first_unpainted = studio.forest.web.next_id
       }
 
+      if studio.gesture is some(held) and held.gains.size > gains_painted {
+        threads.paint_gains(pen, studio.forest.web, @curves, held.gains[gains_painted..])
+        gains_painted = held.gains.size
+      }
+
+      _ = await Window.next_frame()
+    }
+  }
+}
+
+fn show_wet(canvas: HTMLCanvasElement) {
+  loop {
+    roots.paint_wet(fresh_pen(canvas), studio.forest.web)
+    painted = (controls.camera, studio.revision, studio.forest.web.wet.size)
+    while (controls.camera, studio.revision, studio.forest.web.wet.size) == painted {
       _ = await Window.next_frame()
     }
   }

@@ -1,7 +1,10 @@
 // These open drawings that were saved with known values, and read back what's painted.
 import test_tabs { BrowserTab, TestColor, css, wait }
-import ./helpers { color_at, figure, open_paused, shows_root, sugars }
+import ./helpers {
+  color_at, faded_roots, figure, move_to, open_paused, shading_at, shows_root, sugars,
+}
 import ./sketch { SavedTree, Sketch }
+import ./tools { Tool }
 
 with test_tabs
 
@@ -124,4 +127,73 @@ test "hand-drawn roots are painted just as before, once their threads have faded
   wait(2s)
   expect figure(tab, "threads") == 0
   expect spots.map(((x, y)) => color_at(tab, "web", x, y)) == before
+}
+
+test "shading appears under the pointer while it's down, about as it will be once it's let go" {
+  tab = open_paused(faded_roots())
+  tab.click("Water")
+  move_to(tab, 200, 730)
+  tab.pointer_down()
+  for x in [300, 400] {
+    move_to(tab, x, 730)
+    wait(200ms)
+  }
+
+  (behind, under, ahead) =
+    (shading_at(tab, 240, 730), shading_at(tab, 360, 730), shading_at(tab, 560, 730))
+  expect under > 500 and ahead < 100
+  tab.pointer_up()
+  wait(200ms)
+  expect (shading_at(tab, 240, 730) - behind).abs() * 4 < behind
+  expect (shading_at(tab, 360, 730) - under).abs() * 4 < under
+}
+
+test "watering doesn't darken shading that's still fresh, even while the pointer is down" {
+  tab = helpers.open_page()
+  helpers.draw_two_roots(tab)
+  before = shading_at(tab, 380, 730)
+  tab.click("Water")
+  move_to(tab, 400, 730)
+  tab.pointer_down()
+  wait(200ms)
+  expect before > 300 and shading_at(tab, 380, 730) == before
+}
+
+fn shows_wet(tab: BrowserTab, x: Int, y: Int) -> Bool {
+  if tab.count(css("canvas.wet")) == 0 { return false }
+  color = color_at(tab, "wet", x, y)
+  color.a > 200 and color.b > color.r + 100
+}
+
+test "wet roots are blue as soon as they're wet, but only while Water or Dry is chosen" {
+  tab = open_paused(faded_roots())
+  tab.click("Water")
+  move_to(tab, 400, 730)
+  tab.pointer_down()
+  wait(200ms)
+  expect [350, 405, 448].all(x => shows_wet(tab, x, 700) and shows_wet(tab, x, 760))
+  expect not shows_wet(tab, 340, 700) and not shows_wet(tab, 460, 760)
+  tab.pointer_up()
+  for tool in Tool.all {
+    tab.click(tool.title)
+    wait(200ms)
+    expect shows_wet(tab, 405, 700) == (tool is :water | :dry)
+  }
+
+  tab.click("Dry")
+  move_to(tab, 400, 660)
+  tab.pointer_down()
+  wait(200ms)
+  expect not shows_wet(tab, 405, 700) and shows_wet(tab, 405, 760)
+  tab.press("escape")
+  wait(200ms)
+  expect shows_wet(tab, 405, 700)
+}
+
+test "a ring shows how far Water and Dry reach" {
+  tab = helpers.open_page()
+  tab.click(each("Water", "Dry"))
+  move_to(tab, 400, 600)
+  wait(200ms)
+  expect [452, 460, 468].map(x => color_at(tab, "life", x, 600).a > 0) == [false, true, false]
 }

@@ -2,7 +2,7 @@
 import ./growth/brush { Stroke }
 import ./growth/erasing
 import ./growth/planting { Obstacle }
-import ./growth/watering
+import ./growth/watering { Gain }
 import ./rules/accounts { holding, keeps_all_sugar, only_adds, only_draws }
 import ./rules/forest { Forest }
 import ./rules/ground { Point, Stone, largest_stone, smallest_stone }
@@ -75,6 +75,7 @@ pub type Gesture {
   stroke: Stroke,
   is_click: Bool = true,
   swept: Set<Int> = Set(),  // The knots that Water or Dry has reached.
+  pub readonly gains: List<Gain> = [],
 }
 
 pub fn Gesture.new(tool: Tool, start: Position, reach: Reach) -> Gesture {
@@ -92,7 +93,10 @@ pub fn Gesture.move(edit self, edit forest: Forest, to: Position) {
     :root if to.in_soil() is some(point) => @stroke.extend(edit forest, point)
     :root => @stroke.tip = none
     :eraser => if rub_along(edit forest, @latest, to) { @is_click = false }
-    :water => watering.water(edit forest, @sweep(forest, to))
+    :water => {
+      ids = @sweep(forest, to)
+      @gains += watering.water(edit forest, ids)
+    }
     :dry => for id in @sweep(forest, to) { forest.dry(id) }
     :tree | :stone | :move => {}
   }

@@ -1,18 +1,21 @@
 // Chooses which threads a watered knot keeps. The web has the last word on whether each is allowed.
 import ../rules/forest { Forest }
 import ../rules/ground { Point, Stone }
-import ../rules/web { Web, longest_reach }
+import ../rules/web { Thread, Web, longest_reach }
 import ./noise { Dice }
 import ./spinning
 
 // How far from the pointer Water and Dry act.
 pub const radius: u8 = 60
 
+// How much stronger watering has made a thread, which may be a new one.
+pub data Gain { thread: Thread, strength: Int }
+
 // Gives each of these knots as many kept threads as the brush would throw from it now. Those that
 // it keeps already come first, then the others that it has, from the oldest on, and then new ones.
-pub fn water(edit forest: Forest, ids: Set<Int>) {
-  if ids.size == 0 { return }
-  var thrown = Map<Int, List<Int>>(), survey = Survey {}
+pub fn water(edit forest: Forest, ids: Set<Int>) -> ignorable List<Gain> {
+  if ids.size == 0 { return [] }
+  var thrown = Map<Int, List<Int>>(), survey = Survey {}, gains = List<Gain>()
   for thread, _ in forest.web.threads {
     if ids.has(thread.later) { thrown.get_or_insert(thread.later, []).push(thread.earlier) }
   }
@@ -24,9 +27,19 @@ pub fn water(edit forest: Forest, ids: Set<Int>) {
       if ends.size < targets.size and not ends.has(earlier) { ends.push(earlier) }
     }
 
+    threads = ends.map(earlier => Thread { earlier, later: id })
+    before = threads.map(thread => strength_of(forest.web, thread))
     forest.water(id, ends)
+    for i, thread in threads {
+      gain = Gain { thread, strength: strength_of(forest.web, thread) - before[i] }
+      if gain.strength > 0 { gains.push(gain) }
+    }
   }
+
+  gains
 }
+
+fn strength_of(web: Web, thread: Thread) -> Int { web.threads.get(thread) else 0 }
 
 // The brush ranks every target of one knot at a time. That's too slow for the thousands that one
 // click can wet, so this divides the soil into square patches, and stops once it has found enough.

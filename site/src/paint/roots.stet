@@ -5,6 +5,7 @@ import ./pen { Pen }
 
 const drawn_color = "#a8603c"
 const tree_color = "#8f5c3a"
+const wet_color = "#3fb4ff"
 
 pub fn paint(pen: Pen, web: Web) {
   loads = loads_of(web)
@@ -30,6 +31,21 @@ pub fn paint_fresh(pen: Pen, web: Web, first: Int) {
   pen.begin_path()
   for id in first..web.next_id {
     trace(pen, web, web.knots.get(id) else continue, is_tip: true)
+  }
+
+  pen.stroke()
+}
+
+// Marks each wet knot, and the root between two that are both wet.
+pub fn paint_wet(pen: Pen, web: Web) {
+  pen.stroke_style = wet_color
+  pen.line_width = 4.5
+  pen.begin_path()
+  for id, _ in web.wet {
+    knot = web.knots[id]
+    from = if web.wet.has(knot.parent else -1) { parent_of(web, knot).at } else { knot.at }
+    pen.move_to(from.x, from.y)
+    pen.line_to(F64(knot.at.x) + 0.01, knot.at.y)
   }
 
   pen.stroke()

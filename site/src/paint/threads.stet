@@ -1,5 +1,6 @@
 // Paints the threads: hairs that add up to soft shading where they crowd, and glowing cords.
 import browser
+import ../growth/watering { Gain }
 import ../rules/web { Web, hair_strength, most_strength }
 import ./curves { Curve, Curves }
 import ./pen { Pen, mix }
@@ -16,6 +17,23 @@ pub fn paint_hairs(pen: Pen, web: Web, curves: Curves, first: Int = 0) {
     grades[(strength - 1) * hair_grades / hair_strength].push(curves.along(web, thread, strength))
   }
 
+  stroke_hairs(pen, grades)
+}
+
+// Paints just what watering has added to each hair, so that one which was there isn't doubled.
+pub fn paint_gains(pen: Pen, web: Web, curves: Curves, gains: [Gain]) {
+  var grades = List.filled(hair_grades, List<Curve>())
+  for gain in gains {
+    grade = (gain.strength - 1) * hair_grades / hair_strength
+    if grade > 0 {
+      grades[grade].push(curves.along(web, gain.thread, gain.strength))
+    }
+  }
+
+  stroke_hairs(pen, grades)
+}
+
+fn stroke_hairs(pen: Pen, grades: [List<Curve>]) {
   pen.line_width = 0.6
   for grade, hairs in grades {
     pen.stroke_style = "rgb(200 226 230 / {0.05 + 0.043 * F64(grade)})"
