@@ -1,6 +1,7 @@
 // One sentence on what to try next.
 import ./growth/chart { Chart }
 import ./growth/planting
+import ./growth/watering
 import ./rules/forest { Forest }
 import ./rules/ground
 
@@ -18,16 +19,20 @@ pub fn for_forest(forest: Forest) -> Text {
   }
 
   if forest.trees.size == 1 { return "Click the sky to plant a second tree." }
+  if cut_off_tree(forest) is some(id) {
+    return "The {planting.species_at(id).title} {whereabouts(id)} is cut off. Draw roots to join it to a sunny tree."
+  }
+
+  if forest.web.wet.is_empty() and watering.has_mostly_faded(forest.web) {
+    return "Most of the shading has faded. Choose Water, and drag over roots to bring it back."
+  }
+
   if forest.trees.all((_, tree) => tree.light == :sun) {
     return "Click a tree to put it in the shade, where it will need the others."
   }
 
   if forest.trees.all((_, tree) => tree.light == :shade) {
     return "Every tree is in the shade. Click one to give it sun."
-  }
-
-  if cut_off_tree(forest) is some(id) {
-    return "The {planting.species_at(id).title} {whereabouts(id)} is cut off. Draw roots to join it to a sunny tree."
   }
 
   all_is_well

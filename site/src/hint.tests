@@ -56,8 +56,14 @@ test "a tree that's shaded after four minutes in the sun is soon joined again, a
   wait(60s)
   click_at(tab, 1000, 200)
   wait(6s)
-  expect hint(tab).starts_with("Every shaded tree is joined to a sunny one.")
   expect helpers.figure(tab, "delivered") > 0
+
+  // The shading has faded meanwhile, which the hint speaks of until something is wet.
+  expect hint(tab).starts_with("Most of the shading has faded. Choose Water")
+  tab.press("w")
+  click_at(tab, 400, 490)
+  tab.press("r")
+  expect hint(tab).starts_with("Every shaded tree is joined to a sunny one.")
 }
 
 fn is_in_view(tab: BrowserTab, tag: Str) -> Bool {

@@ -1,10 +1,14 @@
 import json
 import test_tabs { BrowserTab, becomes_true, css, role, wait }
+import ./growth/brush
+import ./growth/life { Life }
+import ./growth/scenes { Scene }
 import ./helpers {
   choose_scene, click_at, drag_through, figure, open_first_screen, open_page, open_paused,
   saved_sketch, shows_root,
 }
 import ./png_reader { Picture }
+import ./rules/ground { Point }
 import ./sketch { SavedTree, Sketch }
 
 with test_tabs
@@ -63,10 +67,60 @@ test "the saved picture has the sky, the soil, the trees, the web and the sparks
   expect route.any(color => (color.r, color.g, color.b) == (0xFF, 0xFE, 0xF6))
 }
 
+fn save_picture(tab: BrowserTab) -> List<u8> {
+  count = tab.downloads().size
+  tab.click("Save a picture")
+  expect becomes_true(30s, () => tab.downloads().size > count)
+  tab.downloads()[count].body
+}
+
+// How many of some spots among the grove's deep roots have a hair, and how many above are golden.
+fn hairs_and_gold(png: [u8]) -> (Int, Int) {
+  picture = Picture.read(png)
+  deep = List.filled_by(6000, i => picture.color_at(600 + 6 * (i % 300), 1300 + 15 * (i / 300)))
+  high = List.filled_by(6000, i => picture.color_at(600 + 6 * (i % 300), 700 + 15 * (i / 300)))
+  (deep.count(color => color.g > 40 and color.g >= color.r), high.count(color => color.r > 240))
+}
+
+fn minutes_later(sketch: Sketch, minutes: Int) -> Sketch {
+  var forest = sketch.restore()
+  var life = Life(forest)
+  for _ in 0..minutes * 600 { life.tick(edit forest) }
+  Sketch.of(forest)
+}
+
+test "the watered grove's saved picture has its veins and its deep shading, and no wet marks" {
+  set_time_limit(480s)
+  var grove = Scene.grove.grow()
+  brush.draw(edit grove, 85, [Point { x: 1460, y: 400 }, Point { x: 1150, y: 400 }])
+  tab = open_paused(Sketch.of(grove))
+  (hairs_at_first, _) = hairs_and_gold(save_picture(tab))
+  store(tab, minutes_later(Sketch.of(grove), 4))
+  tab.reload()
+  wait(200ms)
+  expect tab.has_text(css(".hint"), "Choose Water")
+  expect hairs_and_gold(save_picture(tab)).0 * 4 < hairs_at_first
+
+  tab.click("Water")
+  drag_through(tab, List.filled_by(14, i => (1590 * ((i + 1) / 2 % 2), 330 + 100 * (i / 2))))
+  expect saved_sketch(tab).wet.size == grove.web.knots.size
+  store(tab, minutes_later(saved_sketch(tab), 5))
+  tab.reload()
+  tab.click("Water")
+  wait(200ms)
+  with_water = save_picture(tab)
+  (hairs, gold) = hairs_and_gold(with_water)
+  expect hairs_at_first * 9 < hairs * 10 < hairs_at_first * 15 and gold > 100
+  tab.click("Root")
+  expect save_picture(tab) == with_water
+}
+
 test "the help opens, keeps its keys from the drawing, and closes" {
   tab = open_page()
   tab.click("How it works")
   expect tab.has_text(role(:dialog), "They never fade.")
+  expect tab.has_text(role(:dialog), "Drag Water over roots")
+    and tab.has_text(role(:dialog), "Dry to let")
   tab.press("e")
   tab.press("escape")
   expect tab.count(role(:dialog)) == 0 and tab.attribute("Root", "aria-pressed") == "true"

@@ -6,6 +6,7 @@ import ./brush
 import ./erasing
 import ./planting
 import ./scenes { Scene }
+import ./watering
 
 fn rule_lines(edit forest: Forest, depths: [Down], from: ground.Across, to: ground.Across) {
   for y in depths {
@@ -291,4 +292,12 @@ test "a tree is joined across 900 gaps, though a feeler on the way fades at ever
   expect joined_trees(forest).is_empty() and joinable_trees(forest) == [1470]
   life.pass(edit forest, 30)
   expect joined_trees(forest) == [1470] and forest.sent > 0
+}
+
+test "veins form in a drawing that's wet all over from the start, and most of it stays hairs" {
+  var forest = grove()
+  watering.water(edit forest, Set.of(forest.web.knots.keys()))
+  pass(edit forest, 300)
+  expect 10 < forest.web.cord_count() < forest.web.threads.size / 10
+  expect forest.web.threads.any((_, strength) => strength > 15_000)
 }

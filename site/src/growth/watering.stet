@@ -41,6 +41,20 @@ pub fn water(edit forest: Forest, ids: Set<Int>) -> ignorable List<Gain> {
 
 fn strength_of(web: Web, thread: Thread) -> Int { web.threads.get(thread) else 0 }
 
+// Whether the knots have less than half of the threads that watering would give them. Threads that
+// one knot has to spare don't make up for another's.
+pub fn has_mostly_faded(web: Web) -> Bool {
+  var thrown = List.filled(web.next_id, 0), survey = Survey {}, due = 0, left = 0
+  for thread, _ in web.threads { thrown[thread.later] += 1 }
+  for id, _ in web.knots {
+    count = survey.targets_of(web, id).size
+    due += count
+    left += min(thrown[id], count)
+  }
+
+  left * 2 < due
+}
+
 // The brush ranks every target of one knot at a time. That's too slow for the thousands that one
 // click can wet, so this divides the soil into square patches, and stops once it has found enough.
 type Survey { patches: Map<Point, Patch> = Map() }
