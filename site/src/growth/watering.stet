@@ -41,12 +41,16 @@ pub fn water(edit forest: Forest, ids: Set<Int>) -> ignorable List<Gain> {
 
 fn strength_of(web: Web, thread: Thread) -> Int { web.threads.get(thread) else 0 }
 
+// The hint asks about fading all the time, so a larger drawing is judged by an even sample.
+const most_sampled = 500
+
 // Whether the knots have less than half of the threads that watering would give them. Threads that
 // one knot has to spare don't make up for another's.
 pub fn has_mostly_faded(web: Web) -> Bool {
   var thrown = List.filled(web.next_id, 0), survey = Survey {}, due = 0, left = 0
   for thread, _ in web.threads { thrown[thread.later] += 1 }
-  for id, _ in web.knots {
+  for position in 0..web.knots.size by 1 + web.knots.size / most_sampled {
+    id = web.knots.key_at(position)
     count = survey.targets_of(web, id).size
     due += count
     left += min(thrown[id], count)

@@ -111,3 +111,16 @@ test "a point with threads to spare keeps its oldest, and loses none" {
   expect forest.web.wet[9] == [8, 1, 7, 2, 6, 3]
   expect forest.web.threads.size == 8 and forest.web.threads.values().count(it => it == 100) == 2
 }
+
+test "a large drawing counts as mostly faded from about when half of its threads have gone" {
+  var forest = Forest()
+  for y in 400..900 by 40 {
+    brush.draw(edit forest, 85, [Point { x: 100, y }, Point { x: 1500, y }])
+  }
+
+  at_first = forest.web.threads.size
+  while forest.web.threads.size * 100 > at_first * 54 { forest.fade() }
+  expect forest.web.knots.size > 3 * most_sampled and not has_mostly_faded(forest.web)
+  while forest.web.threads.size * 100 > at_first * 46 { forest.fade() }
+  expect has_mostly_faded(forest.web)
+}
