@@ -143,16 +143,17 @@ body { margin: 0; }
 
 /* Smaller windows */
 
-@media (width < 1080px) {
+@media (width < 1140px) {
   .dock { gap: 0.25rem 0.6rem; padding-inline: 0.6rem; }
   .reach input { width: 5rem; }
   .figures { gap: 0.8rem; }
+  .toasts { --toasts-inset: auto 0.5rem 7.6rem auto; }
 
   .tools button:has(span) {
     flex-direction: column;
     gap: 0;
     min-height: 0;
-    padding: 0.2rem 0.55rem;
+    padding: 0.2rem 0.35rem;
     font-size: 0.7rem;
   }
 }
@@ -165,5 +166,15 @@ body { margin: 0; }
   .reach { order: 1; font-size: 0.8rem; }
   .figures { order: 2; }
   .figures div:first-child, .figures div:last-child { display: none; }
-  .toasts { --toasts-inset: auto 0.5rem 8.6rem auto; }
+
+  /* The hint can take any number of lines here, so notices go at the other end of the picture. */
+  .toasts { --toasts-inset: 3.3rem 0.5rem auto auto; }
+}
+
+/* On an upright phone, the tools have a row to themselves. */
+@media (width < 640px) {
+  .tools:first-child { width: 100%; }
+  .tools:first-child button { flex: 1; }
+  .reach { flex: 1; }
+  .reach input { flex: 1; width: 0; max-width: 7rem; }
 }

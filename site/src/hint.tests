@@ -1,8 +1,9 @@
 import json
-import test_tabs { BrowserTab, css, wait }
+import test_tabs { BoundingBox, BrowserTab, css, wait }
 import ./helpers { choose_scene, click_at, drag_through, open_first_screen, open_page }
 import ./rules/ground { Across }
 import ./sketch { SavedTree, Sketch }
+import ./tools { Tool }
 
 with test_tabs
 
@@ -126,4 +127,28 @@ test "a scene with no tree cut off shows its middle, even after the grove" {
   choose_scene(tab, "Bare soil")
   click_at(tab, 390, 800)
   expect helpers.saved_sketch(tab).knots[0].0 == 800
+}
+
+fn is_in_window(box: BoundingBox, width: Int, height: Int) -> Bool {
+  0.0 <= box.x <= F64(width) - box.width and 0.0 <= box.y <= F64(height) - box.height
+}
+
+test "on a phone or in any larger window, every tool is in view, and a notice is clear of the hint" {
+  set_time_limit(240s)
+  tab = open_in_window(390, 800, save: "not a sketch")
+  for (width, height) in [(390, 800), (320, 568), (640, 360), (760, 1024), (1140, 700)] {
+    tab.resize(width, height)
+    wait(200ms)
+    expect not tab.overflows_horizontally(css("html"))
+      and not tab.overflows_horizontally(css(".dock"))
+    buttons = tab.bounding_boxes(css(".dock button"))
+    expect buttons.size == 7 + 2 and buttons.all(box => is_in_window(box, width, height))
+    for tool in Tool.all {
+      tab.click(tool.title)
+      notice = tab.bounding_box(css(".toasts > *"))
+      expect is_in_window(notice, width, height)
+        and tab.has_text(css(".toasts"), "couldn't be read")
+      expect not notice.overlaps(tab.bounding_box(css(".hint")))
+    }
+  }
 }
