@@ -3,7 +3,9 @@ import ./growth/brush { Stroke }
 import ./growth/erasing
 import ./growth/planting { Obstacle }
 import ./growth/watering { Gain }
-import ./rules/accounts { holding, keeps_all_sugar, only_adds, only_draws }
+import ./rules/accounts {
+  holding, keeps_all_sugar, only_adds, only_draws, only_shades, only_touches_threads,
+}
 import ./rules/forest { Forest }
 import ./rules/ground { Point, Stone, largest_stone, smallest_stone }
 import ./rules/tree { Light }
@@ -86,6 +88,11 @@ pub fn Gesture.move(edit self, edit forest: Forest, to: Position) {
   claim keeps_all_sugar(old forest, forest)
   claim @tool == :eraser or only_adds(old forest, forest)
   claim only_draws(old forest, forest, old @stroke.reach) and @stroke.reach == old @stroke.reach
+
+  // Watering thins nothing and makes no cord, and drying removes nothing at once.
+  claim if @tool is :water | :dry { only_touches_threads(old forest, forest) }
+  claim if @tool == :water { only_shades(old forest.web, forest.web) }
+  claim if @tool == :dry { identical(forest.web.threads, old forest.web.threads) }
 
   if to.distance_to(@start) > click_slack { @is_click = false }
   match @tool {

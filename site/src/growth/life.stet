@@ -114,6 +114,11 @@ pub fn Life.tick(edit self, edit forest: Forest) {
   }
 
   @put_out_feelers(edit forest)
+  prove every thread, _ in old forest.web.threads {
+    forest.web.is_at_rest(thread)
+      == (traffic(forest, thread) == 0 and (old forest.web).is_at_rest(thread))
+  }
+
   forest.fade()
 }
 

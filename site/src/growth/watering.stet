@@ -1,4 +1,5 @@
 // Chooses which threads a watered knot keeps. The web has the last word on whether each is allowed.
+import ../rules/accounts { only_shades, only_touches_threads }
 import ../rules/forest { Forest }
 import ../rules/ground { Point, Stone }
 import ../rules/web { Thread, Web, longest_reach }
@@ -14,6 +15,8 @@ pub data Gain { thread: Thread, strength: Int }
 // Gives each of these knots as many kept threads as the brush would throw from it now. Those that
 // it keeps already come first, then the others that it has, from the oldest on, and then new ones.
 pub fn water(edit forest: Forest, ids: Set<Int>) -> ignorable List<Gain> {
+  claim only_touches_threads(old forest, forest) and only_shades(old forest.web, forest.web)
+
   if ids.size == 0 { return [] }
   var thrown = Map<Int, List<Int>>(), survey = Survey {}, gains = List<Gain>()
   for thread, _ in forest.web.threads {

@@ -1,7 +1,7 @@
 // The terms in which claims describe a change to a forest. None of this runs, and the code that it
 // judges doesn't use it.
 import ./forest { Forest, Parcel }
-import ./web { Thread, Web, crossings, meal, most_strength }
+import ./web { Thread, Web, brush_strength, crossings, hair_strength, meal, most_strength }
 
 // A tree's sugar, with what's on its way to it.
 pub spec fn holding(forest: Forest, id: Int) -> Int {
@@ -37,6 +37,25 @@ pub spec fn only_draws(before: Forest, after: Forest, reach: Int) -> Bool {
   every id, knot in after.web.knots {
     before.web.knots.has(id) or (knot.reach == reach and knot.tree is none)
   }
+}
+
+// No root, stone, tree or unit of sugar has changed.
+pub spec fn only_touches_threads(before: Forest, after: Forest) -> Bool {
+  identical(after.web.knots, before.web.knots)
+    and identical(after.web.stones, before.web.stones)
+    and identical(after.trees, before.trees)
+    and identical(after.parcels, before.parcels)
+}
+
+// No thread has gone or got thinner. Any that's new or stronger is now the brush's hair, and kept.
+pub spec fn only_shades(before: Web, after: Web) -> Bool {
+  (every thread, was in before.threads { after.threads.get(thread) is some(now) and now >= was })
+    and (every thread, now in after.threads {
+      before.threads.get(thread) == now
+        or (after.keeps(thread)
+          and now == brush_strength(after.knots, thread)
+          and now <= hair_strength)
+    })
 }
 
 // The units that have set out in the latest tick.

@@ -200,7 +200,12 @@ pub fn Forest.spin(edit self, thread: Thread, strength: Strength) -> ignorable B
   @web.spin(thread, strength)
 }
 
-pub fn Forest.water(edit self, id: Int, ends: [Int]) { @web.water(id, ends) }
+pub fn Forest.water(edit self, id: Int, ends: [Int]) {
+  @web.water(id, ends)
+  prove every a: Int, b: Int {
+    if (old @web).joins(a, b) { @web.joins(a, b) }
+  }
+}
 
 pub fn Forest.dry(edit self, id: Int) { @web.dry(id) }
 

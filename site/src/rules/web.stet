@@ -1,4 +1,5 @@
 // Everything that's underground. A root is a chain of knots, and a thread joins two knots.
+import ./accounts { only_shades }
 import ./ground { Across, Point, Stone }
 
 pub const shortest_reach = 30
@@ -198,6 +199,12 @@ pub spec fn crossings(route: [Int], thread: Thread) -> Int {
 
 // Wets a knot, and has it keep its threads to these earlier knots, as far as the rules allow.
 pub fn Web.water(edit self, id: Int, ends: [Int]) {
+  claim identical(@knots, old @knots) and identical(@stones, old @stones)
+  claim only_shades(old self, self) and @wet.has(id) == @knots.has(id)
+  claim every thread: Thread {
+    if (old self).keeps(thread) { @keeps(thread) }
+  }
+
   if not @knots.has(id) { return }
   if not @wet.has(id) { @wet[id] = [] }
   for earlier in ends { @keep(Thread { earlier, later: id }) }
@@ -219,7 +226,12 @@ fn Web.keep(edit self, thread: Thread) {
   @wet[thread.later].push(thread.earlier)
 }
 
-pub fn Web.dry(edit self, id: Int) { @wet.swap_remove(id) }
+pub fn Web.dry(edit self, id: Int) {
+  claim identical(self, Web { ..old self, wet: @wet }) and not @wet.has(id)
+  claim every other, ends in old @wet { other == id or @wet.get(other) == ends }
+
+  @wet.swap_remove(id)
+}
 
 // Thins every thread a little, and removes those that have nothing left. A cord loses more than a
 // hair does, so each thread settles at a thickness that matches its traffic. A kept thread stops at
@@ -240,13 +252,15 @@ pub fn Web.fade(edit self) {
 
   @threads.retain((thread, strength) => strength > 1 or is_kept(@wet, thread))
   for thread, edit strength in @threads {
-    if is_kept(@wet, thread)
-        and strength == @knots[thread.later].strength_to(@knots[thread.earlier].at) {
-      continue
-    }
-
-    strength -= 1 + max(strength - hair_strength, 0) / 300
+    strength = max(thinned(strength), least_strength(@knots, @wet, thread))
   }
+}
+
+fn thinned(strength: Strength) -> Int { strength - 1 - max(strength - hair_strength, 0) / 300 }
+
+fn least_strength(knots: Map<Int, Knot>, wet: Map<Int, List<Int>>, thread: Thread) -> Strength {
+  if not is_kept(wet, thread) { return 1 }
+  knots[thread.later].strength_to(knots[thread.earlier].at)
 }
 
 fn is_kept(wet: Map<Int, List<Int>>, thread: Thread) -> Bool {
@@ -264,10 +278,14 @@ pub fn Web.add_stone(edit self, stone: Stone) {
   @threads.retain(
     (thread, _) => not stone.is_between(knots[thread.later].at, knots[thread.earlier].at)
   )
-  for later, edit ends in @wet {
-    ends.retain(earlier => @threads.has(Thread { earlier, later }))
+  forget_lost(edit @wet, thread => not @threads.has(thread))
+  prove every later, ends in @wet {
+    every earlier in ends {
+      (old self).keeps(Thread { earlier, later }) and @threads.has(Thread { earlier, later })
+    }
   }
 
+  prove every thread, strength in @threads { (old @threads).get(thread) == strength }
   @stones.push(stone)
 }
 
@@ -287,7 +305,45 @@ pub fn Web.remove_knots(edit self, ids: Set<Int>) {
   @threads.retain((thread, _) => not ids.has(thread.earlier) and not ids.has(thread.later))
   @knots.retain((id, _) => not ids.has(id))
   @wet.retain((id, _) => not ids.has(id))
-  for _, edit ends in @wet { ends.retain(earlier => not ids.has(earlier)) }
+  forget_lost(edit @wet, thread => ids.has(thread.earlier))
+  prove every later, ends in @wet {
+    every earlier in ends {
+      (old self).keeps(Thread { earlier, later }) and not ids.has(earlier) and not ids.has(later)
+    }
+  }
+
+  prove every thread, strength in old @threads {
+    if not ids.has(thread.earlier) and not ids.has(thread.later) {
+      @threads.get(thread) == strength
+        and brush_strength(@knots, thread) == brush_strength(old @knots, thread)
+    }
+  }
+
+  prove every later, ends in @wet {
+    every earlier in ends {
+      is_full_strength(old @knots, old @threads, Thread { earlier, later })
+    }
+  }
+}
+
+// A kept thread that has gone isn't kept if it's spun again. Its knot stays wet.
+fn forget_lost(edit wet: Map<Int, List<Int>>, is_lost: pure fn(Thread) -> Bool) {
+  claim every later, ends in wet {
+    (old wet).get(later) is some(had)
+      and ends == had.filter(earlier => not is_lost(Thread { earlier, later }))
+  }
+
+  claim every later, ends in wet {
+    every earlier in ends {
+      (old wet)[later].has(earlier) and not is_lost(Thread { earlier, later })
+    }
+  }
+
+  claim every id, _ in old wet { wet.has(id) }
+
+  for later, edit ends in wet {
+    ends.retain(earlier => not is_lost(Thread { earlier, later }))
+  }
 }
 
 // Whether sugar can pass straight between two knots, along a root or a thread.
