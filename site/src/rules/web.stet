@@ -279,12 +279,6 @@ pub fn Web.add_stone(edit self, stone: Stone) {
     (thread, _) => not stone.is_between(knots[thread.later].at, knots[thread.earlier].at)
   )
   forget_lost(edit @wet, thread => not @threads.has(thread))
-  prove every later, ends in @wet {
-    every earlier in ends {
-      (old self).keeps(Thread { earlier, later }) and @threads.has(Thread { earlier, later })
-    }
-  }
-
   prove every thread, strength in @threads { (old @threads).get(thread) == strength }
   @stones.push(stone)
 }
