@@ -91,11 +91,15 @@ fn show_web(canvas: HTMLCanvasElement) {
   }
 }
 
+// Watering only adds marks, but drying means starting again.
 fn show_wet(canvas: HTMLCanvasElement) {
   loop {
-    roots.paint_wet(fresh_pen(canvas), studio.forest.web)
-    painted = (controls.camera, studio.revision, studio.forest.web.wet.size)
-    while (controls.camera, studio.revision, studio.forest.web.wet.size) == painted {
+    pen = fresh_pen(canvas)
+    painted = (controls.camera, studio.revision)
+    var marked = 0
+    while (controls.camera, studio.revision) == painted and studio.forest.web.wet.size >= marked {
+      roots.paint_wet(pen, studio.forest.web, marked)
+      marked = studio.forest.web.wet.size
       _ = await Window.next_frame()
     }
   }

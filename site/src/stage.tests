@@ -173,6 +173,9 @@ test "wet roots are blue as soon as they're wet, but only while Water or Dry is 
   wait(200ms)
   expect [350, 405, 448].all(x => shows_wet(tab, x, 700) and shows_wet(tab, x, 760))
   expect not shows_wet(tab, 340, 700) and not shows_wet(tab, 460, 760)
+  move_to(tab, 380, 730)
+  wait(200ms)
+  expect [335, 345].all(x => shows_wet(tab, x, 700)) and not shows_wet(tab, 320, 700)
   tab.pointer_up()
   for tool in Tool.all {
     tab.click(tool.title)

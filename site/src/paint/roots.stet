@@ -36,19 +36,28 @@ pub fn paint_fresh(pen: Pen, web: Web, first: Int) {
   pen.stroke()
 }
 
-// Marks each wet knot, and the root between two that are both wet.
-pub fn paint_wet(pen: Pen, web: Web) {
+// Marks the wet knots, from the one that was wetted `first` on.
+pub fn paint_wet(pen: Pen, web: Web, first: Int) {
   pen.stroke_style = wet_color
   pen.line_width = 4.5
   pen.begin_path()
-  for id, _ in web.wet {
-    knot = web.knots[id]
-    from = if web.wet.has(knot.parent else -1) { parent_of(web, knot).at } else { knot.at }
-    pen.move_to(from.x, from.y)
-    pen.line_to(F64(knot.at.x) + 0.01, knot.at.y)
+  for position in first..web.wet.size {
+    id = web.wet.key_at(position)
+    trace_wet(pen, web, id)
+
+    // The next knot of the root may have been marked while this one was dry.
+    if web.wet.position(id + 1) is some(next) and next < first { trace_wet(pen, web, id + 1) }
   }
 
   pen.stroke()
+}
+
+// A wet knot's mark runs back to its parent if that's wet too, and is otherwise a dot.
+fn trace_wet(pen: Pen, web: Web, id: Int) {
+  knot = web.knots[id]
+  from = if web.wet.has(knot.parent else -1) { parent_of(web, knot).at } else { knot.at }
+  pen.move_to(from.x, from.y)
+  pen.line_to(F64(knot.at.x) + 0.01, knot.at.y)
 }
 
 // How many knots each one feeds, counting itself.
