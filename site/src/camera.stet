@@ -5,8 +5,11 @@ import ./rules/ground
 const picture_width = F64(ground.width)
 const picture_height = F64(ground.height)
 
-// How far in the camera zooms, compared with filling the stage.
+// How far in the camera zooms, compared with covering the stage.
 const most_zoom = 4.0
+
+// Until someone pans or zooms, the picture shows at least this far down.
+const least_depth = 800.0
 
 // A pan of fewer pixels than this is only an error of rounding.
 const least_pan = 0.001
@@ -26,10 +29,10 @@ pub data Camera {
   subject: Int? = none,    // Until then, it keeps in view the tree that stands this far across.
 }
 
-// Fills a stage of this size with the picture, keeping its top in view. It's as near to the
-// middle as it can be while it shows the subject.
+// Fills as much of a stage of this size as it can, while it shows the picture from its top down to
+// the least depth. It's as near to the middle as it can be while it shows the subject.
 pub fn Camera.filling(width: F64, height: F64, subject: Int? = none) -> Camera {
-  scale = max(width / picture_width, height / picture_height)
+  scale = min(covering_scale(width, height), height / least_depth)
   spare = width - picture_width * scale
   var x = spare / 2.0
   if subject is some(across) {
@@ -40,9 +43,14 @@ pub fn Camera.filling(width: F64, height: F64, subject: Int? = none) -> Camera {
   Camera { width, height, x, scale, subject }
 }
 
+// At this scale the picture just covers the stage.
+fn covering_scale(width: F64, height: F64) -> F64 {
+  max(width / picture_width, height / picture_height)
+}
+
 // At this scale the whole picture shows.
 pub fn Camera.least_scale(self) -> F64 { min(@width / picture_width, @height / picture_height) }
-pub fn Camera.most_scale(self) -> F64 { Camera.filling(@width, @height).scale * most_zoom }
+pub fn Camera.most_scale(self) -> F64 { covering_scale(@width, @height) * most_zoom }
 
 // Pans and zooms, but never so far that the picture leaves the stage.
 pub fn Camera.follow(edit self, motion: Motion) {
@@ -80,6 +88,31 @@ pub fn Camera.pixel_of(self, x: F64, y: F64) -> (F64, F64) { (@x + x * @scale, @
 test "a wide stage shows the whole width, and a tall one the whole height" {
   expect Camera.filling(800.0, 400.0).position_under(800.0, 400.0) == (1600.0, 800.0)
   expect Camera.filling(200.0, 480.0).position_under(0.0, 480.0) == (600.0, 960.0)
+}
+
+test "a very wide stage shows down to 800 between equal margins, and zooms in as far as any" {
+  camera = Camera.filling(1200.0, 400.0, subject: each(none, some(65), some(1535)))
+  expect camera.pixel_of(0.0, 0.0) == (200.0, 0.0)
+  expect camera.pixel_of(1600.0, 800.0) == (1000.0, 400.0)
+  expect camera.most_scale() == 3.0
+}
+
+type Pixels = Int where 1 <= it <= 4000
+
+test "any stage shows down to 800, and has margins only if it shows no farther" (
+  width: Pixels,
+  height: Pixels,
+  subject: ground.Across?,
+) {
+  camera = Camera.filling(F64(width), F64(height), subject: subject.map(x => Int(x)))
+  (left, top) = camera.position_under(0.0, 0.0)
+  (right, bottom) = camera.position_under(F64(width), F64(height))
+  expect top == 0.0 and 799.999 < bottom < 960.001
+  if width > 2 * height {
+    expect bottom < 800.001 and (left + right - 1600.0).abs() < 0.001
+  } else {
+    expect left > -0.001 and right < 1600.001 and (right - left > 1599.999 or bottom > 959.999)
+  }
 }
 
 test "zooming keeps what's under the pointer in place, and panning stops at the edge" {

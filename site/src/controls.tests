@@ -278,7 +278,7 @@ fn as_near_as_fits(spot: F64, shown: F64, length: F64) -> F64 {
 // The last three leave the view where it was.
 type Input = button | key | wheel | drag | pinch | arrows | nothing | cursor | blocked_drag
 
-test "however the view was moved, resizes keep its scale and middle, and otherwise it fills the stage" {
+test "however the view was moved, resizes keep its scale and middle, and otherwise it's framed anew" {
   set_time_limit(240s)
   input = each(Input.all)
   tab = helpers.open_paused(Sketch {
@@ -314,7 +314,7 @@ test "however the view was moved, resizes keep its scale and middle, and otherwi
     now = outlook(tab)
     (across, down) = (now.width / 1600.0, now.height / 960.0)
     (scale, x, y) = if input is :nothing | :cursor | :blocked_drag {
-      (max(across, down), 800.0, 0.0)
+      (min(max(across, down), now.height / 800.0), 800.0, 0.0)
     } else {
       (before.scale.clamp(min(across, down), 4.0 * max(across, down)), before.x, before.y)
     }

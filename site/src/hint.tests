@@ -121,6 +121,46 @@ test "however a drawing opens, and in any window, the tree that its first hint n
   }
 }
 
+test "a wide window opens down to 800, with all six trees between equal margins that take no click" {
+  set_time_limit(120s)
+  (width, height) = each((1366, 650), (800, 390))
+  tab = open_in_window(width, height)
+  stage = tab.bounding_box(css(".stage"))
+  scale = stage.height / 800.0
+  margin = (stage.width - 1600.0 * scale) / 2.0
+  expect margin > 50.0
+  for y in [1.0, stage.height - 1.0] {
+    edges = [margin - 2.0, margin + 2.0, stage.width - margin - 2.0, stage.width - margin + 2.0]
+    expect edges.map(x => tab.color_at(css("canvas.backdrop"), x, y).a) == [0, 255, 255, 0]
+  }
+
+  tags = tab.bounding_boxes(css(".tag"))
+  expect tags.size == 6
+  for i, x in [245.0, 490.0, 700.0, 900.0, 1120.0, 1470.0] {
+    expect (tags[i].x + tags[i].width / 2.0 - margin - x * scale).abs() < 1.5
+  }
+
+  for y in [50.0, 200.0] {
+    tab.point_at(css(".stage"), margin - 5.0, y)
+    tab.pointer_down()
+    tab.pointer_up()
+  }
+
+  expect tab.is_disabled("Undo")
+}
+
+test "a window that already shows down to 800 is filled, with no margins" {
+  set_time_limit(120s)
+  (width, height) = each((800, 560), (390, 800))
+  tab = open_in_window(width, height)
+  (stage, tags) = (tab.bounding_box(css(".stage")), tab.bounding_boxes(css(".tag")))
+  scale = if width == 800 { 0.5 } else { stage.height / 960.0 }
+  expect (tags[5].x - tags[0].x - (1470.0 - 245.0) * scale).abs() < 1.5
+  for x in [1.0, stage.width - 1.0] {
+    expect tab.color_at(css("canvas.backdrop"), x, stage.height - 1.0).a == 255
+  }
+}
+
 test "a scene with no tree cut off shows its middle, even after the grove" {
   set_time_limit(120s)
   tab = open_in_window(390, 800)
