@@ -1,6 +1,7 @@
 // The terms in which claims describe a change to a forest. None of this runs, and the code that it
 // judges doesn't use it.
 import ./forest { Forest, Parcel }
+import ./ground { Stone }
 import ./web { Thread, Web, brush_strength, crossings, hair_strength, meal, most_strength }
 
 // A tree's sugar, with what's on its way to it.
@@ -30,6 +31,33 @@ pub spec fn only_adds(before: Forest, after: Forest) -> Bool {
   keeps_all_roots(before, after)
     and keeps_all_stones(before, after)
     and keeps_all_sugar(before, after)
+}
+
+// The stone at this index is now on top, at the size that it was. The other stones and the roots are
+// just as they were, no sugar has gone, and nor has any thread but those under that stone.
+pub spec fn only_moves_stone(before: Forest, after: Forest, index: Int) -> Bool {
+  stones = before.web.stones
+  was = stones.get(index) else return false
+  moved = after.web.stones.last() else return false
+  after.web.stones == stones[..index] + stones[index + 1..] + [moved]
+    and moved.radius == was.radius
+    and identical(after.web.knots, before.web.knots)
+    and keeps_all_sugar(before, after)
+    and only_cuts_under(moved, before.web, after.web)
+}
+
+// The threads that touch this stone have gone. Every other is as strong as it was, and is kept if
+// it was kept. None is new, and the same points are wet.
+pub spec fn only_cuts_under(stone: Stone, before: Web, after: Web) -> Bool {
+  (every thread, _ in after.threads { before.threads.has(thread) })
+    and (every thread, was in before.threads {
+      if stone.is_between(before.knots[thread.later].at, before.knots[thread.earlier].at) {
+        not after.threads.has(thread)
+      } else {
+        after.threads.get(thread) == was and after.keeps(thread) == before.keeps(thread)
+      }
+    })
+    and (every id: Int { after.wet.has(id) == before.wet.has(id) })
 }
 
 // Every point that's new counts as drawn by hand, with this reach.

@@ -1,8 +1,9 @@
 // The trees, the web beneath them, and the sugar that's on its way from one tree to another.
 import ./accounts {
-  gifts, gifts_are_safe, holding, keeps_all_sugar, only_adds, only_shares, outlasts_a_fade,
+  gifts, gifts_are_safe, holding, keeps_all_sugar, only_adds, only_moves_stone, only_shares,
+  outlasts_a_fade,
 }
-import ./ground { Stone, surface }
+import ./ground { Point, Stone, surface }
 import ./tree { Light, Tree }
 import ./web {
   Knot, Strength, Thread, Web, crossings, longest_reach, may_join, meal, most_strength,
@@ -214,6 +215,14 @@ pub fn Forest.add_stone(edit self, stone: Stone) {
   claim @web.stones == old @web.stones + [stone]
 
   @web.add_stone(stone)
+  @arrived += deliver_stranded(edit @parcels, edit @trees, @web)
+}
+
+pub fn Forest.move_stone(edit self, index: Size, center: Point) {
+  require index < @web.stones.size
+  claim only_moves_stone(old self, self, index) and @web.stones.last()?.center == center
+
+  @web.move_stone(index, center)
   @arrived += deliver_stranded(edit @parcels, edit @trees, @web)
 }
 

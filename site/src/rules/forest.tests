@@ -46,14 +46,27 @@ test "a tree stops giving once enough is on its way" {
 test "sugar whose way is cut arrives at once, and no more can follow" {
   var forest = two_trees()
   forest.send(100, 300, [0, 1, 2])
-  match each("stone", "eraser", "fading") {
+  match each("stone", "moved stone", "eraser", "fading") {
     "stone" => forest.add_stone(Stone { center: Point { x: 250, y: 310 }, radius: 20 })
+    "moved stone" => {
+      forest.add_stone(Stone { center: Point { x: 900, y: 900 }, radius: 20 })
+      forest.move_stone(0, Point { x: 250, y: 310 })
+    }
     "eraser" => forest.remove_knots(Set.of([1]))
     else => for _ in 0..1200 { forest.fade() }
   }
 
   expect sugars(forest) == [49, 11] and forest.parcels.is_empty()
   expect not forest.send(100, 300, [0, 1, 2])
+}
+
+test "sugar stays on its way while a stone is moved from one side of its route to the other" {
+  var forest = two_trees()
+  forest.add_stone(Stone { center: Point { x: 40, y: 300 }, radius: 20 })
+  forest.send(100, 300, [0, 1, 2])
+  forest.move_stone(0, Point { x: 360, y: 300 })
+  expect sugars(forest) == [49, 10] and forest.parcels.size == 1
+  expect forest.web.threads.values() == [1200, 1200]
 }
 
 test "sugar from a tree that's removed still arrives" {

@@ -1,5 +1,5 @@
 // Everything that's underground. A root is a chain of knots, and a thread joins two knots.
-import ./accounts { only_shades }
+import ./accounts { only_cuts_under, only_shades }
 import ./ground { Across, Point, Stone }
 
 pub const shortest_reach = 30
@@ -281,6 +281,18 @@ pub fn Web.add_stone(edit self, stone: Stone) {
   forget_lost(edit @wet, thread => not @threads.has(thread))
   prove every thread, strength in @threads { (old @threads).get(thread) == strength }
   @stones.push(stone)
+}
+
+// Takes up the stone at this index, and lays it on top of the others. Like a new one, it cuts the
+// threads that it lands on.
+pub fn Web.move_stone(edit self, index: Size, center: Point) {
+  require index < @stones.size
+  spec moved = Stone { center, radius: (old @stones)[index].radius }
+  claim @stones == (old @stones)[..index] + (old @stones)[index + 1..] + [moved]
+  claim identical(@knots, old @knots) and only_cuts_under(moved, old self, self)
+
+  stone = @stones.remove(index)
+  @add_stone(Stone { ..stone, center })
 }
 
 pub fn Web.remove_stone(edit self, stone: Stone) {

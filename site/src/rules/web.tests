@@ -37,6 +37,18 @@ test "a stone cuts the thread under it, and keeps it cut until the stone is remo
   expect web.spin(Thread.between(0, 1), 500)
 }
 
+test "a moved stone goes on top and leaves its twin, and cuts only where it lands" {
+  var web = row_of([100, 160, 220, 280])
+  for id in 1..4 { web.water(id, [id - 1]) }
+  for stone in [stone_at(20, 500), stone_at(20, 500), stone_at(900, 900)] { web.add_stone(stone) }
+  web.move_stone(1, Point { x: 250, y: 500 })
+  expect web.stones.map(stone => stone.center.x) == [20, 900, 250]
+  expect web.threads.keys() == [Thread.between(0, 1), Thread.between(1, 2)]
+  expect web.wet.values() == [[0], [1], []]
+  web.move_stone(2, Point { x: 700, y: 500 })
+  expect web.threads.size == 2 and web.spin(Thread.between(2, 3), 500)
+}
+
 test "a busy thread swells into a cord, while an idle one fades away" {
   var web = row_of([100, 160, 220])
   web.spin(Thread.between(0, 1), 500)
