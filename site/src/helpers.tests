@@ -120,6 +120,16 @@ pub fn faded_roots() -> Sketch {
   Sketch.of(forest)
 }
 
+// The center and radius of each saved stone, from the bottom one to the top.
+pub fn stones(tab: BrowserTab) -> List<(Int, Int, Int)> {
+  saved_sketch(tab).stones.map(((x, y, radius)) => (Int(x), Int(y), Int(radius)))
+}
+
+pub fn click_stones(tab: BrowserTab, places: [(Int, Int)]) {
+  tab.click("Stone")
+  for (x, y) in places { click_at(tab, x, y) }
+}
+
 pub fn kept_count(tab: BrowserTab) -> Int { saved_sketch(tab).wet.sum(((_, ends)) => ends.size) }
 
 pub fn wet_points(tab: BrowserTab) -> List<(Int, Int)> {

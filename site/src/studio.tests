@@ -1,7 +1,8 @@
 import test_tabs { css, wait }
 import ./helpers {
-  choose_scene, click_at, drag_along_the_roots, drag_through, draw_two_roots, faded_roots, figure,
-  kept_count, move_to, open_first_screen, open_page, open_paused, shows_root, wet_points,
+  choose_scene, click_at, click_stones, drag_along_the_roots, drag_through, draw_two_roots,
+  faded_roots, figure, kept_count, move_to, open_first_screen, open_page, open_paused, shows_root,
+  stones, wet_points,
 }
 
 with test_tabs
@@ -146,4 +147,84 @@ test "Escape takes back a use of Water or Dry that's under way" {
   tab.pointer_up()
   for label in ["Undo", "Redo"] { tab.click(label) }
   expect (helpers.saved_sketch(tab), figure(tab, "threads")) == before
+}
+
+test "a press on a stone's edge takes hold of it, and one just outside makes a new stone" {
+  tab = open_page()
+  click_stones(tab, [(1000, 600)])
+  drag_through(tab, [(1042, 600), (1052, 600)])
+  expect stones(tab) == [(1010, 600, 42)]
+  tab.click("Undo")
+  drag_through(tab, [(1044, 600), (1104, 600)])
+  expect stones(tab) == [(1000, 600, 42), (1044, 600, 60)]
+}
+
+test "the stone on top is the one that moves, even off another in the very same place" {
+  tab = open_page()
+  click_stones(tab, [(1000, 600), (1060, 600)])
+  drag_through(tab, [(1030, 600), (1030, 800)])
+  expect stones(tab) == [(1000, 600, 42), (1060, 800, 42)]
+  drag_through(tab, [(1060, 800), (1000, 600)])
+  drag_through(tab, [(1000, 600), (1300, 600)])
+  expect stones(tab) == [(1000, 600, 42), (1300, 600, 42)]
+}
+
+test "a stone that stays put isn't an edit, and doesn't go on top" {
+  tab = open_page()
+  click_stones(tab, [(1000, 600), (1300, 600), (1300, 800)])
+  tab.click("Undo")
+  for (way, escapes) in [
+    ([(1000, 600), (1000, 600)], false),
+    ([(1100, 700), (1000, 600)], false),
+    ([(1000, 400), (1000, 200)], false),
+    ([(1050, 650), (1100, 700)], true),
+  ] {
+    move_to(tab, 1000, 600)
+    tab.pointer_down()
+    for (x, y) in way { move_to(tab, x, y) }
+    if escapes { tab.press("escape") }
+    tab.pointer_up()
+    expect stones(tab) == [(1000, 600, 42), (1300, 600, 42)]
+    expect tab.count(css(".tag")) == 0 and tab.is_enabled("Redo")
+  }
+}
+
+test "a stone that's dragged across shading cuts none of it" {
+  tab = open_page()
+  draw_two_roots(tab)
+  click_stones(tab, [(100, 730)])
+  tab.pointer_down()
+  for x in 150..=800 by 50 {
+    move_to(tab, x, 730)
+    wait(100ms)
+    expect figure(tab, "threads") == 246
+  }
+
+  tab.pointer_up()
+  expect stones(tab) == [(800, 730, 42)] and figure(tab, "threads") == 246
+}
+
+test "a stone that's let go on shading cuts what a new one would, and one Undo mends that" {
+  tab = open_page()
+  draw_two_roots(tab)
+  drag_along_the_roots(tab, "Water")
+  click_stones(tab, [(100, 730)])
+  before = helpers.saved_sketch(tab)
+  drag_through(tab, [(100, 730), (400, 730)])
+  expect stones(tab) == [(400, 730, 42)] and figure(tab, "threads") == 190
+  expect kept_count(tab) == 190 and helpers.saved_sketch(tab).knots == before.knots
+  tab.click("Undo")
+  expect helpers.saved_sketch(tab) == before
+}
+
+test "moving a stone off wet roots brings nothing back until they're watered again" {
+  tab = open_page()
+  draw_two_roots(tab)
+  drag_along_the_roots(tab, "Water")
+  click_stones(tab, [(400, 730)])
+  expect figure(tab, "threads") == 190
+  drag_through(tab, [(400, 730), (1000, 730)])
+  expect stones(tab) == [(1000, 730, 42)] and figure(tab, "threads") == 190
+  drag_along_the_roots(tab, "Water")
+  expect figure(tab, "threads") == 246
 }

@@ -4,7 +4,8 @@ import ./growth/erasing
 import ./growth/planting { Obstacle }
 import ./growth/watering { Gain }
 import ./rules/accounts {
-  holding, keeps_all_sugar, only_adds, only_draws, only_shades, only_touches_threads,
+  holding, keeps_all_sugar, only_adds, only_draws, only_moves_stone, only_shades,
+  only_touches_threads,
 }
 import ./rules/forest { Forest }
 import ./rules/ground { Point, Stone, largest_stone, smallest_stone }
@@ -34,6 +35,12 @@ pub fn Position.is_in_picture(self) -> Bool {
 fn Position.in_soil(self) -> Point? {
   if @is_in_sky() or not @is_in_picture() { return none }
   Point.nearest(@x, @y)
+}
+
+// The index of the stone that the Stone tool would take hold of here, which is the one on top.
+pub fn Position.stone_among(self, stones: [Stone]) -> Size? {
+  if @in_soil() is none { return none }
+  stones.find_last_where(stone => stone.is_at(@x, @y))
 }
 
 fn Position.distance_to(self, other: Position) -> F64 { (other.x - @x).hypot(other.y - @y) }
@@ -94,6 +101,9 @@ pub fn Gesture.move(edit self, edit forest: Forest, to: Position) {
   claim if @tool == :water { only_shades(old forest.web, forest.web) }
   claim if @tool == :dry { identical(forest.web.threads, old forest.web.threads) }
 
+  // A stone that's held changes nothing that it passes over.
+  claim if @tool == :stone { identical(forest, old forest) }
+
   if to.distance_to(@start) > click_slack { @is_click = false }
   match @tool {
     :root if @is_click and @start.is_in_sky() => {}
@@ -129,7 +139,25 @@ fn Gesture.sweep(edit self, forest: Forest, to: Position) -> Set<Int> {
   ids
 }
 
-// The stone that letting go now would leave.
+// The index of the stone that the press took hold of. It stays where it is until it's let go.
+pub fn Gesture.held_stone(self, forest: Forest) -> Size? {
+  if @tool == :stone { @start.stone_among(forest.web.stones) } else { none }
+}
+
+// How far the pointer has come from the press. It's in whole units, as a stone's place is.
+pub fn Gesture.shift(self) -> (F64, F64) {
+  ((@latest.x - @start.x).round(), (@latest.y - @start.y).round())
+}
+
+// Where letting go now would put a held stone's center. It's none if the stone would stay put.
+fn Gesture.landing(self, stone: Stone) -> Point? {
+  if not @latest.is_in_picture() { return none }
+  (across, down) = @shift()
+  center = try Position { x: F64(stone.center.x) + across, y: F64(stone.center.y) + down }.in_soil()
+  if center == stone.center { none } else { center }
+}
+
+// The stone that letting go now would add, if none is held.
 pub fn Gesture.stone(self) -> Stone? {
   if @tool != :stone { return none }
   dragged = @start.distance_to(@latest).to_int_clamped(smallest_stone, largest_stone)
@@ -141,7 +169,19 @@ pub fn Gesture.stone(self) -> Stone? {
 
 // A click in the sky tends the trees with any tool, since there's nothing else to do up there.
 pub fn Gesture.finish(self, edit forest: Forest) fails Obstacle {
-  claim @tool == :eraser or only_adds(old forest, forest)
+  spec held = @held_stone(old forest)
+  claim @tool == :eraser or held is not none or only_adds(old forest, forest)
+
+  // A held stone moves, however many there are, or else nothing changes at all.
+  claim if held is some(index) {
+    @tool == :stone
+      and succeeds
+      and (if @landing((old forest).web.stones[index]) is some(center) {
+        only_moves_stone(old forest, forest, index) and forest.web.stones.last()?.center == center
+      } else {
+        identical(forest, old forest)
+      })
+  }
 
   // One tree at most is felled. That takes no root but its own, and no other tree's sugar.
   claim every a, _ in old forest.trees {
@@ -157,7 +197,9 @@ pub fn Gesture.finish(self, edit forest: Forest) fails Obstacle {
     not forest.trees.has(id) or holding(forest, id) == holding(old forest, id)
   }
 
-  if @stone() is some(stone) {
+  if @held_stone(forest) is some(index) {
+    if @landing(forest.web.stones[index]) is some(center) { forest.move_stone(index, center) }
+  } else if @stone() is some(stone) {
     if forest.web.stones.size >= most_stones { fail Obstacle.full }
     forest.add_stone(stone)
   } else if @tool == :tree {

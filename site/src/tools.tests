@@ -349,3 +349,81 @@ test "a felled tree takes the kept threads that end on its roots, and time doesn
   pass_minutes(edit forest, 4)
   expect forest.web.wet.size == 6 and left <= 5 and kept_count(forest) == left
 }
+
+fn places_of(forest: Forest) -> List<(Int, Int, Int)> {
+  forest.web.stones.map(stone => (Int(stone.center.x), Int(stone.center.y), Int(stone.radius)))
+}
+
+// The stones crowd round the corner of the soil, so that they overlap and stick out of it.
+type Inset = Int where 0 <= it <= 120
+
+test "wherever the Stone tool presses and lets go, it moves the top stone by as much, or leaves it" (
+  stones: [(Inset, Inset, ground.Radius); 3],
+  press: (Near, Near),
+  drag: (Near, Near),
+) {
+  is_flipped = each(false, true)
+  var forest = Forest()
+  for (across, down, radius) in stones {
+    center = if is_flipped {
+      Point { x: 1600 - across, y: 960 - down }
+    } else {
+      Point { x: across, y: 300 + down }
+    }
+
+    forest.add_stone(Stone { center, radius })
+  }
+
+  before = places_of(forest)
+  (x, y) = (before[0].0 + press.0 / 2, before[0].1 + press.1 / 2)
+  (from, to) =
+    (Position { x: F64(x), y: F64(y) }, Position { x: F64(x + drag.0), y: F64(y + drag.1) })
+
+  // A click in the sky tries to plant a tree, which a stone can be in the way of.
+  use_tool(edit forest, :stone, from, to) catch obstacle { expect obstacle == :stony and y < 300 }
+
+  var expected = copy before, top: Int? = none
+  for i, (at_x, at_y, radius) in before {
+    if (x - at_x).pow(2) + (y - at_y).pow(2) <= radius * radius { top = i }
+  }
+
+  if not (0 <= x <= 1600 and 300 <= y <= 960) {
+    expect places_of(forest) == before
+  } else if top is some(i) {
+    moved = (before[i].0 + drag.0, before[i].1 + drag.1, before[i].2)
+    is_on_picture = 0 <= x + drag.0 <= 1600 and 0 <= y + drag.1 <= 960
+    if drag != (0, 0) and is_on_picture and 0 <= moved.0 <= 1600 and 300 <= moved.1 <= 960 {
+      _ = expected.remove(i)
+      expected.push(moved)
+    }
+
+    expect places_of(forest) == expected and forest.trees.is_empty()
+  } else {
+    expect places_of(forest)[..3] == before and forest.web.stones[3].center == Point { x, y }
+  }
+}
+
+test "a stone can be moved along the very edge of the soil, but not past it or from off the picture" {
+  (from, to, center) = each(
+    ((500.0, 320.0), (600.0, 319.9999), (600, 300)),
+    ((500.0, 320.0), (600.0, 319.0), (500, 300)),
+    ((500.0, 320.0), (501.0, 320.0), (501, 300)),
+    ((500.0, 320.0), (0.0, 960.0), (0, 940)),
+    ((500.0, 320.0), (0.0, 961.0), (500, 300)),
+    ((480.0, 300.0), (1580.0, 960.0), (1600, 960)),
+    ((480.0, 300.0), (1581.0, 960.0), (500, 300)),
+    ((480.0, 300.0), (-1.0, 500.0), (500, 300)),
+  )
+  var forest = Forest()
+  forest.add_stone(Stone { center: Point { x: 500, y: 300 }, radius: 42 })
+  use_tool(edit forest, :stone, Position { x: from.0, y: from.1 }, Position { x: to.0, y: to.1 })
+  expect places_of(forest) == [(center.0, center.1, 42)]
+}
+
+test "a click on the part of a stone that sticks up into the sky is still meant for a tree" {
+  var forest = Forest()
+  forest.add_stone(Stone { center: Point { x: 500, y: 310 }, radius: 110 })
+  (from, to) = (Position { x: 590.0, y: 290.0 }, Position { x: 595.0, y: 290.0 })
+  expect use_tool(edit forest, :stone, from, to) fails Obstacle.stony
+  expect places_of(forest) == [(500, 310, 110)]
+}

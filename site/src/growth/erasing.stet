@@ -32,11 +32,7 @@ pub fn rub(edit forest: Forest, at: Point) {
 pub fn lift_stones(edit forest: Forest, x: F64, y: F64) {
   claim keeps_all_sugar(old forest, forest) and identical(forest.web.knots, old forest.web.knots)
 
-  under = forest.web.stones.filter(stone => {
-    (across, down) = (x - F64(stone.center.x), y - F64(stone.center.y))
-    across * across + down * down <= F64(stone.radius) * F64(stone.radius)
-  })
-
+  under = forest.web.stones.filter(stone => stone.is_at(x, y))
   for stone in under { forest.remove_stone(stone) }
 }
 

@@ -36,6 +36,12 @@ pub data Stone { center: Point, radius: Radius }
 
 pub fn Stone.covers(self, point: Point) -> Bool { @center.is_within(@radius, point) }
 
+// Whether the stone's circle, with its edge, holds this position. It needn't be in the soil.
+pub fn Stone.is_at(self, x: F64, y: F64) -> Bool {
+  (across, down) = (x - F64(@center.x), y - F64(@center.y))
+  across * across + down * down <= F64(@radius) * F64(@radius)
+}
+
 // Whether the straight line from `a` to `b` touches the stone.
 pub fn Stone.is_between(self, a: Point, b: Point) -> Bool {
   if @covers(a) or @covers(b) { return true }
