@@ -125,6 +125,8 @@ pub fn stones(tab: BrowserTab) -> List<(Int, Int, Int)> {
   saved_sketch(tab).stones.map(((x, y, radius)) => (Int(x), Int(y), Int(radius)))
 }
 
+pub fn shows_stone(tab: BrowserTab, x: Int, y: Int) -> Bool { color_at(tab, "web", x, y).a == 255 }
+
 pub fn click_stones(tab: BrowserTab, places: [(Int, Int)]) {
   tab.click("Stone")
   for (x, y) in places { click_at(tab, x, y) }

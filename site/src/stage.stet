@@ -117,7 +117,9 @@ fn show_life(canvas: HTMLCanvasElement) {
 }
 
 fn paint_cursor(pen: Pen) {
-  if studio.gesture?.stone() is some(stone) {
+  if studio.gesture is some(gesture) and gesture.held_stone(studio.forest) is some(index) {
+    cursor.paint_held_stone(pen, studio.forest.web.stones[index], gesture.shift())
+  } else if studio.gesture?.stone() is some(stone) {
     cursor.paint_ghost_stone(pen, stone)
   } else if controls.cursor is some(at) and at.is_in_picture() {
     cursor.paint(pen, studio.forest, studio.tool, at, studio.reach)

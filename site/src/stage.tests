@@ -1,7 +1,7 @@
 // These open drawings that were saved with known values, and read back what's painted.
 import test_tabs { BrowserTab, TestColor, css, wait }
 import ./helpers {
-  color_at, faded_roots, figure, move_to, open_paused, shading_at, shows_root, sugars,
+  color_at, faded_roots, figure, move_to, open_paused, shading_at, shows_root, shows_stone, sugars,
 }
 import ./sketch { SavedTree, Sketch }
 import ./tools { Tool }
@@ -199,4 +199,37 @@ test "a ring shows how far Water and Dry reach" {
   move_to(tab, 400, 600)
   wait(200ms)
   expect [452, 460, 468].map(x => color_at(tab, "life", x, 600).a > 0) == [false, true, false]
+}
+
+// Whether the see-through stone covers each of these spots along a level line.
+fn ghost_along(tab: BrowserTab, places: [Int], y: Int) -> List<Bool> {
+  wait(200ms)
+  places.map(x => 150 < color_at(tab, "life", x, y).a < 220)
+}
+
+test "a see-through copy follows the pointer by the spot that was pressed, and the stone waits" {
+  tab = open_paused(Sketch { stones: [(1000, 600, 80)] })
+  tab.click("Stone")
+  move_to(tab, 1050, 610)
+  tab.pointer_down()
+  for y in [810, 210] {
+    move_to(tab, 1250, y)
+    expect ghost_along(tab, [1000, 1114, 1144, 1256, 1286], y - 10)
+      == [false, false, true, true, false]
+    expect ghost_along(tab, [1050], 610) == [false]
+    expect shows_stone(tab, 1000, 600) and not shows_stone(tab, 1200, y - 10)
+  }
+
+  tab.press("escape")
+  expect ghost_along(tab, [1200], 200) == [false] and shows_stone(tab, 1000, 600)
+}
+
+test "the Stone tool's ring goes round the stone that a press would take, or else the pointer" {
+  tab = open_paused(Sketch { stones: [(1000, 600, 80)] })
+  tab.click("Stone")
+  for (x, rings) in [(1020, [true, false, false]), (1200, [false, false, true])] {
+    move_to(tab, x, 600)
+    wait(200ms)
+    expect [1080, 1062, 1242].map(spot => color_at(tab, "life", spot, 600).a > 0) == rings
+  }
 }
