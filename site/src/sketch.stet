@@ -6,13 +6,14 @@ import ./rules/tree { Light, Tree }
 import ./rules/web { Knot, Reach, Strength, Thread }
 
 // There are thousands of knots and threads, so they're tuples, which JSON writes without names. A
-// knot is named by its position in the list.
+// knot or a stone is named by its position in its list.
 pub data Sketch {
   knots: List<(Across, Down, Reach, Size?, Across?)> = [],  // The last two are its parent and tree.
   threads: List<(Size, Size, Strength)> = [],
   stones: List<(Across, Down, Radius)> = [],
   trees: List<SavedTree> = [],
   wet: List<(Size, List<Size>)> = [],  // A wet knot, and the earlier ends of its kept threads.
+  origins: List<(Size, Across, Down)> = [],  // A moved stone, and where it was first put.
 }
 
 // A tree can pass 100 if much arrives at once, but never comes near this. The limit only refuses
@@ -46,8 +47,9 @@ pub fn Sketch.of(forest: Forest) -> Sketch {
     sketch.threads.push((positions[thread.earlier], positions[thread.later], strength))
   }
 
-  for stone in forest.web.stones {
+  for index, stone in forest.web.stones {
     sketch.stones.push((stone.center.x, stone.center.y, stone.radius))
+    if stone.origin is some(origin) { sketch.origins.push((index, origin.x, origin.y)) }
   }
 
   for id, tree in forest.trees {
@@ -68,6 +70,7 @@ fn saved_sugar(forest: Forest, id: Int) -> Sugar { forest.wealth(id) }
 pub fn Sketch.is_same_drawing_as(self, other: Sketch) -> Bool {
   @knots == other.knots
     and @stones == other.stones
+    and @origins == other.origins
     and @wet == other.wet
     and @plantings() == other.plantings()
 }
@@ -77,7 +80,11 @@ fn Sketch.plantings(self) -> List<(Size, Light)> { @trees.map(tree => (tree.foot
 // Saved text can be changed by hand, so this leaves out any part that breaks the rules.
 pub fn Sketch.restore(self) -> Forest {
   var forest = Forest()
-  for (x, y, radius) in @stones { forest.add_stone(Stone { center: Point { x, y }, radius }) }
+  origins = Map.of(@origins, ((index, x, y)) => (index, Point { x, y }))
+  for index, (x, y, radius) in @stones {
+    forest.add_stone(Stone { center: Point { x, y }, radius, origin: origins.get(index) })
+  }
+
   for (x, y, reach, before, tree) in @knots {
     parent = before.map(position => Int(position))
     _ = forest.add_knot(Knot { at: Point { x, y }, reach, parent, tree })

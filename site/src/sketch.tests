@@ -110,3 +110,12 @@ test "a saved kept thread is left out if it's too long, crosses a stone or is on
 
   expect Sketch.of(sketch.restore()).wet == [(9, [2, 3, 4, 5, 6, 7])]
 }
+
+test "an older save's stones are where they were first put, and a moved one's origin is saved" {
+  var forest = json.decode<Sketch>(`{"stones":[[100,400,50],[300,500,20]]}`).restore()
+  expect forest.web.stones.all(stone => stone.first_center() == stone.center)
+  for (index, x) in [(0, 700), (1, 900)] { forest.move_stone(index, Point { x, y: 600 }) }
+  saved = json.decode<Sketch>(json.encode(Sketch.of(forest)))
+  expect saved.stones == [(300, 500, 20), (900, 600, 50)] and saved.origins == [(1, 100, 400)]
+  expect saved.restore() == forest
+}

@@ -233,3 +233,22 @@ test "the Stone tool's ring goes round the stone that a press would take, or els
     expect [1080, 1062, 1242].map(spot => color_at(tab, "life", spot, 600).a > 0) == rings
   }
 }
+
+// The colors of some spots all over a stone of radius 80. Each is in the middle of a pixel.
+fn looks(tab: BrowserTab, x: Int, y: Int) -> List<TestColor> {
+  wait(200ms)
+  List.filled_by(25, i => color_at(tab, "web", x - 71 + 36 * (i % 5), y - 71 + 36 * (i / 5)))
+}
+
+// The browser dithers a gradient in tiles of eight pixels, so these moves are by whole tiles.
+test "a stone keeps its shape and color through two moves and a reload" {
+  tab = open_paused(Sketch { stones: [(1000, 600, 80), (360, 600, 80)] })
+  before = looks(tab, 1000, 600)
+  expect looks(tab, 360, 600) != before
+  tab.click("Stone")
+  helpers.drag_through(tab, [(1000, 600), (1160, 760)])
+  expect looks(tab, 1160, 760) == before
+  helpers.drag_through(tab, [(1160, 760), (680, 440)])
+  tab.reload()
+  expect looks(tab, 680, 440) == before
+}

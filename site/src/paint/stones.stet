@@ -9,7 +9,7 @@ const corner_count = 11
 
 pub fn paint(pen: Pen, stone: Stone) {
   (x, y, radius) = (F64(stone.center.x), F64(stone.center.y), F64(stone.radius))
-  var dice = Dice(stone.center.x * 1000 + stone.center.y)
+  var dice = Dice(stone.first_center().x * 1000 + stone.first_center().y)
   hue = dice.between(205.0, 250.0)
   shading = pen.create_radial_gradient(x - radius * 0.35, y - radius * 0.5, 0, x, y, radius * 1.15)
   shading.add_color_stop(0, "hsl({hue} 7% 43%)")

@@ -41,6 +41,7 @@ pub spec fn only_moves_stone(before: Forest, after: Forest, index: Int) -> Bool 
   moved = after.web.stones.last() else return false
   after.web.stones == stones[..index] + stones[index + 1..] + [moved]
     and moved.radius == was.radius
+    and moved.first_center() == was.first_center()
     and identical(after.web.knots, before.web.knots)
     and keeps_all_sugar(before, after)
     and only_cuts_under(moved, before.web, after.web)

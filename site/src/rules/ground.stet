@@ -32,7 +32,14 @@ pub const smallest_stone = 20
 pub const largest_stone = 110
 
 pub type Radius = u8 where smallest_stone <= it <= largest_stone
-pub data Stone { center: Point, radius: Radius }
+pub data Stone {
+  center: Point,
+  radius: Radius,
+  origin: Point? = none,  // Where it was first put, if it's been moved since.
+}
+
+// This decides a stone's shape and color, so that it looks the same wherever it's moved.
+pub fn Stone.first_center(self) -> Point { @origin else @center }
 
 pub fn Stone.covers(self, point: Point) -> Bool { @center.is_within(@radius, point) }
 

@@ -287,12 +287,13 @@ pub fn Web.add_stone(edit self, stone: Stone) {
 // threads that it lands on.
 pub fn Web.move_stone(edit self, index: Size, center: Point) {
   require index < @stones.size
-  spec moved = Stone { center, radius: (old @stones)[index].radius }
+  spec was = (old @stones)[index]
+  spec moved = Stone { center, radius: was.radius, origin: was.first_center() }
   claim @stones == (old @stones)[..index] + (old @stones)[index + 1..] + [moved]
   claim identical(@knots, old @knots) and only_cuts_under(moved, old self, self)
 
   stone = @stones.remove(index)
-  @add_stone(Stone { ..stone, center })
+  @add_stone(Stone { ..stone, center, origin: stone.first_center() })
 }
 
 pub fn Web.remove_stone(edit self, stone: Stone) {
