@@ -1,5 +1,6 @@
 import test_tabs { BrowserTab, css, open_blank_tab, wait }
-import ./helpers { click_at, drag_through, open_page, saved_sketch, shows_root }
+import ./helpers { click_at, drag_through, open_page, saved_sketch, shows_root, stones }
+import ./rules/ground { Across, Down, Radius }
 import ./sketch { SavedTree, Sketch }
 import ./tools { Tool }
 
@@ -339,4 +340,47 @@ test "a finger waters and the keyboard dries, all along their way" {
   helpers.move_to(tab, 200, 820)
   for key in ["d", "space", "right", "right", "space"] { tab.press_in(css(stage), key) }
   expect helpers.kept_count(tab) == 246 - 5 * 6
+}
+
+test "the keyboard moves one of 150 stones, and the soil is only full for a new one" {
+  crowd: List<(Across, Down, Radius)> =
+    List.filled_by(149, i => (50 + 30 * (i % 50), 800 + 30 * (i / 50), 20))
+  tab = helpers.open_paused(Sketch { stones: [(800, 600, 42)] + crowd })
+  full = "The soil can't hold any more of that. Erase something to make room."
+  helpers.move_to(tab, 800, 600)
+  for key in ["s", "space", "right", "right", "right", "right", "right", "space"] {
+    tab.press_in(css(stage), key)
+  }
+
+  // Each press of an arrow is 24 units.
+  expect saved_sketch(tab).stones == crowd + [(920, 600, 42)] and not tab.is_visible(full)
+  click_at(tab, 400, 500)
+  expect stones(tab).size == 150 and tab.is_visible(full)
+}
+
+type Ending = lifted | canceled | pinched | taken_over_by_a_pen
+
+test "a finger moves a stone, but only if it's lifted" {
+  set_time_limit(120s)
+  ending = each(Ending.all)
+  tab = open_on_touch_screen()
+  helpers.click_stones(tab, [(400, 600), (1200, 600)])
+  tab.finger_down(css(stage), 205.0, 300.0)
+  tab.finger_move(css(stage), 305.0, 350.0)
+  wait(1s)
+  match ending {
+    :lifted | :canceled => {}
+    :pinched => {
+      tab.finger_down(css(stage), 400.0, 300.0, finger: 2)
+      tab.finger_up(finger: 2)
+    }
+    :taken_over_by_a_pen => drag_through(tab, [(1200, 600), (1200, 800)])
+  }
+
+  if ending == :canceled { tab.cancel_touch() } else { tab.finger_up() }
+  expect stones(tab) == match ending {
+    :lifted => [(1200, 600, 42), (600, 700, 42)]
+    :canceled | :pinched => [(400, 600, 42), (1200, 600, 42)]
+    :taken_over_by_a_pen => [(400, 600, 42), (1200, 800, 42)]
+  }
 }

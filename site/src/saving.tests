@@ -2,7 +2,7 @@ import json
 import test_tabs { becomes_true, css, open_blank_tab, wait }
 import ./helpers {
   click_at, drag_along_the_roots, drag_through, figure, join_the_pair, kept_count, move_to,
-  open_page, plant_a_pair, saved_sketch, shading_at, shows_root, sugars, visit,
+  open_page, plant_a_pair, saved_sketch, shading_at, shows_root, shows_stone, stones, sugars, visit,
 }
 import ./rules/ground { Across }
 import ./sketch { SavedTree }
@@ -317,4 +317,39 @@ test "making up what a wet point lacks is an edit to another tab too" {
   expect figure(second, "threads") == 0
   drag_along_the_roots(first, "Water")
   expect figure(second, "threads") == 1
+}
+
+test "a stone's move is one step to undo, outlasts a reload, and reaches a paused tab" {
+  set_time_limit(120s)
+  first = open_page()
+  second = open_blank_tab()
+  second.set_reduced_motion(true)
+  visit(second)
+  helpers.click_stones(first, [(1000, 600)])
+  drag_through(first, [(1020, 610), (1220, 810)])
+  expect stones(first) == [(1200, 800, 42)]
+  expect shows_stone(first, 1200, 800) and not shows_stone(first, 1000, 600)
+  first.click("Undo")
+  expect stones(first) == [(1000, 600, 42)]
+  first.click("Redo")
+  first.reload()
+  wait(200ms)
+  expect second.is_visible("Play") and stones(first) == [(1200, 800, 42)]
+  for tab in [first, second] {
+    expect shows_stone(tab, 1200, 800) and not shows_stone(tab, 1000, 600)
+  }
+}
+
+test "if another tab edits the stones while one is held, letting go moves none of them" {
+  tab = helpers.open_paused(Sketch { stones: [(400, 600, 42), (1000, 600, 42)] })
+  tab.click("Stone")
+  move_to(tab, 400, 600)
+  tab.pointer_down()
+  move_to(tab, 600, 800)
+  theirs = Sketch { stones: [(1000, 600, 42), (410, 600, 60)] }
+  tab.store(:local, "sketch", json.encode(theirs), is_heard: each(true, false))
+  tab.pointer_up()
+  wait(200ms)
+  expect saved_sketch(tab) == theirs and tab.is_visible(not_kept)
+  expect shows_stone(tab, 410, 600) and not shows_stone(tab, 600, 800)
 }

@@ -40,7 +40,7 @@ pub fn paint_held_stone(pen: Pen, stone: Stone, shift: (F64, F64)) {
   pen.restore()
 }
 
-// The ring goes round the stone that a press would take hold of, or else the one that it would make.
+// The ring goes round the stone that a press would take, or else the one that it would make.
 fn paint_stone_ring(pen: Pen, forest: Forest, at: Position) {
   color = "rgb(210 215 235 / 0.55)"
   if at.stone_among(forest.web.stones) is some(index) {

@@ -33,8 +33,8 @@ pub spec fn only_adds(before: Forest, after: Forest) -> Bool {
     and keeps_all_sugar(before, after)
 }
 
-// The stone at this index is now on top, at the size that it was. The other stones and the roots are
-// just as they were, no sugar has gone, and nor has any thread but those under that stone.
+// The stone at this index is now on top, at the size that it was. The other stones and the roots
+// are just as they were, no sugar has gone, and nor has any thread but those under that stone.
 pub spec fn only_moves_stone(before: Forest, after: Forest, index: Int) -> Bool {
   stones = before.web.stones
   was = stones.get(index) else return false

@@ -32,6 +32,7 @@ pub const smallest_stone = 20
 pub const largest_stone = 110
 
 pub type Radius = u8 where smallest_stone <= it <= largest_stone
+
 pub data Stone {
   center: Point,
   radius: Radius,
