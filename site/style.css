@@ -137,6 +137,7 @@ body { margin: 0; }
 .swatch { margin: 0.65em auto 0; width: 100%; height: 3px; border-radius: 6px; }
 .swatch.root { background: #a8603c; }
 .swatch.hair { height: 1px; background: rgb(200 226 230 / 0.6); }
+.swatch.stone { margin-top: 0.3em; width: 1.2em; height: 1em; border-radius: 50%; background: #626470; }
 .swatch.wet { height: 4px; background: #3fb4ff; }
 .swatch.cord { height: 6px; background: #f7c164; }
 .swatch.spark { width: 7px; height: 7px; background: #fffef6; box-shadow: 0 0 6px 4px rgb(255 170 40 / 0.6); }

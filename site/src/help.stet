@@ -11,6 +11,9 @@ pub view Help(on.close) {
       <Entry swatch="hair" name="Threads">
         "spin themselves to earlier lines within reach, but never through a stone. Once there's a tree, idle ones fade."
       </Entry>
+      <Entry swatch="stone" name="Stones">
+        "cut the threads that they land on. With the Stone tool, drag one to move it."
+      </Entry>
       <Entry swatch="wet" name="Wet roots">
         "keep their shading. Drag Water over roots to bring their threads back and keep them, and Dry to let them fade again. They're blue while either tool is chosen."
       </Entry>

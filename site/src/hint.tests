@@ -33,6 +33,7 @@ test "the hints lead from bare soil to a shared web, even while it's paused" {
   expect hint(tab) == "Every tree is in the shade. Click one to give it sun."
   tab.click("Stone")
   expect hint(tab).starts_with("Click for a stone")
+    and hint(tab).contains("Drag a stone to move it.")
 }
 
 test "doing what the first screen says rescues its birch" {

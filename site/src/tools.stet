@@ -15,7 +15,7 @@ import ./rules/web { Reach }
 pub table Tool | title: Str | key: Str | advice: Str {
   root         | "Root"     | "r"      | "Drag through the soil. Lines that pass close by are webbed together."
   tree         | "Tree"     | "t"      | "Click to plant a tree. Click a tree to move it between sun and shade."
-  stone        | "Stone"    | "s"      | "Click for a stone, or drag to size it. No thread can pass through one."
+  stone        | "Stone"    | "s"      | "Click for a stone, or drag to size it. Drag a stone to move it. No thread can pass through one."
   eraser       | "Erase"    | "e"      | "Drag over your roots and stones to rub them out, or click a tree to fell it."
   water        | "Water"    | "w"      | "Drag over roots to bring their shading back and keep it. Wet roots are blue."
   dry          | "Dry"      | "d"      | "Drag over wet roots, which are blue, to let their shading fade again."

@@ -119,6 +119,7 @@ test "the help opens, keeps its keys from the drawing, and closes" {
   tab = open_page()
   tab.click("How it works")
   expect tab.has_text(role(:dialog), "They never fade.")
+  expect tab.has_text(role(:dialog), "With the Stone tool, drag one to move it.")
   expect tab.has_text(role(:dialog), "Drag Water over roots")
     and tab.has_text(role(:dialog), "Dry to let")
   tab.press("e")
