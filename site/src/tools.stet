@@ -4,7 +4,7 @@ import ./growth/erasing
 import ./growth/planting { Obstacle }
 import ./growth/watering { Gain }
 import ./rules/accounts {
-  holding, keeps_all_sugar, only_adds, only_draws, only_moves_stone, only_shades,
+  holding, keeps_all_roots, keeps_all_sugar, only_adds, only_draws, only_moves_stone, only_shades,
   only_touches_threads,
 }
 import ./rules/forest { Forest }
@@ -181,6 +181,13 @@ pub fn Gesture.finish(self, edit forest: Forest) fails Obstacle {
       } else {
         identical(forest, old forest)
       })
+  }
+
+  // Whatever the press took hold of, only the eraser can cost anyone a stone, a root or sugar.
+  claim if @tool != :eraser {
+    forest.web.stones.size >= old forest.web.stones.size
+      and keeps_all_roots(old forest, forest)
+      and keeps_all_sugar(old forest, forest)
   }
 
   // One tree at most is felled. That takes no root but its own, and no other tree's sugar.

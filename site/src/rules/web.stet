@@ -274,6 +274,8 @@ pub fn Web.add_stone(edit self, stone: Stone) {
     @threads.has(thread) == may_join(@knots, @stones, thread)
   }
 
+  claim only_cuts_under(stone, old self, self)
+
   knots = @knots
   @threads.retain(
     (thread, _) => not stone.is_between(knots[thread.later].at, knots[thread.earlier].at)
