@@ -143,3 +143,16 @@ pub fn wet_points(tab: BrowserTab) -> List<(Int, Int)> {
 pub fn shading_at(tab: BrowserTab, x: Int, y: Int) -> Int {
   List.filled_by(20, i => color_at(tab, "web", x + 2 * i, y).a).sum()
 }
+
+// The pair, joined on bare soil. They start with about 810 threads and no cords.
+pub fn open_joined_trees() -> BrowserTab {
+  tab = open_page()
+  plant_a_pair(tab)
+  join_the_pair(tab)
+  tab
+}
+
+// The joined trees are like this after three minutes of the forest's time.
+pub fn is_grown(tab: BrowserTab) -> Bool {
+  figure(tab, "cords") > 0 and figure(tab, "threads") < 400
+}
