@@ -1,6 +1,8 @@
 // Only an edit turns the forest's time back, in the save or in any tab.
+import json
 import test_tabs { BrowserTab, open_blank_tab, wait }
-import ./helpers { figure, is_grown, open_joined_trees, visit }
+import ./helpers { figure, is_grown, open_joined_trees, saved_sketch, sugars, visit }
+import ./sketch { SavedTree, Sketch }
 
 with test_tabs
 
@@ -41,4 +43,85 @@ test "a paused tab holds its picture still, and goes on from the save once it's 
   wait(20s)
   second.reload()
   expect is_grown(second)
+}
+
+// A tree that's this rich burns one unit at every tick, so its sugar tells the forest's time.
+const full_glass = 100_000
+
+const hourglass = Sketch {
+  knots: [(200, 300, 30, none, 200)],
+  trees: [SavedTree { foot: 0, light: :shade, sugar: full_glass }],
+}
+
+fn time_shown(tab: BrowserTab) -> Int { full_glass - sugars(tab)[0] }
+fn time_saved(tab: BrowserTab) -> Int { full_glass - saved_sketch(tab).trees[0].sugar }
+
+fn open_hourglass(is_first: Bool = true) -> BrowserTab {
+  tab = open_blank_tab()
+  if is_first { tab.store(:local, "sketch", json.encode(hourglass)) }
+  visit(tab)
+  tab.set_frame_rate(1)
+  tab
+}
+
+table Pace | is_paused: Bool | is_hidden: Bool | is_fast: Bool {
+  running  | false           | false           | false
+  fast     | false           | false           | true
+  paused   | true            | false           | false
+  hidden   | false           | true            | false
+  put_away | true            | true            | false
+}
+
+fn change_pace(tab: BrowserTab, from: Pace, to: Pace) {
+  if from.is_hidden { tab.show() }
+  if from.is_fast != to.is_fast { tab.press("f") }
+  if tab.is_visible("Play") != to.is_paused { tab.press("p") }
+  if to.is_hidden { tab.hide() }
+}
+
+// Each turn gives each of two tabs a pace, for some seconds.
+type Seconds = Int where 1 <= it <= 20
+data Turn { paces: [Pace; 2], seconds: Seconds }
+
+fn expect_time_to_go_on(turns: [Turn]) {
+  tabs = [open_hourglass(), open_hourglass(is_first: false)]
+  var paces = [Pace.running; 2], shown = [0; 2], saved = 0, furthest = List<Int>()
+  for turn in turns {
+    for i, tab in tabs { change_pace(tab, paces[i], turn.paces[i]) }
+    paces = turn.paces
+    for second in 0..turn.seconds {
+      wait(1s)
+      for i, tab in tabs {
+        now = time_shown(tab)
+        expect now >= shown[i]
+        if paces[i].is_paused and second > 0 { expect now == shown[i] }
+        shown[i] = now
+      }
+
+      now = time_saved(tabs[0])
+      expect now >= saved
+      saved = now
+
+      // Whatever a tab showed over 15 seconds ago has been saved.
+      furthest.push(max(shown[0], shown[1]))
+      if furthest.size > 16 { expect saved >= furthest[furthest.size - 17] }
+    }
+  }
+}
+
+test "however two tabs run, pause and hide, the save keeps up, and nothing goes back in time" (
+  turns: [Turn; 4],
+) {
+  set_time_limit(240s)
+  expect_time_to_go_on(turns)
+}
+
+test "a tab that gets ahead of another keeps its lead, whether it then goes on or stops" {
+  set_time_limit(240s)
+  (other, later) = (each(Pace.running, Pace.put_away), each(Pace.fast, Pace.paused, Pace.hidden))
+  expect_time_to_go_on([
+    Turn { paces: [other, :fast], seconds: 20 },
+    Turn { paces: [other, later], seconds: 20 },
+    Turn { paces: [:running, later], seconds: 17 },
+  ])
 }
