@@ -1,6 +1,9 @@
 // Only an edit turns the forest's time back, in the save or in any tab.
 import json
 import test_tabs { BrowserTab, open_blank_tab, wait }
+import ./growth/life { Life }
+import ./growth/noise { Dice }
+import ./growth/scenes { Scene }
 import ./helpers { figure, is_grown, open_joined_trees, saved_sketch, sugars, visit }
 import ./sketch { SavedTree, Sketch }
 
@@ -80,8 +83,7 @@ fn change_pace(tab: BrowserTab, from: Pace, to: Pace) {
 }
 
 // Each turn gives each of two tabs a pace, for some seconds.
-type Seconds = Int where 1 <= it <= 20
-data Turn { paces: [Pace; 2], seconds: Seconds }
+data Turn { paces: [Pace; 2], seconds: Int }
 
 fn expect_time_to_go_on(turns: [Turn]) {
   tabs = [open_hourglass(), open_hourglass(is_first: false)]
@@ -109,11 +111,16 @@ fn expect_time_to_go_on(turns: [Turn]) {
   }
 }
 
-test "however two tabs run, pause and hide, the save keeps up, and nothing goes back in time" (
-  turns: [Turn; 4],
-) {
+fn any_pace(edit dice: Dice) -> Pace { Pace.all[dice.below(Pace.all.size)] }
+
+// A session takes seconds in a browser, so there are only a few, and they're drawn from seeds.
+test "however two tabs run, pause and hide, the save keeps up, and nothing goes back in time" {
   set_time_limit(240s)
-  expect_time_to_go_on(turns)
+  var dice = Dice(each(0..6))
+  expect_time_to_go_on(List.filled_by(8, _ => Turn {
+    paces: [any_pace(edit dice), any_pace(edit dice)],
+    seconds: 1 + dice.below(20),
+  }))
 }
 
 test "a tab that gets ahead of another keeps its lead, whether it then goes on or stops" {
@@ -124,4 +131,33 @@ test "a tab that gets ahead of another keeps its lead, whether it then goes on o
     Turn { paces: [other, later], seconds: 20 },
     Turn { paces: [:running, later], seconds: 17 },
   ])
+}
+
+test "an edit in a paused tab applies to the picture that it shows, in every tab" {
+  set_time_limit(120s)
+  (first, second) = (open_hourglass(), open_hourglass(is_first: false))
+  second.press("p")
+  paused_at = time_shown(second)
+  wait(31s)
+  first.press("p")
+  expect time_saved(first) > paused_at + 20
+  helpers.click_at(second, 1000, 600)
+  expect [time_shown(first), time_shown(second), time_saved(first)] == [paused_at; 3]
+  expect saved_sketch(first).knots.size == 2
+}
+
+test "New is an edit to another tab, even if it lays out the scene that was already there" {
+  set_time_limit(120s)
+  var forest = Scene.whorl.grow()
+  fresh = forest.web.threads.size
+  var life = Life(forest)
+  for _ in 0..600 { life.tick(edit forest) }
+  (first, second) = (helpers.open_paused(Sketch.of(forest)), open_blank_tab())
+  second.set_reduced_motion(each(false, true))
+  visit(second)
+  expect figure(second, "threads") < fresh - 500
+  helpers.choose_scene(first, "Two whorls")
+  first.click("Replace")
+  wait(100ms)
+  expect (figure(second, "threads") - fresh).abs() < 100
 }

@@ -42,9 +42,12 @@ pub fn open_paused(sketch: Sketch) -> BrowserTab {
   tab
 }
 
-pub fn saved_sketch(tab: BrowserTab) -> Sketch {
+pub fn whole_save(tab: BrowserTab) -> Sketch {
   json.decode<Sketch>(tab.stored(:local, "sketch") else "") catch _ { panic("there's a save") }
 }
+
+// The saved forest, however many edits it took to get there.
+pub fn saved_sketch(tab: BrowserTab) -> Sketch { Sketch { ..whole_save(tab), edition: 0 } }
 
 pub fn choose_scene(tab: BrowserTab, scene: Str) {
   tab.click("New")

@@ -19,8 +19,9 @@ var last_seen = @slot.found
 var wrote_last = false
 
 var has_unsaved_edit = false
+live is_busy = @has_unsaved_edit or studio.is_editing()
 
-// The forest's age when it was last saved or opened. A hidden or paused one gets no older.
+// The age of the latest save that had all of this tab's growth.
 var saved_age = 0
 
 pub fn has_save() -> Bool { @slot.found is not none }
@@ -42,16 +43,27 @@ task warn_of_unreadable_save {
 }
 
 // The veins go on changing between edits. The tab that saved last goes on saving them, and the
-// others wait a little longer, so that one takes over only if that tab has stopped.
+// others wait a little longer, so that one takes over only if that tab has stopped or is
+// slower. A tab that's behind the save has nothing to add to it.
 task save_growth {
   run while @slot.found is not none and not @slot.has_failed
-  restart on @last_seen
+  restart on @saved_age
 
   loop {
     await sleep(if @wrote_last { 10s } else { 15s })
     catch_up()
-    has_grown = studio.forest.age != @saved_age
-    if has_grown and not studio.is_editing() and @slot.found is not none { write() }
+    is_ahead = @slot.found is some(saved) and studio.forest.age > saved.age
+    if is_ahead and not studio.is_editing() { write() }
+  }
+}
+
+// Another tab's growth doesn't disturb an edit or a paused picture, but is taken on afterward.
+task follow_growth {
+  run while not @is_busy and not clock.is_paused
+  restart on @last_seen
+
+  if @last_seen is some(saved) and saved.age > studio.forest.age {
+    studio.adopt_growth(saved.restore())
   }
 }
 
@@ -73,7 +85,8 @@ fn newest_save() -> Sketch? {
 }
 
 fn write() {
-  @slot.set(Sketch.of(studio.forest))
+  edition = (@last_seen?.edition else 0) +% (if @has_unsaved_edit { 1 } else { 0 })
+  @slot.set(Sketch { ..Sketch.of(studio.forest), edition })
   if @slot.has_failed { return }
   @last_seen = @slot.found
   @wrote_last = true
@@ -82,26 +95,26 @@ fn write() {
 }
 
 // Another tab's edit may stand for hours of work, so it comes before a stroke that's under way
-// here. Its growth doesn't, and doesn't disturb a paused picture either.
+// here.
 fn follow_other_tab() {
   saved = newest_save() else return
   if saved == @last_seen { return }
   is_edit = not (@last_seen is some(seen) and seen.is_same_drawing_as(saved))
-  is_busy = @has_unsaved_edit or studio.is_editing()
   @last_seen = saved
   @wrote_last = false
-  if not is_edit and (is_busy or clock.is_paused) { return }
-  if is_busy {
-    // After a failed save this comes while the person is in the other tab, so it waits for them.
-    duration = if @slot.has_failed { 0s } else { 5s }
-    toasts.show(
-      "Another tab changed the drawing first, so that change wasn't kept.",
-      duration: duration,
-    )
+  if is_edit {
+    if @is_busy {
+      // After a failed save this comes while the person is in the other tab, so it waits for them.
+      duration = if @slot.has_failed { 0s } else { 5s }
+      toasts.show(
+        "Another tab changed the drawing first, so that change wasn't kept.",
+        duration: duration,
+      )
+    }
+
+    studio.adopt_edit(saved.restore())
+    @has_unsaved_edit = false
   }
 
-  if is_edit { studio.forget_edits() }
-  studio.adopt(saved.restore())
-  @has_unsaved_edit = false
-  @saved_age = studio.forest.age
+  if saved.age >= studio.forest.age { @saved_age = saved.age }
 }

@@ -14,7 +14,16 @@ pub data Sketch {
   trees: List<SavedTree> = [],
   wet: List<(Size, List<Size>)> = [],  // A wet knot, and the earlier ends of its kept threads.
   origins: List<(Size, Across, Down)> = [],  // A moved stone, and where it was first put.
+  age: Age = 0,
+
+  // This changes at each edit, even one that leaves the same drawing at an earlier time.
+  edition: u32 = 0,
 }
+
+// That's three million years of ticks. A forest that's been given it by hand is saved as no older.
+const oldest = 1_000_000_000_000_000
+
+type Age = Int where 0 <= it <= oldest
 
 // A tree can pass 100 if much arrives at once, but never comes near this. The limit only refuses
 // text that's been changed by hand.
@@ -30,7 +39,7 @@ pub fn Sketch.of(forest: Forest) -> Sketch {
   // Every thread's ends and every tree's foot are found. Only a huge amount of sugar could stop it.
   claim never panics except [saved_sugar, Forest.wealth]
 
-  var sketch = Sketch {}, positions = Map<Int, Size>()
+  var sketch = Sketch { age: forest.age.clamp(0, oldest) }, positions = Map<Int, Size>()
   for id, knot in forest.web.knots {
     positions[id] = sketch.knots.size
     parent = positions.get(knot.parent else -1)
@@ -65,10 +74,11 @@ pub fn Sketch.of(forest: Forest) -> Sketch {
 
 fn saved_sugar(forest: Forest, id: Int) -> Sugar { forest.wealth(id) }
 
-// Whether the two differ only in what time changes, which is the threads and the sugar. Time
-// never changes which threads are kept.
+// Whether the two differ only in what time changes, which is the threads, the sugar and the age.
+// Time never changes which threads are kept.
 pub fn Sketch.is_same_drawing_as(self, other: Sketch) -> Bool {
-  @knots == other.knots
+  @edition == other.edition
+    and @knots == other.knots
     and @stones == other.stones
     and @origins == other.origins
     and @wet == other.wet
@@ -79,7 +89,7 @@ fn Sketch.plantings(self) -> List<(Size, Light)> { @trees.map(tree => (tree.foot
 
 // Saved text can be changed by hand, so this leaves out any part that breaks the rules.
 pub fn Sketch.restore(self) -> Forest {
-  var forest = Forest()
+  var forest = Forest(age: @age)
   origins = Map.of(@origins, ((index, x, y)) => (index, Point { x, y }))
   for index, (x, y, radius) in @stones {
     forest.add_stone(Stone { center: Point { x, y }, radius, origin: origins.get(index) })

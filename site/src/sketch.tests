@@ -20,6 +20,7 @@ test "a forest comes back as it was saved, even with gaps where roots were erase
   var forest = Scene.whorl.grow()
   for x in 500..700 by 10 { erasing.rub(edit forest, Point { x, y: 700 }) }
   restored = json.decode<Sketch>(json.encode(Sketch.of(forest))).restore()
+  expect restored.age == forest.age and forest.age == 300
   expect restored.web.next_id < forest.web.next_id and not forest.parcels.is_empty()
   expect lines_of(restored) == lines_of(forest) and restored.web.stones == forest.web.stones
   expect reaches_of(restored) == reaches_of(forest) and restored.trees.keys() == forest.trees.keys()
@@ -95,7 +96,7 @@ test "wet points and kept threads come back as they were saved, even after erasi
 test "a save from before there was water opens dry, and so does every scene" {
   text = `{"knots":[[100,400,50,null,null],[150,400,50,null,null]],"threads":[[0,1,900]],"stones":[],"trees":[]}`
   forest = json.decode<Sketch>(text).restore()
-  expect forest.web.threads.values() == [900] and forest.web.wet.is_empty()
+  expect forest.web.threads.values() == [900] and forest.web.wet.is_empty() and forest.age == 0
   for scene in Scene.all { expect scene.grow().web.wet.is_empty() }
 }
 

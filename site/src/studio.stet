@@ -115,18 +115,20 @@ pub fn redo() {
   if @history.redo(edit @forest) { finish_edit() }
 }
 
-// Takes on another tab's forest.
-pub fn adopt(take other: Forest) {
+// Takes on the same drawing as another tab has grown it.
+pub fn adopt_growth(take other: Forest) {
   @forest = other
   repaint()
 }
 
 // Once another tab has edited the drawing, a gesture or an Undo from before would erase its work.
-pub fn forget_edits() {
+pub fn adopt_edit(take other: Forest) {
   @gesture = none
   @before_gesture = none
   @history.clear()
   @is_untouched_scene = false
+  @forest = other
+  repaint()
 }
 
 fn finish_edit(is_new_scene: Bool = false) {

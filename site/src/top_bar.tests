@@ -5,7 +5,7 @@ import ./growth/life { Life }
 import ./growth/scenes { Scene }
 import ./helpers {
   choose_scene, click_at, drag_through, figure, open_first_screen, open_page, open_paused,
-  saved_sketch, shows_root,
+  saved_sketch, shows_root, whole_save,
 }
 import ./png_reader { Picture }
 import ./rules/ground { Point }
@@ -181,8 +181,8 @@ test "New asks just when there's work to lose, and saying no changes nothing" {
       wait(500ms)
       tab.click("Pause")
     }
-    :grown_in_other_tab => store(tab, Sketch { ..saved_sketch(tab), threads: [] })
-    :edited_in_other_tab => store(tab, Sketch { ..saved_sketch(tab), stones: [] })
+    :grown_in_other_tab => store(tab, Sketch { ..whole_save(tab), threads: [], age: 900 })
+    :edited_in_other_tab => store(tab, Sketch { ..whole_save(tab), stones: [] })
     :stroke_given_up | :half_drawn_on => {
       helpers.move_to(tab, 100, 800)
       tab.press_in(css(".stage"), "space")

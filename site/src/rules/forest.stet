@@ -74,7 +74,7 @@ spec fn has_a_way(web: Web, trees: Map<Int, Tree>, parcel: Parcel) -> Bool {
     and (every i in 1..parcel.route.size { web.joins(parcel.route[i - 1], parcel.route[i]) })
 }
 
-pub fn Forest.new() -> Forest { Forest {} }
+pub fn Forest.new(age: Int = 0) -> Forest { Forest { age } }
 
 // A tree's sugar, with what's on its way to it.
 pub fn Forest.wealth(self, id: Int) -> Int {
