@@ -4,7 +4,9 @@ import test_tabs { BrowserTab, open_blank_tab, wait }
 import ./growth/life { Life }
 import ./growth/noise { Dice }
 import ./growth/scenes { Scene }
-import ./helpers { figure, is_grown, open_joined_trees, saved_sketch, sugars, visit }
+import ./helpers {
+  figure, is_grown, move_to, open_joined_trees, saved_sketch, shows_root, sugars, visit,
+}
 import ./sketch { SavedTree, Sketch }
 
 with test_tabs
@@ -160,4 +162,40 @@ test "New is an edit to another tab, even if it lays out the scene that was alre
   first.click("Replace")
   wait(100ms)
   expect (figure(second, "threads") - fresh).abs() < 100
+}
+
+test "while the keyboard has the tool down, the veins are saved, and Escape leaves them" {
+  set_time_limit(240s)
+  first = open_joined_trees()
+  first.click("Fast forward")
+  helpers.click_at(first, 1200, 800)
+  knots = saved_sketch(first).knots
+  for key in ["space", "right", "right", "right", "right", "right"] { first.press(key) }
+  wait(75s)
+  second = open_blank_tab()
+  second.set_reduced_motion(true)
+  visit(second)
+  expect is_grown(second) and saved_sketch(second).knots == knots
+  expect shows_root(first, 1260, 800) and not shows_root(second, 1260, 800)
+  first.press("escape")
+  wait(200ms)
+  expect is_grown(first) and not shows_root(first, 1260, 800)
+}
+
+test "giving up a long drag of the eraser brings back the root, and leaves the veins" {
+  set_time_limit(240s)
+  tab = open_joined_trees()
+  helpers.drag_through(tab, [(1100, 700), (1300, 700)])
+  knots = saved_sketch(tab).knots
+  for label in ["Fast forward", "Erase"] { tab.click(label) }
+  move_to(tab, 1100, 700)
+  tab.pointer_down()
+  move_to(tab, 1300, 700)
+  wait(75s)
+  expect not shows_root(tab, 1200, 700)
+  tab.press("escape")
+  wait(200ms)
+  expect is_grown(tab) and [1106, 1200, 1294].all(x => shows_root(tab, x, 700))
+  wait(15s)
+  expect saved_sketch(tab).knots == knots
 }
