@@ -1,6 +1,6 @@
 // Only an edit turns the forest's time back, in the save or in any tab.
 import json
-import test_tabs { BrowserTab, open_blank_tab, wait }
+import test_tabs { BrowserTab, css, open_blank_tab, wait }
 import ./growth/life { Life }
 import ./growth/noise { Dice }
 import ./growth/scenes { Scene }
@@ -8,6 +8,7 @@ import ./helpers {
   figure, is_grown, move_to, open_joined_trees, saved_sketch, shows_root, sugars, visit,
 }
 import ./sketch { SavedTree, Sketch }
+import ./tools { Tool }
 
 with test_tabs
 
@@ -54,7 +55,8 @@ test "a paused tab holds its picture still, and goes on from the save once it's 
 const full_glass = 100_000
 
 const hourglass = Sketch {
-  knots: [(200, 300, 30, none, 200)],
+  knots: [(200, 300, 30, none, 200), (600, 600, 85, none, none), (600, 660, 85, none, none)],
+  wet: [(1, [])],
   trees: [SavedTree { foot: 0, light: :shade, sugar: full_glass }],
 }
 
@@ -145,7 +147,7 @@ test "an edit in a paused tab applies to the picture that it shows, in every tab
   expect time_saved(first) > paused_at + 20
   helpers.click_at(second, 1000, 600)
   expect [time_shown(first), time_shown(second), time_saved(first)] == [paused_at; 3]
-  expect saved_sketch(first).knots.size == 2
+  expect saved_sketch(first).knots.size == hourglass.knots.size + 1
 }
 
 test "New is an edit to another tab, even if it lays out the scene that was already there" {
@@ -198,4 +200,52 @@ test "giving up a long drag of the eraser brings back the root, and leaves the v
   expect is_grown(tab) and [1106, 1200, 1294].all(x => shows_root(tab, x, 700))
   wait(15s)
   expect saved_sketch(tab).knots == knots
+}
+
+// What holds the tool down. The tests use a mouse for the pen.
+type Grip = key | mouse | finger | finger_then_pinch
+
+// Each of these passes over the hourglass's two dots, of which one is wet.
+fn put_tool_down(tab: BrowserTab, grip: Grip) {
+  match grip {
+    :key => {
+      move_to(tab, 600, 600)
+      for key in ["space", "down", "down"] { tab.press_in(css(".stage"), key) }
+    }
+    :mouse => {
+      move_to(tab, 600, 600)
+      tab.pointer_down()
+      move_to(tab, 600, 660)
+    }
+    :finger | :finger_then_pinch => {
+      tab.finger_down(css(".stage"), 300.0, 300.0)
+      tab.finger_move(css(".stage"), 300.0, 330.0)
+      wait(1s)
+      if grip == :finger_then_pinch { tab.finger_down(css(".stage"), 500.0, 300.0, finger: 2) }
+    }
+  }
+}
+
+fn saves_only_growth(tab: BrowserTab) -> Bool {
+  helpers.whole_save(tab).is_same_drawing_as(hourglass)
+}
+
+test "whatever holds any tool down, growth is saved without the stroke, and giving up costs none" {
+  set_time_limit(240s)
+  (grip, tool) = (each(Grip.all), each(Tool.root, Tool.stone, Tool.eraser, Tool.water, Tool.dry))
+  tab = open_hourglass()
+  tab.click(tool.title)
+  put_tool_down(tab, grip)
+  for _ in 0..2 {
+    shown = time_shown(tab)
+    wait(15s)
+    expect time_saved(tab) > shown and saves_only_growth(tab)
+  }
+
+  // Fingers are given up by a pen that takes over.
+  shown = time_shown(tab)
+  if grip is :key | :mouse { tab.press("escape") } else { tab.click("Move") }
+  expect time_shown(tab) >= shown
+  wait(15s)
+  expect time_saved(tab) > shown and saves_only_growth(tab) and tab.is_disabled("Undo")
 }
