@@ -52,8 +52,7 @@ task save_growth {
   loop {
     await sleep(if @wrote_last { 10s } else { 15s })
     catch_up()
-    is_ahead = @slot.found is some(saved) and studio.forest.age > saved.age
-    if is_ahead and not studio.is_editing() { write() }
+    if @slot.found is some(saved) and studio.forest.age > saved.age { write() }
   }
 }
 
@@ -86,7 +85,7 @@ fn newest_save() -> Sketch? {
 
 fn write() {
   edition = (@last_seen?.edition else 0) +% (if @has_unsaved_edit { 1 } else { 0 })
-  @slot.set(Sketch { ..Sketch.of(studio.forest), edition })
+  @slot.set(Sketch { ..Sketch.of(studio.finished_forest()), edition })
   if @slot.has_failed { return }
   @last_seen = @slot.found
   @wrote_last = true

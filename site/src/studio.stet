@@ -24,12 +24,19 @@ pub var revision = 0
 pub var tool = Tool.root
 pub var reach: Reach = 85
 
-// The gesture that's under way, and the forest as it was when that began.
+// The forest without a gesture. Undo goes back to how it was `before` that began. `now` goes on
+// growing beside the one that shows, so that it can be saved, or take its place.
+data Fallback { before: Forest, now: Forest, life: Life }
+
+// The gesture that's under way, and what's left if it's given up.
 pub var gesture: Gesture? = none
-var before_gesture: Forest? = none
+var fallback: Fallback? = none
 
 // Whether the forest may hold a change that could still be taken back.
-pub fn is_editing() -> Bool { @before_gesture is not none }
+pub fn is_editing() -> Bool { @fallback is not none }
+
+// The forest without that change.
+pub fn finished_forest() -> Forest { @fallback?.now else @forest }
 
 pub fn choose(choice: Tool) { @tool = choice }
 pub fn set_reach(value: Reach) { @reach = value }
@@ -38,13 +45,14 @@ pub fn tick() {
   claim identical(@forest.web.knots, old @forest.web.knots)
 
   @life.tick(edit @forest)
+  if edit @fallback is some(spare) { spare.life.tick(edit spare.now) }
 }
 
 pub fn repaint() { @revision += 1 }
 
 pub fn press(at: Position) {
   interrupt()
-  @before_gesture = @forest
+  @fallback = Fallback { before: @forest, now: @forest, life: @life }
   @gesture = Gesture(@tool, at, @reach)
   drag(at)
 }
@@ -73,18 +81,19 @@ pub fn suspend() { @gesture = none }
 // Ends the gesture where it is. What it has drawn or erased so far is one step to undo.
 pub fn interrupt() {
   @gesture = none
-  before = @before_gesture.take() else return
-  if tools.was_edited(before, @forest) {
-    @history.record(before)
+  spare = @fallback.take() else return
+  if tools.was_edited(spare.before, @forest) {
+    @history.record(spare.before)
     finish_edit()
   }
 }
 
-// Ends the gesture, and takes back all that it did.
+// Ends the gesture, and takes back all that it did, but none of the time that has passed.
 pub fn abandon() {
   @gesture = none
-  before = @before_gesture.take() else return
-  if tools.was_edited(before, @forest) { @forest = before }
+  spare = @fallback.take() else return
+  @forest = spare.now
+  @life = spare.life
   repaint()
 }
 
@@ -124,7 +133,7 @@ pub fn adopt_growth(take other: Forest) {
 // Once another tab has edited the drawing, a gesture or an Undo from before would erase its work.
 pub fn adopt_edit(take other: Forest) {
   @gesture = none
-  @before_gesture = none
+  @fallback = none
   @history.clear()
   @is_untouched_scene = false
   @forest = other
