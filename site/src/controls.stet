@@ -31,7 +31,7 @@ var holder: PointerEvent? = none
 var is_pinching = false
 
 // While the keyboard has the tool down, only the keyboard moves the cursor.
-live keys_hold_tool = @holder is none and studio.gesture is not none
+pub live keys_hold_tool = @holder is none and studio.gesture is not none
 
 pub fn resize(width: F64, height: F64) { @camera = @camera.resized(width, height) }
 

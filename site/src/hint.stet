@@ -3,6 +3,8 @@ import ./advice
 import ./controls
 import ./studio
 
+const how_to_lift = "The tool is down. Space lifts it, and Escape gives up the stroke."
+
 pub view Hint() {
   var next_step = advice.for_forest(studio.forest)
 
@@ -16,16 +18,22 @@ pub view Hint() {
     }
   }
 
-  live text: Text = if studio.tool is :root | :tree { @next_step } else { studio.tool.advice }
+  live text: Text = if controls.keys_hold_tool {
+    how_to_lift
+  } else if studio.tool is :root | :tree {
+    @next_step
+  } else {
+    studio.tool.advice
+  }
 
   <p
     class="hint"
-    class.hushed={studio.gesture is not none}
+    class.hushed={studio.gesture is not none and not controls.keys_hold_tool}
     class.passing={@text == advice.all_is_well}
     role="status"
   >
     {@text}
-    if studio.tool != :move and not controls.camera.is_moved {
+    if studio.tool != :move and not controls.camera.is_moved and not controls.keys_hold_tool {
       <span class="narrow-only">" Two fingers move the view."</span>
     }
   </p>

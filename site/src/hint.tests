@@ -193,3 +193,22 @@ test "on a phone or in any larger window, every tool is in view, and a notice is
     }
   }
 }
+
+test "the hint says how to lift a tool, undimmed, for just as long as the keyboard has it down" {
+  set_time_limit(120s)
+  tab = helpers.open_joined_trees()
+  tab.click("Pause")
+  for (tool, ending) in [("r", "escape"), ("s", "space"), ("e", "enter"), ("w", "tab")] {
+    tab.press(tool)
+    before = hint(tab)
+    helpers.move_to(tab, 1200, 800)
+    tab.press_in(css(".stage"), "space")
+    expect hint(tab) == "The tool is down. Space lifts it, and Escape gives up the stroke."
+    expect tab.attribute(css(".hint"), "class") == "hint"
+    tab.press(ending)
+    expect hint(tab) == before
+  }
+
+  tab.pointer_down()
+  expect not hint(tab).contains("Space") and tab.count(css(".hint.hushed")) == 1
+}
