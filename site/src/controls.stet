@@ -1,5 +1,6 @@
 // Turns the mouse, fingers and keys on the stage into gestures of the tools and moves of the
 // camera.
+import browser
 import extra/gestures { Motion }
 import ./advice
 import ./camera { Camera }
@@ -137,9 +138,10 @@ pub fn key_down(event: KeyEvent) {
   event.prevent_default()
 }
 
-// A stroke from the keyboard ends if the focus moves on.
+// A stroke from the keyboard ends if the focus moves on. Going to another tab doesn't move it.
 pub fn blur() {
-  if @keys_hold_tool { studio.interrupt() }
+  keeps_focus = document.active_element?.matches(".stage") else false
+  if @keys_hold_tool and not keeps_focus { studio.interrupt() }
 }
 
 fn cursor_or_middle() -> Position {

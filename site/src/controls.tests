@@ -384,3 +384,15 @@ test "a finger moves a stone, but only if it's lifted" {
     :taken_over_by_a_pen => [(400, 600, 42), (1200, 800, 42)]
   }
 }
+
+// When the person goes to another tab or window, the stage gets a blur, but keeps the page's focus.
+test "the keyboard's stroke is left open for another tab, and ends if the focus moves in this one" {
+  tab = open_page()
+  helpers.move_to(tab, 400, 600)
+  for key in ["space", "right"] { tab.press_in(css(stage), key) }
+  tab.fire_event(css(stage), "blur")
+  expect marks(tab).is_empty()
+  tab.press("right")
+  tab.focus("Pause")
+  expect marks(tab).size == 5
+}
