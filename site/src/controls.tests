@@ -396,3 +396,32 @@ test "the keyboard's stroke is left open for another tab, and ends if the focus 
   tab.focus("Pause")
   expect marks(tab).size == 5
 }
+
+// Drags through these spots of the picture, in a window where the stage ends at y = 800.
+fn drag_in_wide_window(tab: BrowserTab, points: [(F64, F64)]) {
+  box = tab.bounding_box(css(stage))
+  scale = box.height.round() / 800.0
+  for i, (x, y) in points {
+    tab.point_at(css(stage), box.width / 2.0 + (x - 800.0) * scale, y * scale)
+    if i == 0 { tab.pointer_down() }
+  }
+
+  tab.pointer_up()
+}
+
+test "over the bar of tools, a stone isn't dropped, and nothing is erased or drawn" {
+  tab = open_page()
+  drag_through(tab, [(600, 850), (1000, 850)])
+  helpers.click_stones(tab, [(800, 500)])
+  before = helpers.whole_save(tab)
+  tab.resize(1366, 650)
+  wait(200ms)
+  drag_in_wide_window(tab, [(800.0, 500.0), (800.0, 850.0)])
+  tab.click("Erase")
+  drag_in_wide_window(tab, [(580.0, 700.0), (580.0, 850.0), (1020.0, 850.0)])
+  expect stones(tab) == [(800, 500, 42)] and marks(tab).size == 41
+  expect helpers.whole_save(tab) == before
+  tab.click("Root")
+  drag_in_wide_window(tab, [(1200.0, 700.0), (1200.0, 795.0), (1200.0, 820.0), (1200.0, 850.0)])
+  expect marks(tab)[41..] == List.filled_by(10, i => (1200, 700 + 10 * i))
+}
