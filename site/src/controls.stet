@@ -5,7 +5,7 @@ import extra/gestures { Motion }
 import ./advice
 import ./camera { Camera }
 import ./studio
-import ./tools { Position }
+import ./tools { Area, Position }
 
 // A second finger that lands this soon after the first means that a pinch was meant all along.
 const pinch_milliseconds = 300.0
@@ -51,7 +51,15 @@ fn position_at(x: F64, y: F64) -> Position {
   Position { x: across, y: down }
 }
 
-fn can_use_tool(at: Position) -> Bool { studio.tool != :move and at.is_in_picture() }
+fn in_view() -> Area {
+  (first, last) = (position_at(0.0, 0.0), position_at(@camera.width, @camera.height))
+  Area { left: first.x, top: first.y, right: last.x, bottom: last.y }
+}
+
+// Outside the stage counts as off the picture.
+pub fn is_on_picture(at: Position) -> Bool { at.is_in_picture() and in_view().has(at) }
+
+fn can_use_tool(at: Position) -> Bool { studio.tool != :move and is_on_picture(at) }
 
 // A pen or a mouse that presses anywhere on the page takes over from the fingers on the stage.
 pub fn take_over(event: PointerEvent) {
@@ -82,7 +90,7 @@ pub fn pointer_down(event: PointerEvent) {
   if @pointers.count() == 1 and event.button == 0 and can_use_tool(at) {
     @holder = event
     @is_pinching = false
-    studio.press(at)
+    studio.press(at, in_view())
   }
 }
 
@@ -92,7 +100,7 @@ pub fn pointer_move(event: PointerEvent) {
   if not @keys_hold_tool { @cursor = at }
   motion = @pointers.move(event)
   if @holder is some(held) and not @is_pinching {
-    if held.id == event.id { studio.drag(at) }
+    if held.id == event.id { studio.drag(at, in_view()) }
   } else if motion is some(step) {
     @camera.follow(step)
   }
@@ -103,7 +111,7 @@ pub fn pointer_up(event: PointerEvent) {
   @followed.retain(press => press.id != event.id)
   if @holder?.id != event.id { return }
   @holder = none
-  studio.release()
+  studio.release(is_on_stage: in_view().has(position_at(event.x, event.y)))
 }
 
 pub fn pointer_cancel(event: PointerEvent) {
@@ -155,18 +163,18 @@ fn nudge(across: F64, down: F64) {
   (to_x, to_y) = ((x + across).clamp(0.0, @camera.width), (y + down).clamp(0.0, @camera.height))
   @camera.follow(Motion { x, y, dx: to_x - x - across, dy: to_y - y - down })
   @cursor = position_at(to_x, to_y)
-  studio.drag(position_at(to_x, to_y))
+  studio.drag(position_at(to_x, to_y), in_view())
 }
 
 fn toggle_tool() {
   at = cursor_or_middle()
   @cursor = at
   if studio.gesture is not none {
-    studio.release()
+    studio.release(is_on_stage: in_view().has(at))
   } else if can_use_tool(at) {
-    studio.press(at)
+    studio.press(at, in_view())
 
     // Tending a tree is a click, with nothing to drag.
-    if studio.tool == :tree or at.is_in_sky() { studio.release() }
+    if studio.tool == :tree or at.is_in_sky() { studio.release(is_on_stage: true) }
   }
 }

@@ -121,7 +121,7 @@ fn paint_cursor(pen: Pen) {
     cursor.paint_held_stone(pen, studio.forest.web.stones[index], gesture.shift())
   } else if studio.gesture?.stone() is some(stone) {
     cursor.paint_ghost_stone(pen, stone)
-  } else if controls.cursor is some(at) and at.is_in_picture() {
+  } else if controls.cursor is some(at) and controls.is_on_picture(at) {
     cursor.paint(pen, studio.forest, studio.tool, at, studio.reach)
   }
 }

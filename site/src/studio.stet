@@ -6,7 +6,7 @@ import ./growth/scenes { Scene }
 import ./rules/forest { Forest }
 import ./rules/web { Reach }
 import ./saving
-import ./tools { Gesture, Position, Tool }
+import ./tools { Area, Gesture, Position, Tool }
 
 // Each step is a copy of the whole forest, so Undo also turns back time to just before the step.
 const most_undo_steps = 40
@@ -50,26 +50,26 @@ pub fn tick() {
 
 pub fn repaint() { @revision += 1 }
 
-pub fn press(at: Position) {
+pub fn press(at: Position, view: Area) {
   interrupt()
   @fallback = Fallback { before: @forest, now: @forest, life: @life }
   @gesture = Gesture(@tool, at, @reach)
-  drag(at)
+  drag(at, view)
 }
 
-pub fn drag(to: Position) {
+pub fn drag(to: Position, view: Area) {
   if edit @gesture is some(held) {
     before = (@forest.web.knots.size, @forest.web.stones.size)
-    held.move(edit @forest, to)
+    held.move(edit @forest, to, view)
 
     // The stage paints new knots as they appear, but has to start again if anything has gone.
     if @forest.web.knots.size < before.0 or @forest.web.stones.size < before.1 { repaint() }
   }
 }
 
-pub fn release() {
+pub fn release(is_on_stage: Bool) {
   if @gesture is some(held) {
-    held.finish(edit @forest) catch obstacle { toasts.show(obstacle.message) }
+    held.finish(edit @forest, is_on_stage) catch obstacle { toasts.show(obstacle.message) }
   }
 
   interrupt()
@@ -99,8 +99,8 @@ pub fn abandon() {
 
 // A tree's tag does what a click on the tree would.
 pub fn click_tree(id: Int) {
-  press(Position { x: F64(id), y: 0.0 })
-  release()
+  press(Position { x: F64(id), y: 0.0 }, tools.whole_picture)
+  release(is_on_stage: true)
 }
 
 pub fn start_from(scene: Scene) {

@@ -27,8 +27,28 @@ pub data Position { x: F64, y: F64 }
 
 pub fn Position.is_in_sky(self) -> Bool { @y < F64(ground.surface) }
 
-pub fn Position.is_in_picture(self) -> Bool {
-  0.0 <= @x <= F64(ground.width) and 0.0 <= @y <= F64(ground.height)
+pub fn Position.is_in_picture(self) -> Bool { whole_picture.has(self) }
+
+// A rectangle in the picture's units, such as the view, which is all that the stage shows.
+pub data Area { left: F64, top: F64, right: F64, bottom: F64 }
+
+pub const whole_picture = Area {
+  left: 0.0,
+  top: 0.0,
+  right: F64(ground.width),
+  bottom: F64(ground.height),
+}
+
+pub fn Area.has(self, at: Position) -> Bool { @left <= at.x <= @right and @top <= at.y <= @bottom }
+
+// Whether a straight drag is past one side all the way.
+fn Area.is_bypassed(self, from: Position, to: Position) -> Bool {
+  claim if result { not @has(from) and not @has(to) }
+
+  (from.x < @left and to.x < @left)
+    or (from.x > @right and to.x > @right)
+    or (from.y < @top and to.y < @top)
+    or (from.y > @bottom and to.y > @bottom)
 }
 
 // It's none in the sky and off the picture, so that no tool acts on the nearest edge instead.
@@ -45,12 +65,14 @@ pub fn Position.stone_among(self, stones: [Stone]) -> Size? {
 
 fn Position.distance_to(self, other: Position) -> F64 { (other.x - @x).hypot(other.y - @y) }
 
-// Where a straight drag enters the soil, and where it leaves it.
-fn part_in_soil(from: Position, to: Position) -> (Point, Point)? {
+// Where a straight drag enters the soil that's in view, and where it leaves it.
+fn part_in_soil(from: Position, to: Position, view: Area) -> (Point, Point)? {
   var enters = 0.0, leaves = 1.0
   for (start, end, low, high) in [
     (from.x, to.x, 0.0, F64(ground.width)),
     (from.y, to.y, F64(ground.surface), F64(ground.height)),
+    (from.x, to.x, view.left, view.right),
+    (from.y, to.y, view.top, view.bottom),
   ] {
     if max(start, end) < low or min(start, end) > high { return none }
     if start == end { continue }
@@ -91,7 +113,7 @@ pub fn Gesture.new(tool: Tool, start: Position, reach: Reach) -> Gesture {
   Gesture { tool, start, latest: start, stroke: Stroke { reach } }
 }
 
-pub fn Gesture.move(edit self, edit forest: Forest, to: Position) {
+pub fn Gesture.move(edit self, edit forest: Forest, to: Position, view: Area) {
   claim keeps_all_sugar(old forest, forest)
   claim @tool == :eraser or only_adds(old forest, forest)
   claim only_draws(old forest, forest, old @stroke.reach) and @stroke.reach == old @stroke.reach
@@ -104,17 +126,22 @@ pub fn Gesture.move(edit self, edit forest: Forest, to: Position) {
   // A stone that's held changes nothing that it passes over.
   claim if @tool == :stone { identical(forest, old forest) }
 
+  // No tool acts where the person can't see.
+  claim if view.is_bypassed(old @latest, to) { identical(forest, old forest) }
+  claim if @tool == :root and not view.has(to) { identical(forest, old forest) }
+
   if to.distance_to(@start) > click_slack { @is_click = false }
   match @tool {
+    _ if view.is_bypassed(@latest, to) => @stroke.tip = none
     :root if @is_click and @start.is_in_sky() => {}
-    :root if to.in_soil() is some(point) => @stroke.extend(edit forest, point)
+    :root if view.has(to) and to.in_soil() is some(point) => @stroke.extend(edit forest, point)
     :root => @stroke.tip = none
-    :eraser => if rub_along(edit forest, @latest, to) { @is_click = false }
+    :eraser => if rub_along(edit forest, @latest, to, view) { @is_click = false }
     :water => {
-      ids = @sweep(forest, to)
+      ids = @sweep(forest, to, view)
       @gains += watering.water(edit forest, ids)
     }
-    :dry => for id in @sweep(forest, to) { forest.dry(id) }
+    :dry => for id in @sweep(forest, to, view) { forest.dry(id) }
     :tree | :stone | :move => {}
   }
 
@@ -123,9 +150,9 @@ pub fn Gesture.move(edit self, edit forest: Forest, to: Position) {
 
 // The knots that this move brings under Water or Dry for the first time. If there are any, the
 // press wasn't meant for a tree.
-fn Gesture.sweep(edit self, forest: Forest, to: Position) -> Set<Int> {
+fn Gesture.sweep(edit self, forest: Forest, to: Position, view: Area) -> Set<Int> {
   var ids = Set<Int>()
-  (first, last) = part_in_soil(@latest, to) else return ids
+  (first, last) = part_in_soil(@latest, to, view) else return ids
   for id, knot in forest.web.knots {
     // The drag comes close enough just if it would touch a stone of that size at the knot.
     is_near = Stone { center: knot.at, radius: watering.radius }.is_between(first, last)
@@ -168,7 +195,7 @@ pub fn Gesture.stone(self) -> Stone? {
 }
 
 // A click in the sky tends the trees with any tool, since there's nothing else to do up there.
-pub fn Gesture.finish(self, edit forest: Forest) fails Obstacle {
+pub fn Gesture.finish(self, edit forest: Forest, is_on_stage: Bool) fails Obstacle {
   spec held = @held_stone(old forest)
   claim @tool == :eraser or held is not none or only_adds(old forest, forest)
 
@@ -176,11 +203,17 @@ pub fn Gesture.finish(self, edit forest: Forest) fails Obstacle {
   claim if held is some(index) {
     @tool == :stone
       and succeeds
-      and (if @landing((old forest).web.stones[index]) is some(center) {
+      and (if is_on_stage and @landing((old forest).web.stones[index]) is some(center) {
         only_moves_stone(old forest, forest, index) and forest.web.stones.last()?.center == center
       } else {
         identical(forest, old forest)
       })
+  }
+
+  // Letting go outside the stage or off the picture does nothing, unless it makes a new stone.
+  claim if not (is_on_stage and @latest.is_in_picture()) {
+    identical(forest, old forest)
+      or (@tool == :stone and held is none and @start.in_soil() is not none)
   }
 
   // Whatever the press took hold of, only the eraser can cost anyone a stone, a root or sugar.
@@ -204,14 +237,18 @@ pub fn Gesture.finish(self, edit forest: Forest) fails Obstacle {
     not forest.trees.has(id) or holding(forest, id) == holding(old forest, id)
   }
 
+  is_on_picture = is_on_stage and @latest.is_in_picture()
   if @held_stone(forest) is some(index) {
-    if @landing(forest.web.stones[index]) is some(center) { forest.move_stone(index, center) }
+    if is_on_stage and @landing(forest.web.stones[index]) is some(center) {
+      forest.move_stone(index, center)
+    }
   } else if @stone() is some(stone) {
     if forest.web.stones.size >= most_stones { fail Obstacle.full }
     forest.add_stone(stone)
   } else if @tool == :tree {
-    if @latest.is_in_picture() { tend(edit forest, @latest.x) }
+    if is_on_picture { tend(edit forest, @latest.x) }
   } else if @is_click and @start.is_in_sky() {
+    if not is_on_picture { return }
     if @tool == :eraser { fell_near(edit forest, @start.x) } else { tend(edit forest, @start.x) }
   } else if @tool == :root and brush.is_full(forest) {
     fail Obstacle.full
@@ -242,7 +279,7 @@ fn fell_near(edit forest: Forest, x: F64) {
 
 // A quick drag reports only a few positions, so this fills in the ones between. Returns whether it
 // erased anything, in which case the press wasn't meant for a tree.
-fn rub_along(edit forest: Forest, from: Position, to: Position) -> Bool {
+fn rub_along(edit forest: Forest, from: Position, to: Position, view: Area) -> Bool {
   claim every id, _ in forest.web.knots { (old forest.web.knots).has(id) }
 
   before = (forest.web.knots.size, forest.web.stones.size)
@@ -251,6 +288,7 @@ fn rub_along(edit forest: Forest, from: Position, to: Position) -> Bool {
     invariant every id, _ in forest.web.knots { (old forest.web.knots).has(id) }
 
     at = from.toward(to, F64(step) / F64(steps))
+    if not view.has(at) { continue }
     if at.in_soil() is some(point) { erasing.rub(edit forest, point) }
     if at.is_in_picture() { erasing.lift_stones(edit forest, at.x, at.y) }
   }

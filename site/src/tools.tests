@@ -12,11 +12,17 @@ fn Spot.position(self) -> Position {
   Position { x: 55.0 * F64(@column) - 20.0, y: 250.0 + 35.0 * F64(@row) }
 }
 
-fn use_tool(edit forest: Forest, tool: Tool, from: Position, to: Position) fails Obstacle {
+fn use_tool(
+  edit forest: Forest,
+  tool: Tool,
+  from: Position,
+  to: Position,
+  view: Area = whole_picture,
+) fails Obstacle {
   var gesture = Gesture(tool, from, 70)
-  gesture.move(edit forest, from)
-  gesture.move(edit forest, to)
-  gesture.finish(edit forest)
+  gesture.move(edit forest, from, view)
+  gesture.move(edit forest, to, view)
+  gesture.finish(edit forest, is_on_stage: view.has(to))
 }
 
 fn take_step(edit forest: Forest, edit life: Life, step: Step) fails Obstacle {
@@ -117,7 +123,7 @@ test "when the soil is full, a stroke stops and says so, until something is eras
 test "a root breaks off at the edge of the picture, and doesn't run along it" {
   var forest = Forest(), gesture = Gesture(:root, Position { x: 20.0, y: 500.0 }, 70)
   for (x, y) in [(20.0, 500.0), (-30.0, 500.0), (-30.0, 800.0), (20.0, 800.0)] {
-    gesture.move(edit forest, Position { x, y })
+    gesture.move(edit forest, Position { x, y }, whole_picture)
   }
 
   expect forest.web.knots.values().map(knot => knot.at.y) == [500, 800]
@@ -127,7 +133,7 @@ test "an eraser that's dragged off the picture doesn't rub along its edge" {
   var forest = Forest(), gesture = Gesture(:eraser, Position { x: 200.0, y: 340.0 }, 70)
   brush.draw(edit forest, 70, [Point { x: 10, y: 400 }, Point { x: 10, y: 800 }])
   for (x, y) in [(200.0, 340.0), (-200.0, 340.0), (-200.0, 850.0)] {
-    gesture.move(edit forest, Position { x, y })
+    gesture.move(edit forest, Position { x, y }, whole_picture)
   }
 
   expect forest.web.knots.size == 41
@@ -426,4 +432,59 @@ test "a click on the part of a stone that sticks up into the sky is still meant 
   (from, to) = (Position { x: 590.0, y: 290.0 }, Position { x: 595.0, y: 290.0 })
   expect use_tool(edit forest, :stone, from, to) fails Obstacle.stony
   expect places_of(forest) == [(500, 310, 110)]
+}
+
+// A view of the middle of the soil, from its center to each side.
+type Extent = Int where 5 <= it <= 150
+
+test "whichever side of any view a drag leaves by, a tool acts along the part in view and nowhere else" (
+  extents: [Extent; 4],
+  to: (Offset, Offset),
+) {
+  set_time_limit(120s)
+  (tool, radius) = each((Tool.eraser, 18.0), (Tool.water, 60.0), (Tool.dry, 60.0))
+  [left, up, right, down] = extents
+  view = Area {
+    left: F64(800 - left),
+    top: F64(630 - up),
+    right: F64(800 + right),
+    bottom: F64(630 + down),
+  }
+
+  var forest = Forest()
+  for i in 0..21 * 21 {
+    at = Point { x: 500 + 30 * (i % 21), y: 330 + 30 * (i / 21) }
+    id = forest.add_knot(web.Knot { at, reach: 30 })
+    if tool == :dry { forest.water(id, []) }
+  }
+
+  before = copy forest.web
+  (start, end) =
+    (Position { x: 800.0, y: 630.0 }, Position { x: F64(800 + to.0), y: F64(630 + to.1) })
+  use_tool(edit forest, tool, start, end, view: view)
+  way = List
+    .filled_by(301, i => (F64(to.0 * i) / 300.0, F64(to.1 * i) / 300.0))
+    .filter(((x, y)) => F64(-left) <= x <= F64(right) and F64(-up) <= y <= F64(down))
+
+  for id, knot in before.knots {
+    distances = way.map(((x, y)) => (x - F64(knot.at.x - 800)).hypot(y - F64(knot.at.y - 630)))
+    is_changed = not forest.web.knots.has(id) or forest.web.wet.has(id) != before.wet.has(id)
+
+    // The eraser rubs every 9 units or so, and so can stop that far short of the edge.
+    slack = if tool == :eraser { 10.0 } else { 1.0 }
+    if distances.any(distance => distance < radius - slack) { expect is_changed }
+    if distances.all(distance => distance > radius + 2.5) { expect not is_changed }
+  }
+}
+
+test "a click in the sky that slips out of view plants and fells nothing" {
+  tool = each(Tool.root, Tool.eraser)
+  var forest = Forest()
+  if tool == :eraser { planting.plant(edit forest, 400.0, :sun) }
+  (from, to) = (Position { x: 400.0, y: 104.0 }, Position { x: 400.0, y: 98.0 })
+  trees = forest.trees.size
+  use_tool(edit forest, tool, from, to, view: Area { ..whole_picture, top: 100.0 })
+  expect forest.trees.size == trees
+  use_tool(edit forest, tool, from, to)
+  expect forest.trees.size == 1 - trees
 }
