@@ -1,5 +1,7 @@
 // Fingers that land on what lies over the stage. Positions are pixels from the window's corner.
 import test_tabs { BrowserTab, css, open_blank_tab, wait }
+import ./helpers { whole_save }
+import ./sketch { SavedTree, Sketch }
 
 with test_tabs
 
@@ -65,4 +67,81 @@ test "a pinch on two tags zooms the picture and presses neither, and a tap then 
   expect tab.count(css(".tag.sun")) == 4
   tab.tap("Undo")
   expect tab.count(css(".tag.sun")) == 3 and tab.is_disabled("Undo")
+}
+
+const two_trees = Sketch {
+  knots: [(600, 300, 60, none, 600), (1000, 300, 60, none, 1000)],
+  trees: [
+    SavedTree { foot: 0, light: :sun, sugar: 30 },
+    SavedTree { foot: 1, light: :shade, sugar: 30 },
+  ],
+}
+
+// Everything that a finger can land on in the picture. The first two are to the left of the rest.
+type Spot = soil | tag | more_soil | other_tag | zoom_button | disabled_button | notice
+
+// Shows the whole picture, which disables "Zoom out", and gets a notice that a tree has no room.
+fn lay_out_spots(tab: BrowserTab) {
+  if tab.is_enabled("Zoom out") { tab.click("Show all") }
+  tab.press("t")
+  helpers.click_at(tab, 720, 600)
+  tab.press("r")
+}
+
+fn place_of(tab: BrowserTab, spot: Spot) -> (F64, F64) {
+  match spot {
+    :soil => (250.0, 350.0)
+    :more_soil => (450.0, 300.0)
+    :tag => middles(tab, ".tag.sun")[0]
+    :other_tag => middles(tab, ".tag.shade")[0]
+    :zoom_button => middles(tab, `[aria-label="Zoom in"]`)[0]
+    :disabled_button => middles(tab, `[aria-label="Zoom out"]`)[0]
+    :notice => middles(tab, ".toasts > :last-child")[0]
+  }
+}
+
+fn gap_between_tags(tab: BrowserTab) -> F64 { place_of(tab, :other_tag).0 - place_of(tab, :tag).0 }
+
+test "wherever two fingers land, in either order and however far apart in time, they only pinch" {
+  set_time_limit(240s)
+  (left, right) = (each(Spot.all[..2]), each(Spot.all[2..]))
+  tab = helpers.open_paused(two_trees)
+  for order in [[1, 2], [2, 1]] {
+    for delay in [0s, 1s] {
+      lay_out_spots(tab)
+      (a, b, gap) = (place_of(tab, left), place_of(tab, right), gap_between_tags(tab))
+      for finger in order {
+        touch(tab, finger, if finger == 1 { a } else { b })
+        wait(delay)
+      }
+
+      slide(tab, 1, (a.0 + 0.2 * (a.0 - b.0), a.1 + 0.2 * (a.1 - b.1)))
+      for finger in order { tab.finger_up(finger: finger) }
+      expect (gap_between_tags(tab) - 1.2 * gap).abs() < 2.0 and whole_save(tab) == two_trees
+    }
+  }
+}
+
+test "wherever the wheel turns with Ctrl, it zooms the picture" {
+  set_time_limit(120s)
+  tab = helpers.open_paused(two_trees)
+  for target in [".stage", ".tag.sun", `[aria-label="Zoom in"]`, ".toasts > :last-child"] {
+    lay_out_spots(tab)
+    gap = gap_between_tags(tab)
+    tab.key_down("ctrl")
+    tab.scroll_by(css(target), 0.0, -50.0)
+    tab.key_up("ctrl")
+    expect gap_between_tags(tab) > gap + 10.0
+  }
+}
+
+test "a drag from a tag pans with the Move tool, does nothing with another, and presses nothing" {
+  (tool, shift) = each(("Move", 100.0), ("Root", 0.0), ("Erase", 0.0))
+  tab = helpers.open_paused(two_trees)
+  for label in ["Zoom in", tool] { tab.click(label) }
+  (x, y) = place_of(tab, :tag)
+  touch(tab, 1, (x, y))
+  slide(tab, 1, (x + 100.0, y + 100.0))
+  tab.finger_up()
+  expect (place_of(tab, :tag).0 - x - shift).abs() < 1.0 and whole_save(tab) == two_trees
 }
