@@ -64,7 +64,7 @@ body { margin: 0; }
 
 /* The picture */
 
-.scene { position: relative; overflow: clip; background: #0b090c; }
+.scene { position: relative; overflow: clip; background: #0b090c; touch-action: none; }
 
 .stage, .stage canvas {
   position: absolute;
@@ -73,7 +73,7 @@ body { margin: 0; }
   height: 100%;
 }
 
-.stage { cursor: crosshair; touch-action: none; user-select: none; }
+.stage { cursor: crosshair; user-select: none; }
 .stage.moving { cursor: grab; }
 .stage:focus-visible { outline: none; }
 .stage:focus-visible::after { content: ""; position: absolute; inset: 0; border: 1px solid var(--sugar); }

@@ -1,10 +1,9 @@
 import widgets/dialog
-import widgets/toasts
-import widgets/tooltips
 import ./commands
 import ./controls
 import ./dock { Dock }
 import ./hint { Hint }
+import ./overlay { Overlay }
 import ./stage { Stage }
 import ./top_bar { TopBar }
 
@@ -17,11 +16,10 @@ view Page() {
     <TopBar/>
     <div class="scene">
       <Stage/>
+      <Overlay/>
       <Hint/>
     </div>
     <Dock/>
     <dialog.ConfirmDialog/>
-    <toasts.ToastList/>
-    <tooltips.Tooltips/>
   </main>
 }

@@ -28,6 +28,12 @@ var followed = List<PointerEvent>()
 // The press that's using the tool. Any other pointer that's down moves the camera.
 var holder: PointerEvent? = none
 
+// Whether the holder has gone farther than a tap does.
+var has_dragged = false
+
+// Whether the only finger that's down landed on the overlay. It can pan only with the Move tool.
+var is_lone_on_overlay = false
+
 // Once a second finger has joined the holder, both move the camera.
 var is_pinching = false
 
@@ -69,13 +75,13 @@ pub fn take_over(event: PointerEvent) {
   @followed.clear()
 }
 
-pub fn pointer_down(event: PointerEvent) {
+pub fn pointer_down(event: PointerEvent, is_on_overlay: Bool = false) {
   if event.touch and @followed.any(press => not press.touch) { return }
   take_over(event)
   if @holder is some(first) and first.id != event.id {
     if not first.touch { return }
     @is_pinching = true
-    if event.time_stamp - first.time_stamp < pinch_milliseconds {
+    if not @has_dragged or event.time_stamp - first.time_stamp < pinch_milliseconds {
       studio.abandon()
     } else {
       studio.suspend()
@@ -87,8 +93,11 @@ pub fn pointer_down(event: PointerEvent) {
   @pointers.press(event)
   @followed.push(event)
   at = position_at(event.x, event.y)
-  if @pointers.count() == 1 and event.button == 0 and can_use_tool(at) {
+  is_alone = @pointers.count() == 1
+  @is_lone_on_overlay = is_alone and is_on_overlay
+  if is_alone and not is_on_overlay and event.button == 0 and can_use_tool(at) {
     @holder = event
+    @has_dragged = false
     @is_pinching = false
     studio.press(at, in_view())
   }
@@ -100,8 +109,9 @@ pub fn pointer_move(event: PointerEvent) {
   if not @keys_hold_tool { @cursor = at }
   motion = @pointers.move(event)
   if @holder is some(held) and not @is_pinching {
+    if motion is not none { @has_dragged = true }
     if held.id == event.id { studio.drag(at, in_view()) }
-  } else if motion is some(step) {
+  } else if motion is some(step) and (studio.tool == :move or not @is_lone_on_overlay) {
     @camera.follow(step)
   }
 }

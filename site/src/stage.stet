@@ -1,6 +1,5 @@
 // The picture is a stack of canvases, so that each is painted only when it has to be.
 import browser
-import extra/zoomable/buttons
 import ./clock
 import ./controls
 import ./paint/backdrop
@@ -14,7 +13,6 @@ import ./paint/threads
 import ./paint/underground
 import ./rules/ground
 import ./studio
-import ./tags { Tags }
 
 // The sparks follow the curves that the web was last painted with.
 var curves = Curves.of(studio.forest.web)
@@ -45,12 +43,6 @@ pub view Stage() {
     }
     <canvas class="life" on.mount={await show_life(element)}></canvas>
   </div>
-  <Tags camera={controls.camera}/>
-  <buttons.Buttons
-    can_zoom_in={controls.camera.scale < controls.camera.most_scale()}
-    can_zoom_out={controls.camera.scale > controls.camera.least_scale()}
-    on.zoom={controls.zoom(value)}
-  />
 }
 
 fn follow_size(stage: HTMLElement) {
