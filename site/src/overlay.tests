@@ -145,3 +145,28 @@ test "a drag from a tag pans with the Move tool, does nothing with another, and 
   tab.finger_up()
   expect (place_of(tab, :tag).0 - x - shift).abs() < 1.0 and whole_save(tab) == two_trees
 }
+
+// The tests use a mouse for the pen.
+test "a finger that brushes a tag while the pen erases fells nothing, and the stroke goes on" {
+  set_time_limit(240s)
+  var results = List<Sketch>()
+  for lands_at in [none, some(300), some(200)] {
+    tab = open_grove(1280, "Erase")
+    tag = middles(tab, ".tag")[2]
+    if lands_at == 200 { touch(tab, 1, tag) }
+    for x in 200..=600 by 50 {
+      tab.point_at(css(window), F64(x), 650.0)
+      if x == 200 { tab.pointer_down() }
+      if x == 300 and lands_at == 300 { touch(tab, 1, tag) }
+      if x == 300 and lands_at is not none { tab.finger_up() }
+    }
+
+    tab.pointer_up()
+    results.push(whole_save(tab))
+    expect tab.count(css(".tag")) == 6 and results.last() == results[0]
+    tab.click("Undo")
+    expect tab.is_disabled("Undo") and whole_save(tab).knots.size > results[0].knots.size
+    tab.store(:local, "sketch", none)
+    tab.close()
+  }
+}
