@@ -170,3 +170,69 @@ test "a finger that brushes a tag while the pen erases fells nothing, and the st
     tab.close()
   }
 }
+
+// Where the pen is down. On a tag it does nothing, since it slides off before it lifts.
+type Nib = stage | tag | bar
+
+test "wherever the pen is down, a hand anywhere on the picture changes neither drawing nor view" {
+  set_time_limit(240s)
+  (nib, lands_first, lifts_first) = (each(Nib.all), each(true, false), each(true, false))
+  tab = helpers.open_paused(two_trees)
+  for spot in [Spot.soil, :tag, :zoom_button] {
+    lay_out_spots(tab)
+    (hand, view) = (place_of(tab, spot), middles(tab, ".tag"))
+    (x, y) = match nib {
+      :stage => place_of(tab, :more_soil)
+      :tag => place_of(tab, :other_tag)
+      :bar => middles(tab, "h1")[0]
+    }
+
+    if lands_first { touch(tab, 1, hand) }
+    tab.point_at(css(window), x, y)
+    tab.pointer_down()
+    if not lands_first { touch(tab, 1, hand) }
+    if lifts_first { tab.finger_up() }
+    tab.point_at(css(window), x + 100.0, y)
+    tab.pointer_up()
+    if not lifts_first { tab.finger_up() }
+
+    // The pen's own stroke is 206 units long.
+    expect whole_save(tab).knots.size == 2 + (if nib == :stage { 21 } else { 0 })
+    if nib == :stage { tab.click("Undo") }
+    expect tab.is_disabled("Undo") and middles(tab, ".tag") == view
+  }
+}
+
+// What else has happened when a finger touches a tag, or the soil.
+type Company = alone | pen_has_lifted | finger_on_soil | finger_on_tag | hand_left_by_pen
+
+test "a touch works a tag or a tool just if nothing else is on the picture" {
+  set_time_limit(240s)
+  (company, spot) = (each(Company.all), each(Spot.tag, Spot.soil))
+  tab = helpers.open_paused(two_trees)
+  if company is :finger_on_soil | :hand_left_by_pen { touch(tab, 2, place_of(tab, :more_soil)) }
+  if company == :finger_on_tag { touch(tab, 2, place_of(tab, :other_tag)) }
+  if company is :pen_has_lifted | :hand_left_by_pen { tab.click("Root") }
+  touch(tab, 1, place_of(tab, spot))
+  tab.finger_up()
+  is_alone = company is :alone | :pen_has_lifted
+  if not is_alone { tab.finger_up(finger: 2) }
+  expect tab.is_enabled("Undo") == is_alone
+
+  // Whatever came before, the mouse, the keyboard and a lone finger each work the tag.
+  tab.press("ctrl+z")
+  tab.press_in(css(".tag.sun"), "enter")
+  expect tab.count(css(".tag.sun")) == 0
+  tab.click("The fir in the shade, with 30 sugar. Click for sun.")
+  tab.tap(css(".tag.shade"))
+  expect tab.count(css(".tag.sun")) == 2
+}
+
+test "a tap that plants a tree doesn't also work the tag that appears under it" {
+  tab = helpers.open_paused(Sketch {})
+  tab.finger_down(css(".stage"), 400.0, 130.0)
+  tab.finger_up()
+  expect tab.count(css(".tag.sun")) == 1
+  tab.click("Undo")
+  expect tab.count(css(".tag")) == 0
+}
