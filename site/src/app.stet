@@ -11,7 +11,10 @@ view Page() {
   <main
     class="app dark"
     on.keydown={commands.hear(event)}
-    on.pointerdown={controls.take_over(event)}
+    on.pointerdown={controls.page_down(event)}
+    on.pointerup={controls.page_up(event)}
+    on.pointercancel={controls.page_up(event)}
+    on.pointerleave={controls.page_leave(event)}
   >
     <TopBar/>
     <div class="scene">

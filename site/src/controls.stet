@@ -25,6 +25,17 @@ var pointers = gestures.Pointers.new()
 // finger is part of a resting hand, and is ignored until it lifts.
 var followed = List<PointerEvent>()
 
+// The ids of all the fingers on the picture, followed or not, and of each pen or mouse that's down
+// anywhere on the page.
+var fingers = Set<Int>()
+var pens = Set<Int>()
+
+// Whether the latest pointer to press or lift was a finger. Not every browser's click says so.
+var was_finger = false
+
+// The button that the latest touch began on, if that touch has been alone and has moved nothing.
+var tapped: Element? = none
+
 // The press that's using the tool. Any other pointer that's down moves the camera.
 var holder: PointerEvent? = none
 
@@ -67,16 +78,53 @@ pub fn is_on_picture(at: Position) -> Bool { at.is_in_picture() and in_view().ha
 
 fn can_use_tool(at: Position) -> Bool { studio.tool != :move and is_on_picture(at) }
 
-// A pen or a mouse that presses anywhere on the page takes over from the fingers on the stage.
-pub fn take_over(event: PointerEvent) {
+// Hears each press anywhere on the page. A right click's release can be lost to its menu.
+pub fn page_down(event: PointerEvent) {
+  @was_finger = event.touch
+  if event.pen or (not event.touch and event.button == 0) { @pens.add(event.id) }
+  take_over(event)
+}
+
+pub fn page_up(event: PointerEvent) {
+  @was_finger = event.touch
+  _ = @fingers.swap_remove(event.id)
+  page_leave(event)
+
+  // The picture doesn't hear the release of a finger whose tag has gone from under it.
+  pointer_cancel(event)
+}
+
+// A mouse that leaves the window may be let go out there.
+pub fn page_leave(event: PointerEvent) { _ = @pens.swap_remove(event.id) }
+
+// A browser makes a click of any brief touch, on whatever is under it once it has lifted.
+pub fn is_stray_click(event: MouseEvent) -> Bool {
+  is_from_keys = event.detail == 0
+  is_tap = @tapped is some(button) and button.is_same_node(button_of(event))
+  @was_finger and not is_from_keys and not is_tap
+}
+
+fn button_of(event: Event) -> Element? {
+  target = try event.target?.as<Element>()
+  target.closest("button")
+}
+
+// A pen or a mouse takes over from the fingers on the picture.
+fn take_over(event: PointerEvent) {
   if event.touch or not @followed.any(press => press.touch) { return }
+  @tapped = none
   if @holder.take() is not none { studio.abandon() }
   @pointers = gestures.Pointers.new()
   @followed.clear()
 }
 
 pub fn pointer_down(event: PointerEvent, is_on_overlay: Bool = false) {
-  if event.touch and @followed.any(press => not press.touch) { return }
+  @tapped = none
+  if event.touch {
+    @fingers.add(event.id)
+    if @pens.size > 0 or @followed.any(press => not press.touch) { return }
+  }
+
   take_over(event)
   if @holder is some(first) and first.id != event.id {
     if not first.touch { return }
@@ -93,8 +141,9 @@ pub fn pointer_down(event: PointerEvent, is_on_overlay: Bool = false) {
   @pointers.press(event)
   @followed.push(event)
   at = position_at(event.x, event.y)
-  is_alone = @pointers.count() == 1
+  is_alone = @pointers.count() == 1 and (not event.touch or @fingers.size == 1)
   @is_lone_on_overlay = is_alone and is_on_overlay
+  if @is_lone_on_overlay and browser.event_of(event.handle) is some(touch) { @tapped = button_of(touch) }
   if is_alone and not is_on_overlay and event.button == 0 and can_use_tool(at) {
     @holder = event
     @has_dragged = false
@@ -112,6 +161,7 @@ pub fn pointer_move(event: PointerEvent) {
     if motion is not none { @has_dragged = true }
     if held.id == event.id { studio.drag(at, in_view()) }
   } else if motion is some(step) and (studio.tool == :move or not @is_lone_on_overlay) {
+    @tapped = none
     @camera.follow(step)
   }
 }

@@ -1,5 +1,6 @@
 // All that lies over the stage and takes a press. To fingers and the wheel it's part of the
 // picture.
+import browser
 import extra/zoomable/buttons
 import widgets/toasts
 import widgets/tooltips
@@ -9,6 +10,7 @@ import ./tags { Tags }
 // It starts at the stage's corner, so its events have the stage's coordinates.
 pub view Overlay() {
   <div
+    on.mount={stop_stray_clicks(element)}
     on.pointerdown={if event.touch { controls.pointer_down(event, is_on_overlay: true) }}
     on.pointermove={if event.touch { controls.pointer_move(event) }}
     on.pointerup={if event.touch { controls.pointer_up(event) }}
@@ -26,4 +28,16 @@ pub view Overlay() {
     <toasts.ToastList/>
     <tooltips.Tooltips/>
   </div>
+}
+
+// These listeners come before any button's own. It's the mousedown that would move the focus.
+fn stop_stray_clicks(overlay: HTMLElement) {
+  overlay.on_mousedown(
+    event => if controls.is_stray_click(event) { event.prevent_default() },
+    capture: true,
+  )
+  overlay.on_click(
+    event => if controls.is_stray_click(event) { event.stop_propagation() },
+    capture: true,
+  )
 }
