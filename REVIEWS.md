@@ -1,5 +1,7 @@
 # Reviews
 
+Of the bugs below, 1 to 7 have been fixed, and 8 and 9 are open.
+
 ## 2027-01-09, of 56ccac2
 
 I read all the rules, tools, input and saving, and drove the page in Chromium with throwaway tests.
