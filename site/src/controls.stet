@@ -143,7 +143,10 @@ pub fn pointer_down(event: PointerEvent, is_on_overlay: Bool = false) {
   at = position_at(event.x, event.y)
   is_alone = @pointers.count() == 1 and (not event.touch or @fingers.size == 1)
   @is_lone_on_overlay = is_alone and is_on_overlay
-  if @is_lone_on_overlay and browser.event_of(event.handle) is some(touch) { @tapped = button_of(touch) }
+  if @is_lone_on_overlay and browser.event_of(event.handle) is some(touch) {
+    @tapped = button_of(touch)
+  }
+
   if is_alone and not is_on_overlay and event.button == 0 and can_use_tool(at) {
     @holder = event
     @has_dragged = false
