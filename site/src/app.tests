@@ -1,13 +1,13 @@
 import test_tabs { BrowserTab, css, wait }
 import ./helpers {
-  click_at, color_at, drag_through, figure, join_the_pair, move_to, open_first_screen, open_page,
-  plant_a_pair, shows_root, choose_scene, sugars,
+  choose_scene, click_at, color_at, drag_through, figure, join_the_pair, move_to, open_bare_soil,
+  open_grove, paused, plant_a_pair, shows_root, sugars,
 }
 
 with test_tabs
 
 test "a drag draws a root, and a second one nearby is webbed to it" {
-  tab = open_page()
+  tab = open_bare_soil()
   drag_through(tab, [(400, 500), (700, 500)])
   expect shows_root(tab, 550, 500) and not shows_root(tab, 550, 540)
   expect figure(tab, "threads") == 0 and color_at(tab, "web", 550, 520).a == 0
@@ -18,7 +18,7 @@ test "a drag draws a root, and a second one nearby is webbed to it" {
 }
 
 test "the slider sets how far the brush reaches" {
-  tab = open_page()
+  tab = open_bare_soil()
   drag_through(tab, [(400, 500), (700, 500)])
   drag_through(tab, [(400, 600), (700, 600)])
   expect figure(tab, "threads") == 0
@@ -28,7 +28,7 @@ test "the slider sets how far the brush reaches" {
 }
 
 test "a root breaks off while the pointer is in the sky, and ends when it's let go" {
-  tab = open_page()
+  tab = open_bare_soil()
   drag_through(tab, [(400, 500), (400, 400), (500, 200), (700, 400), (700, 500)])
   move_to(tab, 900, 500)
   expect shows_root(tab, 400, 450) and shows_root(tab, 700, 450)
@@ -36,7 +36,7 @@ test "a root breaks off while the pointer is in the sky, and ends when it's let 
 }
 
 test "a click in the sky plants a tree in the sun, and another click shades it" {
-  tab = open_page()
+  tab = open_bare_soil()
   click_at(tab, 400, 200)
   wait(1s)
   expect tab.count(css(".tag.sun")) == 1 and shows_root(tab, 400, 306)
@@ -49,7 +49,7 @@ test "a click in the sky plants a tree in the sun, and another click shades it" 
 }
 
 test "the Tree tool plants from the soil too, but not on top of another tree" {
-  tab = open_page()
+  tab = open_bare_soil()
   tab.click("Tree")
   click_at(tab, 400, 600)
   click_at(tab, 500, 600)
@@ -58,7 +58,7 @@ test "the Tree tool plants from the soil too, but not on top of another tree" {
 }
 
 test "a drag that starts in the sky draws a root, and plants nothing" {
-  tab = open_page()
+  tab = open_bare_soil()
   drag_through(tab, [(400, 280), (400, 320), (400, 500)])
   expect tab.count(css(".tag")) == 0 and shows_root(tab, 400, 400)
 }
@@ -71,7 +71,7 @@ fn cord_opacity(tab: BrowserTab) -> Int {
 
 test "a shaded tree goes hungry until roots join it to a sunny one, and then a cord grows" {
   set_time_limit(120s)
-  tab = open_page()
+  tab = open_bare_soil()
   plant_a_pair(tab)
   tab.click("Fast forward")
   wait(4s)
@@ -85,7 +85,7 @@ test "a shaded tree goes hungry until roots join it to a sunny one, and then a c
 
 test "the tags and the figures account for every unit of sugar" {
   set_time_limit(120s)
-  tab = open_page()
+  tab = open_bare_soil()
   plant_a_pair(tab)
   join_the_pair(tab)
   tab.click("Fast forward")
@@ -101,7 +101,7 @@ test "the tags and the figures account for every unit of sugar" {
 
 test "Pause stops time, and Fast forward runs it four times as fast" {
   set_time_limit(120s)
-  tab = open_page()
+  tab = open_bare_soil()
   tab.click("Pause")
   plant_a_pair(tab)
   wait(2s)
@@ -118,7 +118,7 @@ test "Pause stops time, and Fast forward runs it four times as fast" {
 }
 
 test "a stone cuts the threads under it, and leaves the roots" {
-  tab = open_page()
+  tab = open_bare_soil()
   for y in [500, 560] { drag_through(tab, [(400, y), (700, y)]) }
   before = figure(tab, "threads")
   tab.click("Stone")
@@ -132,7 +132,7 @@ test "a stone cuts the threads under it, and leaves the roots" {
 }
 
 test "a drag sizes a stone, and lines on either side of it aren't joined" {
-  tab = open_page()
+  tab = open_bare_soil()
   tab.click("Stone")
   drag_through(tab, [(550, 600), (550, 630)])
   expect color_at(tab, "web", 570, 600).a == 255 and color_at(tab, "web", 584, 600).a == 0
@@ -145,7 +145,7 @@ test "a drag sizes a stone, and lines on either side of it aren't joined" {
 
 test "a quick swipe of the eraser cuts a web in two, and the sugar stops" {
   set_time_limit(120s)
-  tab = open_page()
+  tab = open_bare_soil()
   plant_a_pair(tab)
   join_the_pair(tab)
   wait(6s)
@@ -160,7 +160,7 @@ test "a quick swipe of the eraser cuts a web in two, and the sugar stops" {
 
 test "the eraser fells a tree with its own roots, but doesn't rub those out from under it" {
   set_time_limit(120s)
-  tab = open_page()
+  tab = open_bare_soil()
   plant_a_pair(tab)
   drag_through(tab, [(300, 480), (500, 480)])
   tab.click("Erase")
@@ -174,7 +174,7 @@ test "the eraser fells a tree with its own roots, but doesn't rub those out from
 
 test "the page opens on a living grove, and New swaps it for another scene" {
   set_time_limit(120s)
-  tab = open_first_screen()
+  tab = open_grove()
   expect tab.count(css(".tag")) == 6 and tab.count(css(".tag.hungry")) == 1
   expect figure(tab, "cords") > 50 and figure(tab, "on-its-way") > 5
   choose_scene(tab, "Two whorls")
@@ -184,7 +184,7 @@ test "the page opens on a living grove, and New swaps it for another scene" {
 }
 
 test "a stroke and an erasure show while the pointer is still down" {
-  tab = open_page()
+  tab = open_bare_soil()
   drag_through(tab, [(400, 500), (700, 500)])
   move_to(tab, 400, 540)
   tab.pointer_down()
@@ -206,7 +206,7 @@ fn spark_opacity(tab: BrowserTab) -> Int {
 
 test "sparks run along the one root that carries sugar" {
   set_time_limit(120s)
-  tab = open_page()
+  tab = open_bare_soil()
   plant_a_pair(tab)
   drag_through(tab, [(380, 420), (820, 420)])
   tab.hover("Pause")
@@ -217,9 +217,7 @@ test "sparks run along the one root that carries sugar" {
 }
 
 test "for someone who asks for less motion, the page starts paused" {
-  tab = test_tabs.open_blank_tab()
-  tab.set_reduced_motion(true)
-  helpers.visit_bare_soil(tab)
+  tab = open_bare_soil(setup: paused)
   click_at(tab, 400, 200)
   wait(1s)
   expect tab.is_visible("Play") and sugars(tab) == [30]
@@ -227,7 +225,7 @@ test "for someone who asks for less motion, the page starts paused" {
 
 test "the page survives being used at random" {
   set_time_limit(120s)
-  tab = open_page()
+  tab = open_bare_soil()
   plant_a_pair(tab)
   join_the_pair(tab)
   tab.run_random_steps(25)

@@ -1,11 +1,11 @@
 // Only an edit turns the forest's time back, in the save or in any tab.
-import json
-import test_tabs { BrowserTab, css, open_blank_tab, wait }
+import test_tabs { BrowserTab, css, wait }
 import ./growth/life { Life }
 import ./growth/noise { Dice }
 import ./growth/scenes { Scene }
 import ./helpers {
-  figure, is_grown, move_to, open_joined_trees, saved_sketch, shows_root, sugars, visit,
+  Setup, choose_scene, click_at, drag_through, figure, is_grown, move_to, open_another_tab,
+  open_joined_trees, open_paused, open_sketch, paused, saved_sketch, shows_root, sugars, whole_save,
 }
 import ./sketch { SavedTree, Sketch }
 import ./tools { Tool }
@@ -13,8 +13,7 @@ import ./tools { Tool }
 with test_tabs
 
 fn open_and_leave_paused() -> BrowserTab {
-  tab = open_blank_tab()
-  visit(tab)
+  tab = open_another_tab()
   wait(2s)
   tab.click("Pause")
   tab.hide()
@@ -63,10 +62,8 @@ const hourglass = Sketch {
 fn time_shown(tab: BrowserTab) -> Int { full_glass - sugars(tab)[0] }
 fn time_saved(tab: BrowserTab) -> Int { full_glass - saved_sketch(tab).trees[0].sugar }
 
-fn open_hourglass(is_first: Bool = true) -> BrowserTab {
-  tab = open_blank_tab()
-  if is_first { tab.store(:local, "sketch", json.encode(hourglass)) }
-  visit(tab)
+// At one frame a second, long waits are quick to test.
+fn slowed(tab: BrowserTab) -> BrowserTab {
   tab.set_frame_rate(1)
   tab
 }
@@ -90,7 +87,7 @@ fn change_pace(tab: BrowserTab, from: Pace, to: Pace) {
 data Turn { paces: [Pace; 2], seconds: Int }
 
 fn expect_time_to_go_on(turns: [Turn]) {
-  tabs = [open_hourglass(), open_hourglass(is_first: false)]
+  tabs = [slowed(open_sketch(hourglass)), slowed(open_another_tab())]
   var paces = [Pace.running; 2], shown = [0; 2], saved = 0, furthest = List<Int>()
   for turn in turns {
     for i, tab in tabs { change_pace(tab, paces[i], turn.paces[i]) }
@@ -139,13 +136,13 @@ test "a tab that gets ahead of another keeps its lead, whether it then goes on o
 
 test "an edit in a paused tab applies to the picture that it shows, in every tab" {
   set_time_limit(120s)
-  (first, second) = (open_hourglass(), open_hourglass(is_first: false))
+  (first, second) = (slowed(open_sketch(hourglass)), slowed(open_another_tab()))
   second.press("p")
   paused_at = time_shown(second)
   wait(31s)
   first.press("p")
   expect time_saved(first) > paused_at + 20
-  helpers.click_at(second, 1000, 600)
+  click_at(second, 1000, 600)
   expect [time_shown(first), time_shown(second), time_saved(first)] == [paused_at; 3]
   expect saved_sketch(first).knots.size == hourglass.knots.size + 1
 }
@@ -156,11 +153,10 @@ test "New is an edit to another tab, even if it lays out the scene that was alre
   fresh = forest.web.threads.size
   var life = Life(forest)
   for _ in 0..600 { life.tick(edit forest) }
-  (first, second) = (helpers.open_paused(Sketch.of(forest)), open_blank_tab())
-  second.set_reduced_motion(each(false, true))
-  visit(second)
+  first = open_paused(Sketch.of(forest))
+  second = open_another_tab(setup: Setup { is_paused: each(false, true) })
   expect figure(second, "threads") < fresh - 500
-  helpers.choose_scene(first, "Two whorls")
+  choose_scene(first, "Two whorls")
   first.click("Replace")
   wait(100ms)
   expect (figure(second, "threads") - fresh).abs() < 100
@@ -170,13 +166,11 @@ test "while the keyboard has the tool down, the veins are saved, and Escape leav
   set_time_limit(240s)
   first = open_joined_trees()
   first.click("Fast forward")
-  helpers.click_at(first, 1200, 800)
+  click_at(first, 1200, 800)
   knots = saved_sketch(first).knots
   for key in ["space", "right", "right", "right", "right", "right"] { first.press(key) }
   wait(75s)
-  second = open_blank_tab()
-  second.set_reduced_motion(true)
-  visit(second)
+  second = open_another_tab(setup: paused)
   expect is_grown(second) and saved_sketch(second).knots == knots
   expect shows_root(first, 1260, 800) and not shows_root(second, 1260, 800)
   first.press("escape")
@@ -187,7 +181,7 @@ test "while the keyboard has the tool down, the veins are saved, and Escape leav
 test "giving up a long drag of the eraser brings back the root, and leaves the veins" {
   set_time_limit(240s)
   tab = open_joined_trees()
-  helpers.drag_through(tab, [(1100, 700), (1300, 700)])
+  drag_through(tab, [(1100, 700), (1300, 700)])
   knots = saved_sketch(tab).knots
   for label in ["Fast forward", "Erase"] { tab.click(label) }
   move_to(tab, 1100, 700)
@@ -229,14 +223,12 @@ fn put_tool_down(tab: BrowserTab, grip: Grip) {
   }
 }
 
-fn saves_only_growth(tab: BrowserTab) -> Bool {
-  helpers.whole_save(tab).is_same_drawing_as(hourglass)
-}
+fn saves_only_growth(tab: BrowserTab) -> Bool { whole_save(tab).is_same_drawing_as(hourglass) }
 
 test "whatever holds any tool down, growth is saved without the stroke, and giving up costs none" {
   set_time_limit(240s)
   (grip, tool) = (each(Grip.all), each(Tool.root, Tool.stone, Tool.eraser, Tool.water, Tool.dry))
-  tab = open_hourglass()
+  tab = slowed(open_sketch(hourglass))
   tab.click(tool.title)
   put_tool_down(tab, grip)
   for _ in 0..2 {

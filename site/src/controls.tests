@@ -1,5 +1,8 @@
-import test_tabs { BoundingBox, BrowserTab, css, open_blank_tab, wait }
-import ./helpers { click_at, drag_through, open_page, saved_sketch, shows_root, stones }
+import test_tabs { BoundingBox, BrowserTab, css, wait }
+import ./helpers {
+  click_at, click_stones, drag_through, draw_two_roots, kept_count, move_to, open_bare_soil,
+  open_paused, paused, saved_sketch, shows_root, stones, touch_screen, whole_save,
+}
 import ./rules/ground { Across, Down, Radius }
 import ./rules/web { Reach }
 import ./sketch { SavedTree, Sketch }
@@ -9,20 +12,13 @@ with test_tabs
 
 const stage = ".stage"
 
-fn open_on_touch_screen() -> BrowserTab {
-  tab = open_blank_tab()
-  tab.add_touch_screen()
-  helpers.visit_bare_soil(tab)
-  tab
-}
-
 fn middle_of_tag(tab: BrowserTab) -> F64 {
   box = tab.bounding_box(css(".tag"))
   (box.x + box.width / 2.0).round()
 }
 
 test "a stroke lands under the pointer after zooming and panning" {
-  tab = open_page()
+  tab = open_bare_soil()
   click_at(tab, 900, 200)
   tab.click("Zoom in")
   expect middle_of_tag(tab) == 500.0
@@ -35,7 +31,7 @@ test "a stroke lands under the pointer after zooming and panning" {
 }
 
 test "a pinch zooms, and leaves no mark from its first finger" {
-  tab = open_on_touch_screen()
+  tab = open_bare_soil(setup: touch_screen)
   click_at(tab, 900, 200)
   tab.finger_down(css(stage), 200.0, 300.0)
   tab.finger_down(css(stage), 300.0, 300.0, finger: 2)
@@ -51,7 +47,7 @@ test "a pinch zooms, and leaves no mark from its first finger" {
 }
 
 test "an interrupted touch keeps its stroke, but doesn't place its stone" {
-  tab = open_on_touch_screen()
+  tab = open_bare_soil(setup: touch_screen)
   for tool in ["Root", "Stone"] {
     tab.click(tool)
     tab.finger_down(css(stage), 200.0, 300.0)
@@ -67,15 +63,15 @@ test "an interrupted touch keeps its stroke, but doesn't place its stone" {
 }
 
 test "the right button draws nothing" {
-  tab = open_page()
-  helpers.move_to(tab, 400, 200)
+  tab = open_bare_soil()
+  move_to(tab, 400, 200)
   tab.right_click(css(stage))
   expect tab.count(css(".tag")) == 0
 }
 
 test "the keyboard alone can draw a root and plant a tree" {
-  tab = open_page()
-  helpers.move_to(tab, 400, 340)
+  tab = open_bare_soil()
+  move_to(tab, 400, 340)
   tab.press_in(css(stage), "space")
   for _ in 0..6 { tab.press("right") }
   tab.press("space")
@@ -86,7 +82,7 @@ test "the keyboard alone can draw a root and plant a tree" {
 }
 
 test "the page fits a phone" {
-  tab = open_page()
+  tab = open_bare_soil()
   tab.resize(360, 700)
   expect not tab.overflows_horizontally(css("html"))
   expect not tab.overflows_horizontally(css(".top"))
@@ -95,10 +91,10 @@ test "the page fits a phone" {
 }
 
 test "moving the mouse away doesn't sweep the keyboard's eraser across the drawing" {
-  tab = open_page()
+  tab = open_bare_soil()
   drag_through(tab, [(600, 400), (600, 800)])
   tab.click("Erase")
-  helpers.move_to(tab, 200, 600)
+  move_to(tab, 200, 600)
   tab.press_in(css(stage), "space")
   tab.hover("Pause")
   for key in ["right", "space"] { tab.press(key) }
@@ -108,15 +104,15 @@ test "moving the mouse away doesn't sweep the keyboard's eraser across the drawi
 test "a keyboard's gesture comes out the same, whatever the mouse does meanwhile" {
   set_time_limit(120s)
   tool = each("Root", "Stone", "Erase")
-  tab = helpers.open_paused(Sketch {})
+  tab = open_bare_soil(setup: paused)
   drag_through(tab, [(400, 400), (400, 800)])
   tab.click(tool)
   var results = List<Sketch>()
   for mouse in ["still", "moves", "leaves"] {
-    helpers.move_to(tab, 360, 600)
+    move_to(tab, 360, 600)
     tab.press_in(css(stage), "space")
     tab.press("right")
-    if mouse == "moves" { helpers.move_to(tab, 420, 400) }
+    if mouse == "moves" { move_to(tab, 420, 400) }
     if mouse == "leaves" { tab.hover("Play") }
     for key in ["down", "space"] { tab.press(key) }
     results.push(saved_sketch(tab))
@@ -127,9 +123,9 @@ test "a keyboard's gesture comes out the same, whatever the mouse does meanwhile
 }
 
 test "with the Move tool, Space in the sky plants nothing" {
-  tab = open_page()
+  tab = open_bare_soil()
   tab.click("Move")
-  helpers.move_to(tab, 400, 200)
+  move_to(tab, 400, 200)
   tab.press_in(css(stage), "space")
   expect tab.count(css(".tag")) == 0
 }
@@ -139,14 +135,14 @@ test "with any tool, Space does just what a click does" {
   tool = each(Tool.all)
   var results = List<Sketch>()
   for uses_keys in [false, true] {
-    tab = helpers.open_paused(Sketch {
+    tab = open_paused(Sketch {
       knots: [(400, 300, 60, none, 400), (400, 600, 60, none, none)],
       trees: [SavedTree { foot: 0, light: :sun, sugar: 30 }],
     })
 
     tab.click(tool.title)
     for (x, y) in [(400, 200), (800, 200), (400, 600)] {
-      helpers.move_to(tab, x, y)
+      move_to(tab, x, y)
       if uses_keys {
         // In the soil, a second press picks the tool up again.
         presses = if y > 300 and tool != :tree { 2 } else { 1 }
@@ -164,7 +160,7 @@ test "with any tool, Space does just what a click does" {
 }
 
 test "a palm that lands before the pen leaves no mark, and doesn't move the view" {
-  tab = open_on_touch_screen()
+  tab = open_bare_soil(setup: touch_screen)
   tab.finger_down(css(stage), 600.0, 400.0)
   wait(1s)
   drag_through(tab, [(400, 600), (200, 600)])
@@ -189,7 +185,7 @@ test "with any tool, a pen does the same however a hand rests beside it" {
   tool = each(Tool.all)
   var results = List<(Sketch, F64, Sketch, Bool)>()
   for hand in Hand.all {
-    tab = helpers.open_paused(Sketch {
+    tab = open_paused(Sketch {
       knots: [(800, 300, 60, none, 800), (1000, 500, 60, none, none), (600, 500, 60, none, none)],
       trees: [SavedTree { foot: 0, light: :shade, sugar: 30 }],
     })
@@ -227,7 +223,7 @@ test "with any tool, a pen does the same however a hand rests beside it" {
 }
 
 test "a pen takes over from a palm when it presses a button too" {
-  tab = open_on_touch_screen()
+  tab = open_bare_soil(setup: touch_screen)
   click_at(tab, 400, 200)
   tab.finger_down(css(stage), 600.0, 400.0)
   wait(1s)
@@ -237,7 +233,7 @@ test "a pen takes over from a palm when it presses a button too" {
 }
 
 test "a finger's stroke is kept if a second finger comes later, and the two then pinch" {
-  tab = open_on_touch_screen()
+  tab = open_bare_soil(setup: touch_screen)
   click_at(tab, 900, 200)
   tab.finger_down(css(stage), 150.0, 300.0)
   tab.finger_move(css(stage), 200.0, 300.0)
@@ -251,7 +247,7 @@ test "a finger's stroke is kept if a second finger comes later, and the two then
 }
 
 test "a resize of one pixel keeps the zoom" {
-  tab = open_page()
+  tab = open_bare_soil()
   click_at(tab, 900, 200)
   tab.click("Zoom in")
   expect middle_of_tag(tab) == 500.0
@@ -283,7 +279,7 @@ type Input = button | key | wheel | drag | pinch | arrows | nothing | cursor | b
 test "however the view was moved, resizes keep its scale and middle, and otherwise it's framed anew" {
   set_time_limit(240s)
   input = each(Input.all)
-  tab = helpers.open_paused(Sketch {
+  tab = open_paused(Sketch {
     knots: [(600, 300, 60, none, 600), (1000, 300, 60, none, 1000)],
     trees: [0, 1].map(foot => SavedTree { foot, light: :sun, sugar: 30 }),
   })
@@ -329,26 +325,26 @@ test "however the view was moved, resizes keep its scale and middle, and otherwi
 }
 
 test "a finger waters and the keyboard dries, all along their way" {
-  tab = open_on_touch_screen()
-  helpers.draw_two_roots(tab)
+  tab = open_bare_soil(setup: touch_screen)
+  draw_two_roots(tab)
   tab.tap("Water")
   tab.finger_down(css(stage), 100.0, 365.0)
   tab.finger_move(css(stage), 300.0, 365.0)
   tab.finger_up()
-  expect helpers.kept_count(tab) == 246
+  expect kept_count(tab) == 246
 
   // Each press of an arrow is 24 units.
-  helpers.move_to(tab, 200, 820)
+  move_to(tab, 200, 820)
   for key in ["d", "space", "right", "right", "space"] { tab.press_in(css(stage), key) }
-  expect helpers.kept_count(tab) == 246 - 5 * 6
+  expect kept_count(tab) == 246 - 5 * 6
 }
 
 test "the keyboard moves one of 150 stones, and the soil is only full for a new one" {
   crowd: List<(Across, Down, Radius)> =
     List.filled_by(149, i => (50 + 30 * (i % 50), 800 + 30 * (i / 50), 20))
-  tab = helpers.open_paused(Sketch { stones: [(800, 600, 42)] + crowd })
+  tab = open_paused(Sketch { stones: [(800, 600, 42)] + crowd })
   full = "The soil can't hold any more of that. Erase something to make room."
-  helpers.move_to(tab, 800, 600)
+  move_to(tab, 800, 600)
   for key in ["s", "space", "right", "right", "right", "right", "right", "space"] {
     tab.press_in(css(stage), key)
   }
@@ -364,8 +360,8 @@ type Ending = lifted | canceled | pinched | taken_over_by_a_pen
 test "a finger moves a stone, but only if it's lifted" {
   set_time_limit(120s)
   ending = each(Ending.all)
-  tab = open_on_touch_screen()
-  helpers.click_stones(tab, [(400, 600), (1200, 600)])
+  tab = open_bare_soil(setup: touch_screen)
+  click_stones(tab, [(400, 600), (1200, 600)])
   tab.finger_down(css(stage), 205.0, 300.0)
   tab.finger_move(css(stage), 305.0, 350.0)
   wait(1s)
@@ -388,8 +384,8 @@ test "a finger moves a stone, but only if it's lifted" {
 
 // When the person goes to another tab or window, the stage gets a blur, but keeps the page's focus.
 test "the keyboard's stroke is left open for another tab, and ends if the focus moves in this one" {
-  tab = open_page()
-  helpers.move_to(tab, 400, 600)
+  tab = open_bare_soil()
+  move_to(tab, 400, 600)
   for key in ["space", "right"] { tab.press_in(css(stage), key) }
   tab.fire_event(css(stage), "blur")
   expect marks(tab).is_empty()
@@ -411,17 +407,17 @@ fn drag_in_wide_window(tab: BrowserTab, points: [(F64, F64)]) {
 }
 
 test "over the bar of tools, a stone isn't dropped, and nothing is erased or drawn" {
-  tab = open_page()
+  tab = open_bare_soil()
   drag_through(tab, [(600, 850), (1000, 850)])
-  helpers.click_stones(tab, [(800, 500)])
-  before = helpers.whole_save(tab)
+  click_stones(tab, [(800, 500)])
+  before = whole_save(tab)
   tab.resize(1366, 650)
   wait(200ms)
   drag_in_wide_window(tab, [(800.0, 500.0), (800.0, 850.0)])
   tab.click("Erase")
   drag_in_wide_window(tab, [(580.0, 700.0), (580.0, 850.0), (1020.0, 850.0)])
   expect stones(tab) == [(800, 500, 42)] and marks(tab).size == 41
-  expect helpers.whole_save(tab) == before
+  expect whole_save(tab) == before
   tab.click("Root")
   drag_in_wide_window(tab, [(1200.0, 700.0), (1200.0, 795.0), (1200.0, 820.0), (1200.0, 850.0)])
   expect marks(tab)[41..] == List.filled_by(10, i => (1200, 700 + 10 * i))
@@ -462,7 +458,7 @@ test "when a drag leaves the stage, only its part on the stage draws, erases, wa
   set_time_limit(240s)
   (tool, radius) = each((Tool.root, 0.0), (Tool.eraser, 18.0), (Tool.water, 60.0), (Tool.dry, 60.0))
   before = dotted_soil(is_wet: tool == :dry)
-  tab = helpers.open_paused(before)
+  tab = open_paused(before)
   box = zoom_into_soil(tab)
   tab.click(tool.title)
   for down in [-1.0, 1.0] {
@@ -488,7 +484,7 @@ test "when a drag leaves the stage, only its part on the stage draws, erases, wa
 test "letting go just outside the stage moves no stone and plants no tree, but makes a new stone" {
   set_time_limit(120s)
   (key, start, is_edit) = each(("s", 400.0, false), ("t", 200.0, false), ("s", 200.0, true))
-  tab = helpers.open_paused(Sketch { stones: [(800, 450, 42)] })
+  tab = open_paused(Sketch { stones: [(800, 450, 42)] })
   box = zoom_into_soil(tab)
   tab.press(key)
   for end in [-2.0, 2.0, box.height - 2.0, box.height + 2.0] {
@@ -504,8 +500,8 @@ test "letting go just outside the stage moves no stone and plants no tree, but m
 test "the keyboard's tool does nothing while a zoom has left its cursor out of view" {
   (before, after) = each(("s space right", "space"), ("e", "space space"))
   for is_zoomed in [true, false] {
-    tab = helpers.open_paused(Sketch { stones: [(200, 600, 42)] })
-    helpers.move_to(tab, 200, 600)
+    tab = open_paused(Sketch { stones: [(200, 600, 42)] })
+    move_to(tab, 200, 600)
     zoom = if is_zoomed { "+" } else { "" }
     for key in "{before} {zoom} {after}".words() { tab.press_in(css(stage), key) }
     expect tab.is_disabled("Undo") == is_zoomed

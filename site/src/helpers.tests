@@ -8,38 +8,53 @@ import ./rules/forest { Forest }
 import ./rules/ground { Point }
 import ./sketch { Sketch }
 
-// The window is half as wide as the picture, so each pixel is two units.
-pub fn visit(tab: BrowserTab) {
-  tab.resize(800, 560)
+// How a tab is set up. The usual window is half as wide as the picture, so each pixel is two units.
+pub data Setup {
+  width: Int = 800,
+  height: Int = 560,
+  is_paused: Bool = false,  // The page starts paused for someone who asks for less motion.
+  has_touch_screen: Bool = false,
+}
+
+pub const paused = Setup { is_paused: true }
+pub const touch_screen = Setup { has_touch_screen: true }
+
+pub fn paused_in(width: Int, height: Int) -> Setup { Setup { ..paused, width, height } }
+
+fn load(tab: BrowserTab, setup: Setup) -> BrowserTab {
+  if setup.has_touch_screen { tab.add_touch_screen() }
+  tab.set_reduced_motion(setup.is_paused)
+  tab.resize(setup.width, setup.height)
   tab.set_frame_rate(10)
   tab.visit("/")
   wait(200ms)
-}
-
-pub fn open_first_screen() -> BrowserTab {
-  tab = open_blank_tab()
-  visit(tab)
   tab
 }
 
-// An empty drawing is saved first, since that opens much faster than the grove.
-pub fn visit_bare_soil(tab: BrowserTab) {
-  tab.store(:local, "sketch", "\{}")
-  visit(tab)
+// Opens the page with this text as its save, or with no save.
+pub fn open_save(text: Str?, setup: Setup = Setup {}) -> BrowserTab {
+  tab = open_blank_tab()
+  tab.store(:local, "sketch", text)
+  load(tab, setup)
 }
 
-pub fn open_page() -> BrowserTab {
-  tab = open_blank_tab()
-  visit_bare_soil(tab)
-  tab
+// A first visit. The grove is much slower to open than bare soil.
+pub fn open_grove(setup: Setup = Setup {}) -> BrowserTab { open_save(none, setup: setup) }
+
+pub fn open_bare_soil(setup: Setup = Setup {}) -> BrowserTab { open_save("\{}", setup: setup) }
+
+pub fn open_sketch(sketch: Sketch, setup: Setup = Setup {}) -> BrowserTab {
+  open_save(json.encode(sketch), setup: setup)
 }
 
-pub fn open_paused(sketch: Sketch) -> BrowserTab {
-  tab = open_blank_tab()
-  tab.set_reduced_motion(true)
-  tab.store(:local, "sketch", json.encode(sketch))
-  visit(tab)
-  tab
+pub fn open_paused(sketch: Sketch) -> BrowserTab { open_sketch(sketch, setup: paused) }
+
+// It shares the save of the tabs that have been opened before it.
+pub fn open_another_tab(setup: Setup = Setup {}) -> BrowserTab { load(open_blank_tab(), setup) }
+
+// Saves a sketch as another tab would. A tab that the browser has frozen doesn't hear of that.
+pub fn store_sketch(tab: BrowserTab, sketch: Sketch, is_heard: Bool = true) {
+  tab.store(:local, "sketch", json.encode(sketch), is_heard: is_heard)
 }
 
 pub fn whole_save(tab: BrowserTab) -> Sketch {
@@ -149,7 +164,7 @@ pub fn shading_at(tab: BrowserTab, x: Int, y: Int) -> Int {
 
 // The pair, joined on bare soil. They start with about 810 threads and no cords.
 pub fn open_joined_trees() -> BrowserTab {
-  tab = open_page()
+  tab = open_bare_soil()
   plant_a_pair(tab)
   join_the_pair(tab)
   tab

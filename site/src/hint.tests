@@ -1,6 +1,8 @@
-import json
 import test_tabs { BoundingBox, BrowserTab, css, wait }
-import ./helpers { choose_scene, click_at, drag_through, open_first_screen, open_page }
+import ./helpers {
+  choose_scene, click_at, drag_through, figure, move_to, open_bare_soil, open_grove,
+  open_joined_trees, open_save, open_sketch, paused_in, saved_sketch,
+}
 import ./rules/ground { Across }
 import ./sketch { SavedTree, Sketch }
 import ./tools { Tool }
@@ -14,7 +16,7 @@ fn hint(tab: BrowserTab) -> Text {
 
 test "the hints lead from bare soil to a shared web, even while it's paused" {
   set_time_limit(120s)
-  tab = open_page()
+  tab = open_bare_soil()
   tab.click("Pause")
   expect hint(tab) == "Drag through the soil to draw a root."
   drag_through(tab, [(380, 420), (600, 420)])
@@ -38,7 +40,7 @@ test "the hints lead from bare soil to a shared web, even while it's paused" {
 
 test "doing what the first screen says rescues its birch" {
   set_time_limit(180s)
-  tab = open_first_screen()
+  tab = open_grove()
   expect hint(tab) == "The birch on the right is cut off. Draw roots to join it to a sunny tree."
   drag_through(tab, [(1460, 400), (1150, 400)])
   tab.click("Fast forward")
@@ -48,7 +50,7 @@ test "doing what the first screen says rescues its birch" {
 
 test "a tree that's shaded after four minutes in the sun is soon joined again, and fed" {
   set_time_limit(240s)
-  tab = open_page()
+  tab = open_bare_soil()
   for (from, to) in [(380, 560), (640, 760), (840, 1020)] {
     drag_through(tab, [(from, 440), (to, 440)])
   }
@@ -58,7 +60,7 @@ test "a tree that's shaded after four minutes in the sun is soon joined again, a
   wait(60s)
   click_at(tab, 1000, 200)
   wait(6s)
-  expect helpers.figure(tab, "delivered") > 0
+  expect figure(tab, "delivered") > 0
 
   // The shading has faded meanwhile, which the hint speaks of until something is wet.
   expect hint(tab).starts_with("Most of the shading has faded. Choose Water")
@@ -74,20 +76,9 @@ fn is_in_view(tab: BrowserTab, tag: Str) -> Bool {
     and stage.y <= box.y <= stage.y + stage.height - box.height
 }
 
-fn open_in_window(width: Int, height: Int, save: Str? = none) -> BrowserTab {
-  tab = test_tabs.open_blank_tab()
-  tab.set_reduced_motion(true)
-  tab.store(:local, "sketch", save)
-  tab.resize(width, height)
-  tab.set_frame_rate(10)
-  tab.visit("/")
-  wait(200ms)
-  tab
-}
-
 test "an upright phone opens with the starving birch in view" {
   set_time_limit(120s)
-  tab = open_in_window(390, 800)
+  tab = open_grove(setup: paused_in(390, 800))
   expect is_in_view(tab, ".tag.hungry")
   expect hint(tab).starts_with("The birch on the right is cut off.")
   expect hint(tab).ends_with("Two fingers move the view.")
@@ -107,10 +98,11 @@ test "however a drawing opens, and in any window, the tree that its first hint n
     ],
   }
 
+  setup = paused_in(320, 900)
   tab = match opening {
-    :first_visit => open_in_window(320, 900)
-    :chosen_from_new => open_in_window(320, 900, save: "\{}")
-    else => open_in_window(320, 900, save: json.encode(pair))
+    :first_visit => open_grove(setup: setup)
+    :chosen_from_new => open_bare_soil(setup: setup)
+    else => open_sketch(pair, setup: setup)
   }
 
   if opening == :chosen_from_new { choose_scene(tab, "Old grove") }
@@ -125,7 +117,7 @@ test "however a drawing opens, and in any window, the tree that its first hint n
 test "a wide window opens down to 800, with all six trees between equal margins that take no click" {
   set_time_limit(120s)
   (width, height) = each((1366, 650), (800, 390))
-  tab = open_in_window(width, height)
+  tab = open_grove(setup: paused_in(width, height))
   stage = tab.bounding_box(css(".stage"))
   scale = stage.height / 800.0
   margin = (stage.width - 1600.0 * scale) / 2.0
@@ -153,7 +145,7 @@ test "a wide window opens down to 800, with all six trees between equal margins 
 test "a window that already shows down to 800 is filled, with no margins" {
   set_time_limit(120s)
   (width, height) = each((800, 560), (390, 800))
-  tab = open_in_window(width, height)
+  tab = open_grove(setup: paused_in(width, height))
   (stage, tags) = (tab.bounding_box(css(".stage")), tab.bounding_boxes(css(".tag")))
   scale = if width == 800 { 0.5 } else { stage.height / 960.0 }
   expect (tags[5].x - tags[0].x - (1470.0 - 245.0) * scale).abs() < 1.5
@@ -164,10 +156,10 @@ test "a window that already shows down to 800 is filled, with no margins" {
 
 test "a scene with no tree cut off shows its middle, even after the grove" {
   set_time_limit(120s)
-  tab = open_in_window(390, 800)
+  tab = open_grove(setup: paused_in(390, 800))
   choose_scene(tab, "Bare soil")
   click_at(tab, 390, 800)
-  expect helpers.saved_sketch(tab).knots[0].0 == 800
+  expect saved_sketch(tab).knots[0].0 == 800
 }
 
 fn is_in_window(box: BoundingBox, width: Int, height: Int) -> Bool {
@@ -176,7 +168,7 @@ fn is_in_window(box: BoundingBox, width: Int, height: Int) -> Bool {
 
 test "on a phone or in any larger window, every tool is in view, and a notice is clear of the hint" {
   set_time_limit(240s)
-  tab = open_in_window(390, 800, save: "not a sketch")
+  tab = open_save("not a sketch", setup: paused_in(390, 800))
   for (width, height) in [(390, 800), (320, 568), (640, 360), (760, 1024), (1140, 700)] {
     tab.resize(width, height)
     wait(200ms)
@@ -196,12 +188,12 @@ test "on a phone or in any larger window, every tool is in view, and a notice is
 
 test "the hint says how to lift a tool, undimmed, for just as long as the keyboard has it down" {
   set_time_limit(120s)
-  tab = helpers.open_joined_trees()
+  tab = open_joined_trees()
   tab.click("Pause")
   for (tool, ending) in [("r", "escape"), ("s", "space"), ("e", "enter"), ("w", "tab")] {
     tab.press(tool)
     before = hint(tab)
-    helpers.move_to(tab, 1200, 800)
+    move_to(tab, 1200, 800)
     tab.press_in(css(".stage"), "space")
     expect hint(tab) == "The tool is down. Space lifts it, and Escape gives up the stroke."
     expect tab.attribute(css(".hint"), "class") == "hint"

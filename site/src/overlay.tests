@@ -1,23 +1,13 @@
 // Fingers that land on what lies over the stage. Positions are pixels from the window's corner.
-import test_tabs { BrowserTab, css, open_blank_tab, wait }
-import ./helpers { whole_save }
+import test_tabs { BrowserTab, css, wait }
+import ./helpers { Setup, click_at, open_bare_soil, open_grove, open_paused, paused, whole_save }
 import ./sketch { SavedTree, Sketch }
 
 with test_tabs
 
 const window = ".app"
 
-fn open_grove(width: Int, tool: Str) -> BrowserTab {
-  tab = open_blank_tab()
-  tab.add_touch_screen()
-  tab.set_reduced_motion(true)
-  tab.resize(width, 800)
-  tab.set_frame_rate(10)
-  tab.visit("/")
-  wait(200ms)
-  tab.tap(tool)
-  tab
-}
+const phone = Setup { width: 390, height: 800, is_paused: true, has_touch_screen: true }
 
 fn touch(tab: BrowserTab, finger: Int, at: (F64, F64)) {
   tab.finger_down(css(window), at.0, at.1, finger: finger)
@@ -33,7 +23,8 @@ fn middles(tab: BrowserTab, selector: Str) -> List<(F64, F64)> {
 
 test "two fingers pan and erase nothing, though one is on a tag" {
   set_time_limit(120s)
-  tab = open_grove(390, "Erase")
+  tab = open_grove(setup: phone)
+  tab.tap("Erase")
   before = middles(tab, ".tag")
   touch(tab, 1, (87.0, 239.0))
   touch(tab, 2, (97.0, 339.0))
@@ -52,7 +43,8 @@ test "two fingers pan and erase nothing, though one is on a tag" {
 
 test "a pinch on two tags zooms the picture and presses neither, and a tap then works one" {
   set_time_limit(120s)
-  tab = open_grove(390, "Root")
+  tab = open_grove(setup: phone)
+  tab.tap("Root")
   (before, dock) = (middles(tab, ".tag"), tab.bounding_box(css(".dock")))
   (fir, birch) = (before[4], before[5])
   touch(tab, 1, fir)
@@ -84,7 +76,7 @@ type Spot = soil | tag | more_soil | other_tag | zoom_button | disabled_button |
 fn lay_out_spots(tab: BrowserTab) {
   if tab.is_enabled("Zoom out") { tab.click("Show all") }
   tab.press("t")
-  helpers.click_at(tab, 720, 600)
+  click_at(tab, 720, 600)
   tab.press("r")
 }
 
@@ -105,7 +97,7 @@ fn gap_between_tags(tab: BrowserTab) -> F64 { place_of(tab, :other_tag).0 - plac
 test "wherever two fingers land, in either order and however far apart in time, they only pinch" {
   set_time_limit(240s)
   (left, right) = (each(Spot.all[..2]), each(Spot.all[2..]))
-  tab = helpers.open_paused(two_trees)
+  tab = open_paused(two_trees)
   for order in [[1, 2], [2, 1]] {
     for delay in [0s, 1s] {
       lay_out_spots(tab)
@@ -125,7 +117,7 @@ test "wherever two fingers land, in either order and however far apart in time, 
 // A test's wheel can't hold Ctrl, so this pans. A zoom takes the same handler.
 test "wherever the wheel turns, it moves the picture" {
   set_time_limit(120s)
-  tab = helpers.open_paused(two_trees)
+  tab = open_paused(two_trees)
   for target in [".stage", ".tag.sun", `[aria-label="Zoom in"]`, ".toasts > :last-child"] {
     lay_out_spots(tab)
     tab.click("Zoom in")
@@ -137,7 +129,7 @@ test "wherever the wheel turns, it moves the picture" {
 
 test "a drag from a tag pans with the Move tool, does nothing with another, and presses nothing" {
   (tool, shift) = each(("Move", 100.0), ("Root", 0.0), ("Erase", 0.0))
-  tab = helpers.open_paused(two_trees)
+  tab = open_paused(two_trees)
   for label in ["Zoom in", tool] { tab.click(label) }
   (x, y) = place_of(tab, :tag)
   touch(tab, 1, (x, y))
@@ -151,7 +143,8 @@ test "a finger that brushes a tag while the pen erases fells nothing, and the st
   set_time_limit(240s)
   var results = List<Sketch>()
   for lands_at in [none, some(300), some(200)] {
-    tab = open_grove(1280, "Erase")
+    tab = open_grove(setup: Setup { ..phone, width: 1280 })
+    tab.tap("Erase")
     tag = middles(tab, ".tag")[2]
     if lands_at == 200 { touch(tab, 1, tag) }
     for x in 200..=600 by 50 {
@@ -166,7 +159,6 @@ test "a finger that brushes a tag while the pen erases fells nothing, and the st
     expect tab.count(css(".tag")) == 6 and results.last() == results[0]
     tab.click("Undo")
     expect tab.is_disabled("Undo") and whole_save(tab).knots.size > results[0].knots.size
-    tab.store(:local, "sketch", none)
     tab.close()
   }
 }
@@ -177,7 +169,7 @@ type Nib = stage | tag | bar
 test "wherever the pen is down, a hand anywhere on the picture changes neither drawing nor view" {
   set_time_limit(240s)
   (nib, lands_first, lifts_first) = (each(Nib.all), each(true, false), each(true, false))
-  tab = helpers.open_paused(two_trees)
+  tab = open_paused(two_trees)
   for spot in [Spot.soil, :tag, :zoom_button] {
     lay_out_spots(tab)
     (hand, view) = (place_of(tab, spot), middles(tab, ".tag"))
@@ -209,7 +201,7 @@ type Company = alone | pen_has_lifted | finger_on_soil | finger_on_tag | hand_le
 test "a touch works a tag or a tool just if nothing else is on the picture" {
   set_time_limit(240s)
   (company, spot) = (each(Company.all), each(Spot.tag, Spot.soil))
-  tab = helpers.open_paused(two_trees)
+  tab = open_paused(two_trees)
   if company is :finger_on_soil | :hand_left_by_pen { touch(tab, 2, place_of(tab, :more_soil)) }
   if company == :finger_on_tag { touch(tab, 2, place_of(tab, :other_tag)) }
   if company is :pen_has_lifted | :hand_left_by_pen { tab.click("Root") }
@@ -229,7 +221,7 @@ test "a touch works a tag or a tool just if nothing else is on the picture" {
 }
 
 test "a tap that plants a tree doesn't also work the tag that appears under it" {
-  tab = helpers.open_paused(Sketch {})
+  tab = open_bare_soil(setup: paused)
   tab.finger_down(css(".stage"), 400.0, 130.0)
   tab.finger_up()
   expect tab.count(css(".tag.sun")) == 1

@@ -1,8 +1,9 @@
-import json
-import test_tabs { becomes_true, css, open_blank_tab, wait }
+import test_tabs { becomes_true, css, wait }
 import ./helpers {
-  click_at, drag_along_the_roots, drag_through, figure, join_the_pair, kept_count, move_to,
-  open_page, plant_a_pair, saved_sketch, shading_at, shows_root, shows_stone, stones, sugars, visit,
+  choose_scene, click_at, click_stones, drag_along_the_roots, drag_through, faded_roots, figure,
+  join_the_pair, kept_count, move_to, open_another_tab, open_bare_soil, open_paused, open_save,
+  paused, plant_a_pair, saved_sketch, shading_at, shows_root, shows_stone, stones, store_sketch,
+  sugars,
 }
 import ./rules/ground { Across }
 import ./sketch { SavedTree }
@@ -10,7 +11,7 @@ import ./sketch { SavedTree }
 with test_tabs
 
 test "a drawing is there after a reload, as its last Undo left it" {
-  tab = open_page()
+  tab = open_bare_soil()
   for y in [500, 540, 800] { drag_through(tab, [(400, y), (700, y)]) }
   tab.click("Undo")
   tab.reload()
@@ -22,7 +23,7 @@ test "a drawing is there after a reload, as its last Undo left it" {
 
 test "cords that grew after the last edit are saved too" {
   set_time_limit(120s)
-  tab = open_page()
+  tab = open_bare_soil()
   plant_a_pair(tab)
   join_the_pair(tab)
   expect figure(tab, "cords") == 0
@@ -33,7 +34,7 @@ test "cords that grew after the last edit are saved too" {
 
 test "cords that grow after a reload are saved, though nothing has been edited since" {
   set_time_limit(120s)
-  tab = open_page()
+  tab = open_bare_soil()
   plant_a_pair(tab)
   join_the_pair(tab)
   tab.reload()
@@ -45,10 +46,9 @@ test "cords that grow after a reload are saved, though nothing has been edited s
 
 test "two tabs take turns with one drawing, and neither loses the other's work" {
   set_time_limit(120s)
-  first = open_page()
+  first = open_bare_soil()
   click_at(first, 400, 200)
-  second = open_blank_tab()
-  visit(second)
+  second = open_another_tab()
   drag_through(second, [(900, 700), (1100, 700)])
   expect shows_root(first, 1000, 700) and first.is_disabled("Undo")
   wait(11s)
@@ -59,9 +59,8 @@ test "two tabs take turns with one drawing, and neither loses the other's work" 
 
 test "a stroke that was left unfinished in one tab doesn't wipe out what's drawn in another" {
   set_time_limit(120s)
-  first = open_page()
-  second = open_blank_tab()
-  visit(second)
+  first = open_bare_soil()
+  second = open_another_tab()
   move_to(first, 600, 600)
   first.pointer_down()
   first.hide()
@@ -88,7 +87,7 @@ fn marked_drawing(mark: Across) -> Sketch {
 test "whatever a tab is doing, it never saves over another tab's edit that it hasn't shown" {
   set_time_limit(240s)
   (doing, is_heard) = (each(Doing.all), each(true, false))
-  tab = open_page()
+  tab = open_bare_soil()
   tab.set_frame_rate(1)
   click_at(tab, 200, 200)
   for i, next in Next.all {
@@ -98,7 +97,7 @@ test "whatever a tab is doing, it never saves over another tab's edit that it ha
     move_to(tab, 800, 600)
     if doing != :nothing { tab.pointer_down() }
     mark = 1000 + 50 * i
-    tab.store(:local, "sketch", json.encode(marked_drawing(mark)), is_heard: is_heard)
+    store_sketch(tab, marked_drawing(mark), is_heard: is_heard)
 
     if next == :give_up { tab.press("escape") }
     if next == :undo { tab.press("ctrl+z") }
@@ -114,9 +113,8 @@ type Editor = closed | hidden | paused | running
 
 test "growth is saved by whichever tab is running, and costs the tab that drew it nothing" {
   set_time_limit(240s)
-  editor = open_page()
-  watcher = open_blank_tab()
-  visit(watcher)
+  editor = open_bare_soil()
+  watcher = open_another_tab()
   for tab in [editor, watcher] { tab.set_frame_rate(2) }
   click_at(editor, 400, 200)
   state = each(Editor.all)
@@ -137,9 +135,9 @@ test "growth is saved by whichever tab is running, and costs the tab that drew i
 }
 
 test "a tab that missed an edit catches up when it's shown, or else says that its own wasn't kept" {
-  tab = open_page()
+  tab = open_bare_soil()
   tab.hide()
-  tab.store(:local, "sketch", json.encode(marked_drawing(1000)), is_heard: false)
+  store_sketch(tab, marked_drawing(1000), is_heard: false)
   tab.show()
   wait(200ms)
   expect tab.count(css(".tag")) == 1
@@ -150,12 +148,12 @@ test "a tab that missed an edit catches up when it's shown, or else says that it
 }
 
 test "a stroke is kept if another tab saves only its growth meanwhile" {
-  tab = helpers.open_paused(marked_drawing(1000))
+  tab = open_paused(marked_drawing(1000))
   tab.click("Play")
   move_to(tab, 600, 500)
   tab.pointer_down()
   grown = Sketch { ..marked_drawing(1000), trees: [SavedTree { foot: 0, light: :sun, sugar: 60 }] }
-  tab.store(:local, "sketch", json.encode(grown), is_heard: each(true, false))
+  store_sketch(tab, grown, is_heard: each(true, false))
   move_to(tab, 700, 500)
   tab.pointer_up()
   expect saved_sketch(tab).knots.size == 2 + 11
@@ -163,9 +161,7 @@ test "a stroke is kept if another tab saves only its growth meanwhile" {
 
 test "a save that can't be read gives the grove" {
   set_time_limit(120s)
-  tab = open_blank_tab()
-  tab.store(:local, "sketch", `{"stones": [[5, 5, 5]]}`)
-  visit(tab)
+  tab = open_save(`{"stones": [[5, 5, 5]]}`)
   expect tab.count(css(".tag")) == 6
 }
 
@@ -174,9 +170,7 @@ const unreadable = "The saved drawing couldn't be read. Your next edit will repl
 test "an unreadable save gets a notice, and a first visit doesn't" {
   set_time_limit(120s)
   text = each(none, some("not a sketch"))
-  tab = open_blank_tab()
-  tab.store(:local, "sketch", text)
-  visit(tab)
+  tab = open_save(text)
   expect tab.count(css(".tag")) == 6 and tab.is_visible(unreadable) == (text is not none)
 }
 
@@ -190,10 +184,7 @@ test "whatever is wrong with a save, the page says so for as long as the grove s
     (`{"trees": [{"foot": 0, "light": "dusk", "sugar": 5}]}`, false),
     (`{"stones": [[500, 500, 50]]}`, true),
   )
-  tab = open_blank_tab()
-  tab.set_reduced_motion(true)
-  tab.store(:local, "sketch", text)
-  visit(tab)
+  tab = open_save(text, setup: paused)
   tab.set_frame_rate(1)
   wait(12s)
   expect tab.count(css(".tag")) == (if is_readable { 0 } else { 6 })
@@ -206,9 +197,7 @@ test "whatever is wrong with a save, the page says so for as long as the grove s
 test "the grove that stands in for a missing or unreadable save isn't saved until it's edited" {
   set_time_limit(120s)
   text = each(none, some("not a sketch"))
-  tab = open_blank_tab()
-  tab.store(:local, "sketch", text)
-  visit(tab)
+  tab = open_save(text)
   tab.set_frame_rate(1)
   wait(16s)
   expect tab.stored(:local, "sketch") == text
@@ -218,9 +207,8 @@ const not_kept = "Another tab changed the drawing first, so that change wasn't k
 
 test "after a failed save, a tab doesn't wipe out what another has drawn" {
   set_time_limit(120s)
-  first = open_page()
-  second = open_blank_tab()
-  visit(second)
+  first = open_bare_soil()
+  second = open_another_tab()
   first.set_storage_full(true)
   drag_through(first, [(200, 600), (240, 600)])
   first.set_storage_full(false)
@@ -240,7 +228,7 @@ test "whichever save has failed, another tab's edit wins, and otherwise the next
   set_time_limit(240s)
   (failed, others) = (each(Change.growth, Change.drawing), each(Change.all))
   news = if others == :nothing { News.at_once } else { each(News.all) }
-  tab = helpers.open_paused(marked_drawing(1000))
+  tab = open_paused(marked_drawing(1000))
   tab.set_frame_rate(1)
   tab.click("Play")
   tab.set_storage_full(true)
@@ -255,9 +243,7 @@ test "whichever save has failed, another tab's edit wins, and otherwise the next
     trees: [SavedTree { foot: 0, light: :sun, sugar: 60 }],
   }
 
-  if others != :nothing {
-    tab.store(:local, "sketch", json.encode(theirs), is_heard: news == :at_once)
-  }
+  if others != :nothing { store_sketch(tab, theirs, is_heard: news == :at_once) }
 
   wait(20s)
   if news != :at_next_edit { tab.show() }
@@ -273,23 +259,21 @@ test "whichever save has failed, another tab's edit wins, and otherwise the next
 }
 
 test "a tab whose save failed, and that has then followed another, can go back to an old drawing" {
-  tab = open_page()
+  tab = open_bare_soil()
   tab.set_storage_full(true)
   click_at(tab, 500, 500)
   if each(false, true) { tab.press("ctrl+z") }
   tab.set_storage_full(false)
-  tab.store(:local, "sketch", json.encode(marked_drawing(1000)))
-  helpers.choose_scene(tab, "Bare soil")
+  store_sketch(tab, marked_drawing(1000))
+  choose_scene(tab, "Bare soil")
   tab.click("Replace")
   expect saved_sketch(tab) == Sketch {}
 }
 
 test "watering and drying reach a paused tab, and outlast its edit and a reload" {
   set_time_limit(120s)
-  first = helpers.open_paused(helpers.faded_roots())
-  second = open_blank_tab()
-  second.set_reduced_motion(true)
-  visit(second)
+  first = open_paused(faded_roots())
+  second = open_another_tab(setup: paused)
   expect second.is_visible("Play") and shading_at(second, 380, 730) < 100
   drag_along_the_roots(first, "Water")
   expect shading_at(second, 380, 730) > 500
@@ -310,10 +294,8 @@ test "making up what a wet point lacks is an edit to another tab too" {
     wet: [(0, []), (1, [])],
   }
 
-  first = helpers.open_paused(dots)
-  second = open_blank_tab()
-  second.set_reduced_motion(true)
-  visit(second)
+  first = open_paused(dots)
+  second = open_another_tab(setup: paused)
   expect figure(second, "threads") == 0
   drag_along_the_roots(first, "Water")
   expect figure(second, "threads") == 1
@@ -321,11 +303,9 @@ test "making up what a wet point lacks is an edit to another tab too" {
 
 test "a stone's move is one step to undo, outlasts a reload, and reaches a paused tab" {
   set_time_limit(120s)
-  first = open_page()
-  second = open_blank_tab()
-  second.set_reduced_motion(true)
-  visit(second)
-  helpers.click_stones(first, [(1000, 600)])
+  first = open_bare_soil()
+  second = open_another_tab(setup: paused)
+  click_stones(first, [(1000, 600)])
   drag_through(first, [(1020, 610), (1220, 810)])
   expect stones(first) == [(1200, 800, 42)]
   expect shows_stone(first, 1200, 800) and not shows_stone(first, 1000, 600)
@@ -341,13 +321,13 @@ test "a stone's move is one step to undo, outlasts a reload, and reaches a pause
 }
 
 test "if another tab edits the stones while one is held, letting go moves none of them" {
-  tab = helpers.open_paused(Sketch { stones: [(400, 600, 42), (1000, 600, 42)] })
+  tab = open_paused(Sketch { stones: [(400, 600, 42), (1000, 600, 42)] })
   tab.click("Stone")
   move_to(tab, 400, 600)
   tab.pointer_down()
   move_to(tab, 600, 800)
   theirs = Sketch { stones: [(1000, 600, 42), (410, 600, 60)] }
-  tab.store(:local, "sketch", json.encode(theirs), is_heard: each(true, false))
+  store_sketch(tab, theirs, is_heard: each(true, false))
   tab.pointer_up()
   wait(200ms)
   expect saved_sketch(tab) == theirs and tab.is_visible(not_kept)

@@ -1,7 +1,8 @@
 // These open drawings that were saved with known values, and read back what's painted.
 import test_tabs { BrowserTab, TestColor, css, wait }
 import ./helpers {
-  color_at, faded_roots, figure, move_to, open_paused, shading_at, shows_root, shows_stone, sugars,
+  color_at, drag_through, draw_two_roots, faded_roots, figure, move_to, open_bare_soil, open_paused,
+  shading_at, shows_root, shows_stone, sugars,
 }
 import ./sketch { SavedTree, Sketch }
 import ./tools { Tool }
@@ -149,8 +150,8 @@ test "shading appears under the pointer while it's down, about as it will be onc
 }
 
 test "watering doesn't darken shading that's still fresh, even while the pointer is down" {
-  tab = helpers.open_page()
-  helpers.draw_two_roots(tab)
+  tab = open_bare_soil()
+  draw_two_roots(tab)
   before = shading_at(tab, 380, 730)
   tab.click("Water")
   move_to(tab, 400, 730)
@@ -194,7 +195,7 @@ test "wet roots are blue as soon as they're wet, but only while Water or Dry is 
 }
 
 test "a ring shows how far Water and Dry reach" {
-  tab = helpers.open_page()
+  tab = open_bare_soil()
   tab.click(each("Water", "Dry"))
   move_to(tab, 400, 600)
   wait(200ms)
@@ -246,9 +247,9 @@ test "a stone keeps its shape and color through two moves and a reload" {
   before = looks(tab, 1000, 600)
   expect looks(tab, 360, 600) != before
   tab.click("Stone")
-  helpers.drag_through(tab, [(1000, 600), (1160, 760)])
+  drag_through(tab, [(1000, 600), (1160, 760)])
   expect looks(tab, 1160, 760) == before
-  helpers.drag_through(tab, [(1160, 760), (680, 440)])
+  drag_through(tab, [(1160, 760), (680, 440)])
   tab.reload()
   expect looks(tab, 680, 440) == before
 }

@@ -1,14 +1,14 @@
 import test_tabs { css, wait }
 import ./helpers {
   choose_scene, click_at, click_stones, drag_along_the_roots, drag_through, draw_two_roots,
-  faded_roots, figure, kept_count, move_to, open_first_screen, open_page, open_paused, shows_root,
-  stones, wet_points,
+  faded_roots, figure, kept_count, move_to, open_bare_soil, open_grove, open_paused, saved_sketch,
+  shows_root, stones, wet_points,
 }
 
 with test_tabs
 
 test "Undo takes back one stroke at a time, and Redo brings it back with its threads" {
-  tab = open_page()
+  tab = open_bare_soil()
   for y in [500, 540] { drag_through(tab, [(400, y), (550, y), (700, y)]) }
   tab.click("Undo")
   wait(200ms)
@@ -20,7 +20,7 @@ test "Undo takes back one stroke at a time, and Redo brings it back with its thr
 
 test "Undo brings back a drawing that New replaced" {
   set_time_limit(120s)
-  tab = open_first_screen()
+  tab = open_grove()
   expect tab.is_disabled("Undo")
   choose_scene(tab, "Bare soil")
   tab.press("ctrl+z")
@@ -28,7 +28,7 @@ test "Undo brings back a drawing that New replaced" {
 }
 
 test "a click that changes nothing isn't a step, even while time passes" {
-  tab = open_page()
+  tab = open_bare_soil()
   click_at(tab, 400, 200)
   tab.click(css(".tag"))
   tab.press("e")
@@ -38,7 +38,7 @@ test "a click that changes nothing isn't a step, even while time passes" {
 }
 
 test "Escape or Undo in the middle of a stroke takes back just that stroke, and ends it" {
-  tab = open_page()
+  tab = open_bare_soil()
   drag_through(tab, [(400, 400), (700, 400)])
   move_to(tab, 400, 600)
   tab.pointer_down()
@@ -55,7 +55,7 @@ test "Escape or Undo in the middle of a stroke takes back just that stroke, and 
 }
 
 test "a stroke keeps its tool if another is chosen halfway through" {
-  tab = open_page()
+  tab = open_bare_soil()
   move_to(tab, 400, 600)
   tab.pointer_down()
   tab.press("t")
@@ -81,7 +81,7 @@ test "a click of Water wets the points within 60, and one that finds none isn't 
 }
 
 test "watering again and again piles nothing up, and is one step to undo" {
-  tab = open_page()
+  tab = open_bare_soil()
   draw_two_roots(tab)
   drag_along_the_roots(tab, "Dry")
   for _ in 0..3 {
@@ -92,11 +92,11 @@ test "watering again and again piles nothing up, and is one step to undo" {
   tab.click("Undo")
   expect wet_points(tab).is_empty() and figure(tab, "threads") == 246
   tab.click("Undo")
-  expect helpers.saved_sketch(tab).knots.size == 41
+  expect saved_sketch(tab).knots.size == 41
 }
 
 test "drying is one step to undo, and removes no thread" {
-  tab = open_page()
+  tab = open_bare_soil()
   draw_two_roots(tab)
   drag_along_the_roots(tab, "Water")
   tab.press("d")
@@ -107,7 +107,7 @@ test "drying is one step to undo, and removes no thread" {
 }
 
 test "watering uses the reach that a root was drawn with, and not the slider's" {
-  tab = open_page()
+  tab = open_bare_soil()
   tab.type("Reach", "30")
   draw_two_roots(tab)
   tab.type("Reach", "120")
@@ -116,7 +116,7 @@ test "watering uses the reach that a root was drawn with, and not the slider's" 
 }
 
 test "a stone cuts kept threads, and only watering again makes them up" {
-  tab = open_page()
+  tab = open_bare_soil()
   draw_two_roots(tab)
   drag_along_the_roots(tab, "Water")
   tab.click("Stone")
@@ -126,10 +126,10 @@ test "a stone cuts kept threads, and only watering again makes them up" {
   // Opening the save would leave out any thread that crossed the stone.
   drag_along_the_roots(tab, "Water")
   expect 190 < figure(tab, "threads") < 246
-  expect helpers.saved_sketch(tab).restore().web.threads.size == figure(tab, "threads")
+  expect saved_sketch(tab).restore().web.threads.size == figure(tab, "threads")
   for label in ["Undo", "Erase"] { tab.click(label) }
   click_at(tab, 400, 730)
-  expect helpers.saved_sketch(tab).stones.is_empty() and figure(tab, "threads") == 190
+  expect saved_sketch(tab).stones.is_empty() and figure(tab, "threads") == 190
   drag_along_the_roots(tab, "Water")
   expect figure(tab, "threads") == 246
 }
@@ -138,7 +138,7 @@ test "Escape takes back a use of Water or Dry that's under way" {
   tab = open_paused(faded_roots())
   tab.press("w")
   click_at(tab, 400, 730)
-  before = (helpers.saved_sketch(tab), figure(tab, "threads"))
+  before = (saved_sketch(tab), figure(tab, "threads"))
   tab.press(each("w", "d"))
   move_to(tab, 200, 730)
   tab.pointer_down()
@@ -146,11 +146,11 @@ test "Escape takes back a use of Water or Dry that's under way" {
   tab.press("escape")
   tab.pointer_up()
   for label in ["Undo", "Redo"] { tab.click(label) }
-  expect (helpers.saved_sketch(tab), figure(tab, "threads")) == before
+  expect (saved_sketch(tab), figure(tab, "threads")) == before
 }
 
 test "a press on a stone's edge takes hold of it, and one just outside makes a new stone" {
-  tab = open_page()
+  tab = open_bare_soil()
   click_stones(tab, [(1000, 600)])
   drag_through(tab, [(1042, 600), (1052, 600)])
   expect stones(tab) == [(1010, 600, 42)]
@@ -160,7 +160,7 @@ test "a press on a stone's edge takes hold of it, and one just outside makes a n
 }
 
 test "the stone on top is the one that moves, even off another in the very same place" {
-  tab = open_page()
+  tab = open_bare_soil()
   click_stones(tab, [(1000, 600), (1060, 600)])
   drag_through(tab, [(1030, 600), (1030, 800)])
   expect stones(tab) == [(1000, 600, 42), (1060, 800, 42)]
@@ -170,7 +170,7 @@ test "the stone on top is the one that moves, even off another in the very same 
 }
 
 test "a stone that stays put isn't an edit, and doesn't go on top" {
-  tab = open_page()
+  tab = open_bare_soil()
   click_stones(tab, [(1000, 600), (1300, 600), (1300, 800)])
   tab.click("Undo")
   for (way, escapes) in [
@@ -190,7 +190,7 @@ test "a stone that stays put isn't an edit, and doesn't go on top" {
 }
 
 test "a stone that's dragged across shading cuts none of it" {
-  tab = open_page()
+  tab = open_bare_soil()
   draw_two_roots(tab)
   click_stones(tab, [(100, 730)])
   tab.pointer_down()
@@ -205,20 +205,20 @@ test "a stone that's dragged across shading cuts none of it" {
 }
 
 test "a stone that's let go on shading cuts what a new one would, and one Undo mends that" {
-  tab = open_page()
+  tab = open_bare_soil()
   draw_two_roots(tab)
   drag_along_the_roots(tab, "Water")
   click_stones(tab, [(100, 730)])
-  before = helpers.saved_sketch(tab)
+  before = saved_sketch(tab)
   drag_through(tab, [(100, 730), (400, 730)])
   expect stones(tab) == [(400, 730, 42)] and figure(tab, "threads") == 190
-  expect kept_count(tab) == 190 and helpers.saved_sketch(tab).knots == before.knots
+  expect kept_count(tab) == 190 and saved_sketch(tab).knots == before.knots
   tab.click("Undo")
-  expect helpers.saved_sketch(tab) == before
+  expect saved_sketch(tab) == before
 }
 
 test "moving a stone off wet roots brings nothing back until they're watered again" {
-  tab = open_page()
+  tab = open_bare_soil()
   draw_two_roots(tab)
   drag_along_the_roots(tab, "Water")
   click_stones(tab, [(400, 730)])

@@ -1,11 +1,10 @@
-import json
 import test_tabs { BrowserTab, becomes_true, css, role, wait }
 import ./growth/brush
 import ./growth/life { Life }
 import ./growth/scenes { Scene }
 import ./helpers {
-  choose_scene, click_at, drag_through, figure, open_first_screen, open_page, open_paused,
-  saved_sketch, shows_root, whole_save,
+  choose_scene, click_at, drag_through, figure, move_to, open_bare_soil, open_grove, open_paused,
+  paused, saved_sketch, shows_root, store_sketch, whole_save,
 }
 import ./png_reader { Picture }
 import ./rules/ground { Point }
@@ -15,7 +14,7 @@ with test_tabs
 
 test "Save a picture gives a PNG of the whole drawing, even when zoomed in" {
   set_time_limit(120s)
-  tab = open_page()
+  tab = open_bare_soil()
   tab.click("Save a picture")
   expect becomes_true(30s, () => tab.downloads().size == 1)
   drag_through(tab, [(100, 700), (200, 700)])
@@ -95,7 +94,7 @@ test "the watered grove's saved picture has its veins and its deep shading, and 
   brush.draw(edit grove, 85, [Point { x: 1460, y: 400 }, Point { x: 1150, y: 400 }])
   tab = open_paused(Sketch.of(grove))
   (hairs_at_first, _) = hairs_and_gold(save_picture(tab))
-  store(tab, minutes_later(Sketch.of(grove), 4))
+  store_sketch(tab, minutes_later(Sketch.of(grove), 4))
   tab.reload()
   wait(200ms)
   expect tab.has_text(css(".hint"), "Choose Water")
@@ -104,7 +103,7 @@ test "the watered grove's saved picture has its veins and its deep shading, and 
   tab.click("Water")
   drag_through(tab, List.filled_by(14, i => (1590 * ((i + 1) / 2 % 2), 330 + 100 * (i / 2))))
   expect saved_sketch(tab).wet.size == grove.web.knots.size
-  store(tab, minutes_later(saved_sketch(tab), 5))
+  store_sketch(tab, minutes_later(saved_sketch(tab), 5))
   tab.reload()
   tab.click("Water")
   wait(200ms)
@@ -116,7 +115,7 @@ test "the watered grove's saved picture has its veins and its deep shading, and 
 }
 
 test "the help opens, keeps its keys from the drawing, and closes" {
-  tab = open_page()
+  tab = open_bare_soil()
   tab.click("How it works")
   expect tab.has_text(role(:dialog), "They never fade.")
   expect tab.has_text(role(:dialog), "With the Stone tool, drag one to move it.")
@@ -129,7 +128,7 @@ test "the help opens, keeps its keys from the drawing, and closes" {
 
 test "New asks before it replaces a drawing, and agreeing is one step to undo" {
   set_time_limit(120s)
-  tab = open_first_screen()
+  tab = open_grove()
   choose_scene(tab, "Bare soil")
   expect not is_asking(tab) and tab.count(css(".tag")) == 0
   drag_through(tab, [(100, 800), (200, 800)])
@@ -172,7 +171,7 @@ table Past            | is_work: Bool {
 test "New asks just when there's work to lose, and saying no changes nothing" {
   set_time_limit(240s)
   past = each(Past.all)
-  tab = open_paused(Sketch {})
+  tab = open_bare_soil(setup: paused)
   if past is not (:all_erased | :only_a_stone) { choose_scene(tab, "The stone wall") }
   match past {
     :laid_out => {}
@@ -181,10 +180,10 @@ test "New asks just when there's work to lose, and saying no changes nothing" {
       wait(500ms)
       tab.click("Pause")
     }
-    :grown_in_other_tab => store(tab, Sketch { ..whole_save(tab), threads: [], age: 900 })
-    :edited_in_other_tab => store(tab, Sketch { ..whole_save(tab), stones: [] })
+    :grown_in_other_tab => store_sketch(tab, Sketch { ..whole_save(tab), threads: [], age: 900 })
+    :edited_in_other_tab => store_sketch(tab, Sketch { ..whole_save(tab), stones: [] })
     :stroke_given_up | :half_drawn_on => {
-      helpers.move_to(tab, 100, 800)
+      move_to(tab, 100, 800)
       tab.press_in(css(".stage"), "space")
       if past == :stroke_given_up { tab.press("escape") }
     }
@@ -220,5 +219,3 @@ test "New asks just when there's work to lose, and saying no changes nothing" {
     expect saved_sketch(tab) == Sketch {}
   }
 }
-
-fn store(tab: BrowserTab, sketch: Sketch) { tab.store(:local, "sketch", json.encode(sketch)) }
