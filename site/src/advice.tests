@@ -1,4 +1,4 @@
-import ./growth/brush
+import ./growth/fixtures { draw_level_roots, live_on }
 import ./growth/life { Life }
 import ./growth/scenes { Scene }
 import ./rules/ground { Across, Point }
@@ -75,13 +75,13 @@ test "the rescued grove suggests Water, and then keeps both its deep shading and
   set_time_limit(240s)
   var forest = Scene.grove.grow()
   at_first = deep_threads(forest)
-  brush.draw(edit forest, 85, [Point { x: 1460, y: 400 }, Point { x: 1150, y: 400 }])
+  draw_level_roots(edit forest, 1460, 1150, [400])
   expect for_forest(forest) == all_is_well
   var life = Life(forest)
-  for _ in 0..2400 { life.tick(edit forest) }
+  live_on(edit life, edit forest, 4m)
   expect suggests_water(forest) and deep_threads(forest) * 4 < at_first
   watering.water(edit forest, Set.of(forest.web.knots.keys()))
-  for _ in 0..3000 { life.tick(edit forest) }
+  live_on(edit life, edit forest, 5m)
   expect for_forest(forest) == all_is_well
   expect (deep_threads(forest) - at_first).abs() * 10 < at_first
   expect 100 < forest.web.cord_count() < 200

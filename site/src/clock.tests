@@ -1,6 +1,6 @@
 // Only an edit turns the forest's time back, in the save or in any tab.
 import test_tabs { BrowserTab, css, wait }
-import ./growth/life { Life }
+import ./growth/fixtures { pass_time }
 import ./growth/noise { Dice }
 import ./growth/scenes { Scene }
 import ./helpers {
@@ -151,8 +151,7 @@ test "New is an edit to another tab, even if it lays out the scene that was alre
   set_time_limit(120s)
   var forest = Scene.whorl.grow()
   fresh = forest.web.threads.size
-  var life = Life(forest)
-  for _ in 0..600 { life.tick(edit forest) }
+  pass_time(edit forest, 1m)
   first = open_paused(Sketch.of(forest))
   second = open_another_tab(setup: Setup { is_paused: each(false, true) })
   expect figure(second, "threads") < fresh - 500

@@ -1,11 +1,8 @@
 // Steps and questions that the page's tests share. Positions are in the picture's units.
 import json
 import test_tabs { BrowserTab, TestColor, css, open_blank_tab, wait }
-import ./growth/brush
-import ./growth/life { Life }
-import ./growth/planting
+import ./growth/fixtures { draw_level_roots, pass_time, plant_tree }
 import ./rules/forest { Forest }
-import ./rules/ground { Point }
 import ./sketch { Sketch }
 
 // How a tab is set up. The usual window is half as wide as the picture, so each pixel is two units.
@@ -128,13 +125,9 @@ pub fn drag_along_the_roots(tab: BrowserTab, tool: Str) {
 // The same two roots, four minutes after a tree was planted far away.
 pub fn faded_roots() -> Sketch {
   var forest = Forest()
-  for y in [700, 760] {
-    brush.draw(edit forest, 85, [Point { x: 200, y }, Point { x: 600, y }])
-  }
-
-  planting.plant(edit forest, 1400.0, :sun) catch _ { panic("there's room") }
-  var life = Life(forest)
-  for _ in 0..2400 { life.tick(edit forest) }
+  draw_level_roots(edit forest, 200, 600, [700, 760])
+  plant_tree(edit forest, 1400, :sun)
+  pass_time(edit forest, 4m)
   Sketch.of(forest)
 }
 

@@ -1,5 +1,5 @@
 import ./growth/erasing
-import ./growth/life { Life }
+import ./growth/fixtures { pass_time }
 import ./growth/scenes { Scene }
 import ./growth/watering
 
@@ -44,8 +44,7 @@ test "a saved thread that's too long, or a tree with no foot, is left out" {
 
 test "whatever is saved can be opened, lived in and saved again" (sketch: Sketch) {
   var forest = sketch.restore()
-  var life = Life(forest)
-  for _ in 0..20 { life.tick(edit forest) }
+  pass_time(edit forest, 2s)
   expect Sketch.of(forest).knots.size == sketch.knots.size
 }
 
@@ -59,8 +58,7 @@ test "a saved root that leaps across the soil is broken there, so no sugar can t
   }
 
   var forest = sketch.restore()
-  var life = Life(forest)
-  for _ in 0..20 { life.tick(edit forest) }
+  pass_time(edit forest, 2s)
   expect forest.trees.size == 2 and forest.sent == 0
 }
 

@@ -1,4 +1,5 @@
 import ./growth/chart { Chart, Whim }
+import ./growth/fixtures { draw_level_roots, live_on, pass_time, plant_tree }
 import ./growth/life { Life }
 import ./sketch { Sketch }
 
@@ -29,20 +30,17 @@ fn take_step(edit forest: Forest, edit life: Life, step: Step) fails Obstacle {
   match step {
     :gesture(tool, from, to) => use_tool(edit forest, tool, from.position(), to.position())
     :click(tool, at) => use_tool(edit forest, tool, at.position(), at.position())
-    :pass_time => for _ in 0..15 { life.tick(edit forest) }
+    :pass_time => live_on(edit life, edit forest, 1.5s)
   }
 }
 
 // A rich tree and a poor one, with a root between them and sugar on its way.
 fn busy_pair() -> Forest {
   var forest = Forest()
-  for (x, light) in [(90.0, Light.sun), (350.0, Light.shade)] {
-    planting.plant(edit forest, x, light) catch _ { panic("there's room") }
-  }
-
-  brush.draw(edit forest, 70, [Point { x: 90, y: 400 }, Point { x: 350, y: 400 }])
-  var life = Life(forest)
-  for _ in 0..40 { life.tick(edit forest) }
+  plant_tree(edit forest, 90, :sun)
+  plant_tree(edit forest, 350, :shade)
+  draw_level_roots(edit forest, 90, 350, [400], reach: 70)
+  pass_time(edit forest, 4s)
   forest
 }
 
@@ -145,15 +143,18 @@ data Place { across: Offset, down: Offset }
 
 fn Place.position(self) -> Position { Position { x: F64(@across), y: 650.0 + 1.6 * F64(@down) } }
 
-// How close a drag comes to a point, found by trying every unit of its way.
-fn closest_pass(from: Position, to: Position, point: Point) -> F64 {
-  distances = List.filled_by(1201, i => {
-    share = F64(i) / 1200.0
-    (x, y) = (from.x + (to.x - from.x) * share, from.y + (to.y - from.y) * share)
-    (x - F64(point.x)).hypot(y - F64(point.y))
+// Evenly spaced positions along a straight drag, with both of its ends. The tests choose `steps` so
+// that there's one to each unit or so. This is kept apart from the tools' own geometry.
+fn way_of(from: Position, to: Position, steps: Int) -> List<Position> {
+  List.filled_by(steps + 1, i => {
+    share = F64(i) / F64(steps)
+    Position { x: from.x + (to.x - from.x) * share, y: from.y + (to.y - from.y) * share }
   })
+}
 
-  distances.min() else panic("there are 1,201")
+// How close a way comes to a point. It's none if the way is empty.
+fn closest_pass(way: [Position], point: Point) -> F64? {
+  way.map(at => (at.x - F64(point.x)).hypot(at.y - F64(point.y))).min()
 }
 
 test "wherever a drag of the eraser goes, it removes the roots on its way and no others" (
@@ -170,8 +171,9 @@ test "wherever a drag of the eraser goes, it removes the roots on its way and no
 
   before = copy forest.web.knots
   use_tool(edit forest, :eraser, from.position(), to.position())
+  way = way_of(from.position(), to.position(), 1200)
   for id, knot in before {
-    distance = closest_pass(from.position(), to.position(), knot.at)
+    distance = closest_pass(way, knot.at) else panic("the way is whole")
 
     // The eraser's radius is 18. It rubs every 9 units or so, and so can miss the soil's very edge.
     if distance > 20.0 { expect forest.web.knots.has(id) }
@@ -189,7 +191,7 @@ test "the Tree tool plants only if it's let go inside the picture" (to: Place) {
 
 test "the eraser takes a stone by the part that sticks up, and leaves the tree beside it" {
   var forest = Forest()
-  planting.plant(edit forest, 400.0, :sun)
+  plant_tree(edit forest, 400, :sun)
   forest.add_stone(Stone { center: Point { x: 460, y: 310 }, radius: 110 })
   top = Position { x: 462.0, y: 250.0 }
   use_tool(edit forest, :eraser, top, top)
@@ -234,13 +236,7 @@ test "wherever a drag of Water or Dry goes, it takes the points within 60 of its
   }
 
   (start, end) = (from.position(), to.position())
-  way = List
-    .filled_by(1201, i => {
-      share = F64(i) / 1200.0
-      Position { x: start.x + (end.x - start.x) * share, y: start.y + (end.y - start.y) * share }
-    })
-    .filter(is_in_soil)
-
+  way = way_of(start, end, 1200).filter(is_in_soil)
   var soaked = copy forest
   watering.water(edit soaked, Set.of(soaked.web.knots.keys()))
   before = copy forest.web.knots
@@ -250,9 +246,9 @@ test "wherever a drag of Water or Dry goes, it takes the points within 60 of its
     expect forest.web.wet.has(id) != soaked.web.wet.has(id)
 
     // The ends of a drag are rounded to whole units, and `way` has one position to each unit or so.
-    distances = way.map(at => (at.x - F64(knot.at.x)).hypot(at.y - F64(knot.at.y)))
-    if distances.any(distance => distance < 59.0) { expect forest.web.wet.has(id) }
-    if way.size > 0 and distances.all(distance => distance > 62.0) { expect soaked.web.wet.has(id) }
+    distance = closest_pass(way, knot.at) else continue
+    if distance < 59.0 { expect forest.web.wet.has(id) }
+    if distance > 62.0 { expect soaked.web.wet.has(id) }
   }
 }
 
@@ -281,20 +277,6 @@ test "a click of Water or Dry in the sky tends a tree and wets nothing, and one 
   expect forest.trees[400].light == :sun and forest.web.wet.is_empty() == (tool == :dry)
 }
 
-fn pass_minutes(edit forest: Forest, minutes: Int) {
-  var life = Life(forest)
-  for _ in 0..minutes * 600 { life.tick(edit forest) }
-}
-
-fn two_roots(from: ground.Across, to: ground.Across, depths: [ground.Down]) -> Forest {
-  var forest = Forest()
-  for y in depths {
-    brush.draw(edit forest, 85, [Point { x: from, y }, Point { x: to, y }])
-  }
-
-  forest
-}
-
 // The threads that the hand-drawn points have thrown.
 fn drawn_threads(forest: Forest) -> Map<web.Thread, web.Strength> {
   forest.web.threads.filter((thread, _) => forest.web.knots[thread.later].tree is none)
@@ -304,15 +286,16 @@ fn kept_count(forest: Forest) -> Int { forest.web.wet.values().sum(ends => ends.
 
 test "a faded pair gets its shading back, keeps it through time and a reload, and loses it once it's dry" {
   set_time_limit(120s)
-  var forest = two_roots(200, 600, [700, 760])
-  planting.plant(edit forest, 1400.0, :sun)
-  pass_minutes(edit forest, 4)
+  var forest = Forest()
+  draw_level_roots(edit forest, 200, 600, [700, 760])
+  plant_tree(edit forest, 1400, :sun)
+  pass_time(edit forest, 4m)
   expect 0 < drawn_threads(forest).size < 40
   sweep(edit forest, :water, (200, 730), (600, 730))
   watered = drawn_threads(forest)
   expect watered.size == 246 and kept_count(forest) == 246 and forest.web.cord_count() == 0
   for _ in 0..2 {
-    pass_minutes(edit forest, 10)
+    pass_time(edit forest, 10m)
     expect watered.all((thread, strength) => forest.web.threads.get(thread) == strength)
     expect kept_count(forest) == 246 and drawn_threads(forest).size < 246 + 40
     forest = Sketch.of(forest).restore()
@@ -321,38 +304,39 @@ test "a faded pair gets its shading back, keeps it through time and a reload, an
   before = copy forest.web.threads
   sweep(edit forest, :dry, (200, 730), (600, 730))
   expect forest.web.threads == before and forest.web.wet.is_empty()
-  pass_minutes(edit forest, 4)
+  pass_time(edit forest, 4m)
   expect drawn_threads(forest).size < 40
 }
 
 test "kept threads swell into cords, and thin back to just what they were once the tree is felled" {
   set_time_limit(120s)
-  var forest = two_roots(380, 820, [420, 460])
+  var forest = Forest()
+  draw_level_roots(edit forest, 380, 820, [420, 460])
   sweep(edit forest, :water, (380, 440), (820, 440))
   watered = copy forest.web.threads
   expect watered.size == 270 and kept_count(forest) == 270
   for x in [400, 800, 800] { sweep(edit forest, :tree, (x, 200), (x, 200)) }
   expect forest.web.wet.size == 90
-  pass_minutes(edit forest, 3)
+  pass_time(edit forest, 3m)
   expect forest.trees[800].received > 0
   expect watered.any((thread, _) => forest.web.threads[thread] >= web.cord_strength)
   sweep(edit forest, :eraser, (800, 200), (800, 200))
-  pass_minutes(edit forest, 10)
+  pass_time(edit forest, 10m)
   expect forest.web.cord_count() == 0
   expect watered.all((thread, strength) => forest.web.threads.get(thread) == strength)
 }
 
 test "a felled tree takes the kept threads that end on its roots, and time doesn't replace them" {
   var forest = Forest()
-  planting.plant(edit forest, 400.0, :sun)
-  planting.plant(edit forest, 1400.0, :sun)
-  brush.draw(edit forest, 85, [Point { x: 380, y: 440 }, Point { x: 420, y: 440 }])
+  plant_tree(edit forest, 400, :sun)
+  plant_tree(edit forest, 1400, :sun)
+  draw_level_roots(edit forest, 380, 420, [440])
   brush.draw(edit forest, 85, [Point { x: 380, y: 500 }])
   sweep(edit forest, :water, (400, 300), (400, 500))
   expect kept_count(forest) > 100
   sweep(edit forest, :eraser, (400, 200), (400, 200))
   left = kept_count(forest)
-  pass_minutes(edit forest, 4)
+  pass_time(edit forest, 4m)
   expect forest.web.wet.size == 6 and left <= 5 and kept_count(forest) == left
 }
 
@@ -462,25 +446,24 @@ test "whichever side of any view a drag leaves by, a tool acts along the part in
   (start, end) =
     (Position { x: 800.0, y: 630.0 }, Position { x: F64(800 + to.0), y: F64(630 + to.1) })
   use_tool(edit forest, tool, start, end, view: view)
-  way = List
-    .filled_by(301, i => (F64(to.0 * i) / 300.0, F64(to.1 * i) / 300.0))
-    .filter(((x, y)) => F64(-left) <= x <= F64(right) and F64(-up) <= y <= F64(down))
+  way = way_of(start, end, 300)
+    .filter(at => view.left <= at.x <= view.right and view.top <= at.y <= view.bottom)
 
   for id, knot in before.knots {
-    distances = way.map(((x, y)) => (x - F64(knot.at.x - 800)).hypot(y - F64(knot.at.y - 630)))
+    distance = closest_pass(way, knot.at) else panic("the drag starts in view")
     is_changed = not forest.web.knots.has(id) or forest.web.wet.has(id) != before.wet.has(id)
 
     // The eraser rubs every 9 units or so, and so can stop that far short of the edge.
     slack = if tool == :eraser { 10.0 } else { 1.0 }
-    if distances.any(distance => distance < radius - slack) { expect is_changed }
-    if distances.all(distance => distance > radius + 2.5) { expect not is_changed }
+    if distance < radius - slack { expect is_changed }
+    if distance > radius + 2.5 { expect not is_changed }
   }
 }
 
 test "a click in the sky that slips out of view plants and fells nothing" {
   tool = each(Tool.root, Tool.eraser)
   var forest = Forest()
-  if tool == :eraser { planting.plant(edit forest, 400.0, :sun) }
+  if tool == :eraser { plant_tree(edit forest, 400, :sun) }
   (from, to) = (Position { x: 400.0, y: 104.0 }, Position { x: 400.0, y: 98.0 })
   trees = forest.trees.size
   use_tool(edit forest, tool, from, to, view: Area { ..whole_picture, top: 100.0 })

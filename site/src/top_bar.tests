@@ -1,13 +1,11 @@
 import test_tabs { BrowserTab, becomes_true, css, role, wait }
-import ./growth/brush
-import ./growth/life { Life }
+import ./growth/fixtures { draw_level_roots, pass_time }
 import ./growth/scenes { Scene }
 import ./helpers {
   choose_scene, click_at, drag_through, figure, move_to, open_bare_soil, open_grove, open_paused,
   paused, saved_sketch, shows_root, store_sketch, whole_save,
 }
 import ./png_reader { Picture }
-import ./rules/ground { Point }
 import ./sketch { SavedTree, Sketch }
 
 with test_tabs
@@ -81,21 +79,21 @@ fn hairs_and_gold(png: [u8]) -> (Int, Int) {
   (deep.count(color => color.g > 40 and color.g >= color.r), high.count(color => color.r > 240))
 }
 
-fn minutes_later(sketch: Sketch, minutes: Int) -> Sketch {
-  var forest = sketch.restore()
-  var life = Life(forest)
-  for _ in 0..minutes * 600 { life.tick(edit forest) }
-  Sketch.of(forest)
+// Opens the page again, once this much time has passed in the saved drawing.
+fn come_back_after(tab: BrowserTab, time: Duration) {
+  var forest = saved_sketch(tab).restore()
+  pass_time(edit forest, time)
+  store_sketch(tab, Sketch.of(forest))
+  tab.reload()
 }
 
 test "the watered grove's saved picture has its veins and its deep shading, and no wet marks" {
   set_time_limit(480s)
   var grove = Scene.grove.grow()
-  brush.draw(edit grove, 85, [Point { x: 1460, y: 400 }, Point { x: 1150, y: 400 }])
+  draw_level_roots(edit grove, 1460, 1150, [400])
   tab = open_paused(Sketch.of(grove))
   (hairs_at_first, _) = hairs_and_gold(save_picture(tab))
-  store_sketch(tab, minutes_later(Sketch.of(grove), 4))
-  tab.reload()
+  come_back_after(tab, 4m)
   wait(200ms)
   expect tab.has_text(css(".hint"), "Choose Water")
   expect hairs_and_gold(save_picture(tab)).0 * 4 < hairs_at_first
@@ -103,8 +101,7 @@ test "the watered grove's saved picture has its veins and its deep shading, and 
   tab.click("Water")
   drag_through(tab, List.filled_by(14, i => (1590 * ((i + 1) / 2 % 2), 330 + 100 * (i / 2))))
   expect saved_sketch(tab).wet.size == grove.web.knots.size
-  store_sketch(tab, minutes_later(saved_sketch(tab), 5))
-  tab.reload()
+  come_back_after(tab, 5m)
   tab.click("Water")
   wait(200ms)
   with_water = save_picture(tab)

@@ -1,37 +1,22 @@
 import ../advice
-import ../rules/ground { Down, Point, Stone }
+import ../rules/ground { Point, Stone }
 import ../rules/tree { Light, Tree }
 import ../rules/web { Knot, Reach, hair_strength }
 import ./brush
 import ./erasing
-import ./planting
+import ./fixtures { draw_level_roots, live_on, pass_time, plant_tree }
 import ./scenes { Scene }
 import ./watering
 
-fn rule_lines(edit forest: Forest, depths: [Down], from: ground.Across, to: ground.Across) {
-  for y in depths {
-    brush.draw(edit forest, 70, [Point { x: from, y }, Point { x: to, y }])
-  }
-}
-
 // A tree in the sun at 300 and one in the shade at 900, over a band of webbed lines that ends at
 // `end`. A patch in the far corner is out of reach of both.
-fn grove(end: ground.Across = 900) -> Forest {
+fn pair_over_lines(end: ground.Across = 900) -> Forest {
   var forest = Forest()
-  rule_lines(edit forest, [400, 440, 480], 300, end)
-  rule_lines(edit forest, [850, 890], 1300, 1400)
-  planting.plant(edit forest, 300.0, :sun) catch _ { panic("there's room") }
-  planting.plant(edit forest, 900.0, :shade) catch _ { panic("there's room") }
+  draw_level_roots(edit forest, 300, end, [400, 440, 480], reach: 70)
+  draw_level_roots(edit forest, 1300, 1400, [850, 890], reach: 70)
+  plant_tree(edit forest, 300, :sun)
+  plant_tree(edit forest, 900, :shade)
   forest
-}
-
-fn pass(edit forest: Forest, seconds: Int) {
-  var life = Life(forest)
-  life.pass(edit forest, seconds)
-}
-
-fn Life.pass(edit self, edit forest: Forest, seconds: Int) {
-  for _ in 0..seconds * ticks_per_second { @tick(edit forest) }
 }
 
 fn strengths_below(forest: Forest, y: Int) -> List<Int> {
@@ -41,8 +26,8 @@ fn strengths_below(forest: Forest, y: Int) -> List<Int> {
 }
 
 test "a tree in the sun keeps one in the shade fed, and cords grow between them" {
-  var forest = grove()
-  pass(edit forest, 40)
+  var forest = pair_over_lines()
+  pass_time(edit forest, 40s)
   (sunny, shaded) = (forest.trees[300], forest.trees[900])
   expect shaded.sugar > 30 and sunny.sugar > shaded.sugar
   expect sunny.received == 0 and shaded.given == 0 and shaded.received > 40
@@ -51,15 +36,15 @@ test "a tree in the sun keeps one in the shade fed, and cords grow between them"
 }
 
 test "a shaded tree that's out of reach gets nothing, and no cords grow" {
-  var forest = grove(end: 700)
-  pass(edit forest, 40)
+  var forest = pair_over_lines(end: 700)
+  pass_time(edit forest, 40s)
   expect forest.sent == 0 and forest.trees[900].is_hungry() and forest.web.cord_count() == 0
 }
 
 test "idle threads fade to a few faint feelers, and leave every root where it was" {
-  var forest = grove()
+  var forest = pair_over_lines()
   before = copy forest
-  pass(edit forest, 180)
+  pass_time(edit forest, 180s)
   expect strengths_below(before, 800).size == 66
   expect strengths_below(forest, 800).size < 11
   expect strengths_below(forest, 800).all(strength => strength <= feeler_strength)
@@ -68,20 +53,20 @@ test "idle threads fade to a few faint feelers, and leave every root where it wa
 
 test "nothing fades until there's a tree" {
   var forest = Forest()
-  rule_lines(edit forest, [400, 440], 300, 400)
+  draw_level_roots(edit forest, 300, 400, [400, 440], reach: 70)
   before = copy forest
-  pass(edit forest, 300)
+  pass_time(edit forest, 300s)
   expect forest == before and forest.web.threads.size == 66
 }
 
 test "cords fade when both trees are in the sun, and come back when one is shaded again" {
-  var forest = grove()
-  pass(edit forest, 40)
+  var forest = pair_over_lines()
+  pass_time(edit forest, 40s)
   forest.set_light(900, :sun)
-  pass(edit forest, 420)
+  pass_time(edit forest, 420s)
   expect forest.web.cord_count() == 0 and forest.parcels.is_empty()
   forest.set_light(300, :shade)
-  pass(edit forest, 60)
+  pass_time(edit forest, 60s)
   expect forest.web.cord_count() > 10 and forest.trees[300].received > 40
 }
 
@@ -96,12 +81,12 @@ test "trees share along one long and winding root, and all that they send arrive
 
   // It's over 5,000 long, which is half a minute's journey.
   brush.draw(edit forest, 30, corners + [Point { x: 1200, y: 400 }])
-  planting.plant(edit forest, 240.0, :sun) catch _ { panic("there's room") }
-  planting.plant(edit forest, 1260.0, :shade) catch _ { panic("there's room") }
-  pass(edit forest, 20)
+  plant_tree(edit forest, 240, :sun)
+  plant_tree(edit forest, 1260, :shade)
+  pass_time(edit forest, 20s)
   sent = forest.sent
   expect sent > 30 and forest.arrived == 0 and forest.parcels.all(parcel => parcel.length > 4000)
-  pass(edit forest, 40)
+  pass_time(edit forest, 40s)
   expect forest.trees[1260].received >= sent
 }
 
@@ -110,36 +95,33 @@ test "trees share along one long and winding root, and all that they send arrive
 fn three_roots(middle_start: ground.Across) -> Forest {
   var forest = Forest()
   for (from, to) in [(380, 560), (middle_start, 760), (840, 1020)] {
-    brush.draw(edit forest, 85, [Point { x: from, y: 440 }, Point { x: to, y: 440 }])
+    draw_level_roots(edit forest, from, to, [440])
   }
 
-  for x in [400.0, 1000.0] {
-    planting.plant(edit forest, x, :sun) catch _ { panic("there's room") }
-  }
-
+  for x in [400, 1000] { plant_tree(edit forest, x, :sun) }
   forest
 }
 
 test "a tree that's shaded after its threads have faded is joined again, and fed" {
   var forest = three_roots(640)
   var life = Life(forest)
-  life.pass(edit forest, 240)
+  live_on(edit life, edit forest, 240s)
   forest.set_light(1000, :shade)
-  life.pass(edit forest, 30)
+  live_on(edit life, edit forest, 30s)
   expect Chart.of(forest.web).connects(forest.trees[400].foot, forest.trees[1000].foot)
-  life.pass(edit forest, 30)
+  live_on(edit life, edit forest, 30s)
   expect forest.trees[1000].received > 0
 }
 
 test "joining a tree takes one hair for each gap, and brings no other shading back" {
   var forest = three_roots(640)
-  rule_lines(edit forest, [500, 540], 660, 740)
-  pass(edit forest, 240)
+  draw_level_roots(edit forest, 660, 740, [500, 540], reach: 70)
+  pass_time(edit forest, 240s)
   expect forest.web.threads.all((_, strength) => strength <= feeler_strength)
   forest.set_light(1000, :shade)
 
   // That's too soon for any sugar to set out. There's a gap under each tree, and two between roots.
-  pass(edit forest, 1)
+  pass_time(edit forest, 1s)
   lifelines = forest.web.threads.values().filter(strength => strength > feeler_strength)
   expect joined_trees(forest) == [1000] and forest.sent == 0
   expect 1 <= lifelines.size <= 4 and lifelines.all(strength => strength <= hair_strength)
@@ -153,9 +135,9 @@ test "a tree stays cut off behind a gap that's too wide, or that has a stone in 
   }
 
   var life = Life(forest)
-  life.pass(edit forest, 240)
+  live_on(edit life, edit forest, 240s)
   forest.set_light(1000, :shade)
-  life.pass(edit forest, 300)
+  live_on(edit life, edit forest, 300s)
   expect forest.sent == 0 and advice.for_forest(forest).contains("in the middle is cut off")
 }
 
@@ -163,17 +145,17 @@ test "once the one gap that was too wide has been drawn across, threads cross th
   var forest = three_roots(660)
   forest.set_light(1000, :shade)
   var life = Life(forest)
-  life.pass(edit forest, 240)
+  live_on(edit life, edit forest, 240s)
   brush.draw(edit forest, 85, [Point { x: 610, y: 440 }])
   expect joined_trees(forest).is_empty()
-  life.pass(edit forest, 2)
+  live_on(edit life, edit forest, 2s)
   expect joined_trees(forest) == [1000]
 }
 
 test "the grove's last birch gets nothing if nobody draws" {
   set_time_limit(120s)
   var forest = Scene.grove.grow()
-  pass(edit forest, 300)
+  pass_time(edit forest, 300s)
   expect forest.trees[1470].received == 0
 }
 
@@ -287,17 +269,17 @@ test "a tree is joined across 900 gaps, though a feeler on the way fades at ever
 
   stand(edit forest, 1470, :sun, 30)
   var life = Life(forest)
-  life.pass(edit forest, 40)
+  live_on(edit life, edit forest, 40s)
   forest.set_light(1470, :shade)
   expect joined_trees(forest).is_empty() and joinable_trees(forest) == [1470]
-  life.pass(edit forest, 30)
+  live_on(edit life, edit forest, 30s)
   expect joined_trees(forest) == [1470] and forest.sent > 0
 }
 
 test "veins form in a drawing that's wet all over from the start, and most of it stays hairs" {
-  var forest = grove()
+  var forest = pair_over_lines()
   watering.water(edit forest, Set.of(forest.web.knots.keys()))
-  pass(edit forest, 300)
+  pass_time(edit forest, 300s)
   expect 10 < forest.web.cord_count() < forest.web.threads.size / 10
   expect forest.web.threads.any((_, strength) => strength > 15_000)
 }

@@ -1,4 +1,5 @@
 import ../rules/ground { Stone }
+import ./fixtures { draw_level_roots }
 
 test "a tree's roots all lead back to the foot of its trunk" {
   var forest = Forest()
@@ -13,7 +14,7 @@ test "a tree's roots all lead back to the foot of its trunk" {
 
 test "a tree's roots throw threads to a line that was drawn before it" {
   var forest = Forest()
-  brush.draw(edit forest, 60, [Point { x: 300, y: 440 }, Point { x: 500, y: 440 }])
+  draw_level_roots(edit forest, 300, 500, [440], reach: 60)
   plant(edit forest, 400.0, :sun)
   expect forest.web.threads.any((thread, _) => forest.web.knots[thread.earlier].tree is none)
 }

@@ -1,8 +1,7 @@
 import ../rules/web { Knot, Thread }
 import ./brush
 import ./erasing
-import ./life { Life }
-import ./planting
+import ./fixtures { draw_level_roots, pass_time, plant_tree }
 
 fn water_all(edit forest: Forest) { water(edit forest, Set.of(forest.web.knots.keys())) }
 
@@ -37,15 +36,12 @@ fn doodle(corner: Point, edit dice: Dice) -> Forest {
   for stroke in 0..5 {
     reach = u8(30 + dice.below(91))
     brush.draw(edit forest, reach, [near(corner, edit dice), near(corner, edit dice)])
-    if stroke == 2 {
-      planting.plant(edit forest, F64(corner.x), :sun) catch _ { panic("there's room") }
-    }
+    if stroke == 2 { plant_tree(edit forest, corner.x, :sun) }
   }
 
   if dice.below(2) == 0 { water_all(edit forest) }
   for _ in 0..dice.below(4) * 550 { forest.fade() }
-  var life = Life(forest)
-  for _ in 0..100 { life.tick(edit forest) }
+  pass_time(edit forest, 10s)
   for _ in 0..2 {
     forest.add_stone(Stone { center: near(corner, edit dice), radius: u8(20 + dice.below(91)) })
     erasing.rub(edit forest, near(corner, edit dice))
@@ -114,10 +110,7 @@ test "a point with threads to spare keeps its oldest, and loses none" {
 
 test "a large drawing counts as mostly faded from about when half of its threads have gone" {
   var forest = Forest()
-  for y in 400..900 by 40 {
-    brush.draw(edit forest, 85, [Point { x: 100, y }, Point { x: 1500, y }])
-  }
-
+  for y in 400..900 by 40 { draw_level_roots(edit forest, 100, 1500, [y]) }
   at_first = forest.web.threads.size
   while forest.web.threads.size * 100 > at_first * 54 { forest.fade() }
   expect forest.web.knots.size > 3 * most_sampled and not has_mostly_faded(forest.web)
