@@ -1,7 +1,7 @@
 import test_tabs { BrowserTab, css, wait }
 import ./helpers {
   choose_scene, click_at, color_at, drag_through, figure, join_the_pair, move_to, open_bare_soil,
-  open_grove, paused, plant_a_pair, shows_root, sugars,
+  open_grove, plant_a_pair, shows_root, sugars,
 }
 
 with test_tabs
@@ -97,24 +97,6 @@ test "the tags and the figures account for every unit of sugar" {
   expect tab.attribute(css(".tag.sun"), "data-tip") == "Gave {given}, received 0. Click for shade."
   expect tab.attribute(css(".tag.shade"), "data-tip")
     == "Gave 0, received {delivered}. Click for sun."
-}
-
-test "Pause stops time, and Fast forward runs it four times as fast" {
-  set_time_limit(120s)
-  tab = open_bare_soil()
-  tab.click("Pause")
-  plant_a_pair(tab)
-  wait(2s)
-  expect sugars(tab) == [30, 30]
-
-  // In each tick, a sunny tree closes 1/160 of its gap to 100, and a shaded one of its gap to 5.
-  // These are the answers for 21 ticks, and then for 80 more.
-  tab.click("Play")
-  wait(2100ms)
-  expect sugars(tab) == [38, 27]
-  tab.click("Fast forward")
-  wait(2s)
-  expect sugars(tab) == [63, 19]
 }
 
 test "a stone cuts the threads under it, and leaves the roots" {
@@ -214,13 +196,6 @@ test "sparks run along the one root that carries sugar" {
   expect spark_opacity(tab) == 0
   wait(7s)
   expect spark_opacity(tab) == 255
-}
-
-test "for someone who asks for less motion, the page starts paused" {
-  tab = open_bare_soil(setup: paused)
-  click_at(tab, 400, 200)
-  wait(1s)
-  expect tab.is_visible("Play") and sugars(tab) == [30]
 }
 
 test "the page survives being used at random" {

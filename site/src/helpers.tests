@@ -3,7 +3,7 @@ import json
 import test_tabs { BrowserTab, TestColor, css, open_blank_tab, wait }
 import ./growth/fixtures { draw_level_roots, pass_time, plant_tree }
 import ./rules/forest { Forest }
-import ./sketch { Sketch }
+import ./sketch { SavedTree, Sketch }
 
 // How a tab is set up. The usual window is half as wide as the picture, so each pixel is two units.
 pub data Setup {
@@ -166,4 +166,22 @@ pub fn open_joined_trees() -> BrowserTab {
 // The joined trees are like this after three minutes of the forest's time.
 pub fn is_grown(tab: BrowserTab) -> Bool {
   figure(tab, "cords") > 0 and figure(tab, "threads") < 400
+}
+
+// A tree that's this rich burns one unit at every tick, so its sugar tells the forest's time.
+const full_glass = 100_000
+
+pub const hourglass = Sketch {
+  knots: [(200, 300, 30, none, 200), (600, 600, 85, none, none), (600, 660, 85, none, none)],
+  wet: [(1, [])],
+  trees: [SavedTree { foot: 0, light: :shade, sugar: full_glass }],
+}
+
+pub fn time_shown(tab: BrowserTab) -> Int { full_glass - sugars(tab)[0] }
+pub fn time_saved(tab: BrowserTab) -> Int { full_glass - saved_sketch(tab).trees[0].sugar }
+
+// At one frame a second, long waits are quick to test.
+pub fn slowed(tab: BrowserTab) -> BrowserTab {
+  tab.set_frame_rate(1)
+  tab
 }

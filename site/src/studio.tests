@@ -1,8 +1,9 @@
-import test_tabs { css, wait }
+import test_tabs { BrowserTab, css, wait }
 import ./helpers {
   choose_scene, click_at, click_stones, drag_along_the_roots, drag_through, draw_two_roots,
-  faded_roots, figure, kept_count, move_to, open_bare_soil, open_grove, open_paused, saved_sketch,
-  shows_root, stones, wet_points,
+  faded_roots, figure, hourglass, is_grown, kept_count, move_to, open_another_tab, open_bare_soil,
+  open_grove, open_joined_trees, open_paused, open_sketch, paused, saved_sketch, shows_root, slowed,
+  stones, time_saved, time_shown, wet_points, whole_save,
 }
 
 with test_tabs
@@ -227,4 +228,87 @@ test "moving a stone off wet roots brings nothing back until they're watered aga
   expect stones(tab) == [(1000, 730, 42)] and figure(tab, "threads") == 190
   drag_along_the_roots(tab, "Water")
   expect figure(tab, "threads") == 246
+}
+
+test "while the keyboard has the tool down, the veins are saved, and Escape leaves them" {
+  set_time_limit(240s)
+  first = open_joined_trees()
+  first.click("Fast forward")
+  click_at(first, 1200, 800)
+  knots = saved_sketch(first).knots
+  for key in ["space", "right", "right", "right", "right", "right"] { first.press(key) }
+  wait(75s)
+  second = open_another_tab(setup: paused)
+  expect is_grown(second) and saved_sketch(second).knots == knots
+  expect shows_root(first, 1260, 800) and not shows_root(second, 1260, 800)
+  first.press("escape")
+  wait(200ms)
+  expect is_grown(first) and not shows_root(first, 1260, 800)
+}
+
+test "giving up a long drag of the eraser brings back the root, and leaves the veins" {
+  set_time_limit(240s)
+  tab = open_joined_trees()
+  drag_through(tab, [(1100, 700), (1300, 700)])
+  knots = saved_sketch(tab).knots
+  for label in ["Fast forward", "Erase"] { tab.click(label) }
+  move_to(tab, 1100, 700)
+  tab.pointer_down()
+  move_to(tab, 1300, 700)
+  wait(75s)
+  expect not shows_root(tab, 1200, 700)
+  tab.press("escape")
+  tab.pointer_up()
+  wait(200ms)
+  expect is_grown(tab) and shows_root(tab, 1200, 700)
+
+  // Redo saves the forest that shows now.
+  for label in ["Undo", "Redo"] { tab.click(label) }
+  expect saved_sketch(tab).knots == knots
+}
+
+// What holds the tool down. The tests use a mouse for the pen.
+type Grip = key | mouse | finger | finger_then_pinch
+
+// Each of these passes over the hourglass's two dots, of which one is wet.
+fn put_tool_down(tab: BrowserTab, grip: Grip) {
+  match grip {
+    :key => {
+      move_to(tab, 600, 600)
+      for key in ["space", "down", "down"] { tab.press_in(css(".stage"), key) }
+    }
+    :mouse => {
+      move_to(tab, 600, 600)
+      tab.pointer_down()
+      move_to(tab, 600, 660)
+    }
+    :finger | :finger_then_pinch => {
+      tab.finger_down(css(".stage"), 300.0, 300.0)
+      tab.finger_move(css(".stage"), 300.0, 330.0)
+      wait(1s)
+      if grip == :finger_then_pinch { tab.finger_down(css(".stage"), 500.0, 300.0, finger: 2) }
+    }
+  }
+}
+
+fn saves_only_growth(tab: BrowserTab) -> Bool { whole_save(tab).is_same_drawing_as(hourglass) }
+
+test "whatever holds any tool down, growth is saved without the stroke, and giving up costs none" {
+  set_time_limit(240s)
+  (grip, chosen) = (each(Grip.all), each(Tool.root, :stone, :eraser, :water, :dry))
+  tab = slowed(open_sketch(hourglass))
+  tab.click(chosen.title)
+  put_tool_down(tab, grip)
+  for _ in 0..2 {
+    shown = time_shown(tab)
+    wait(15s)
+    expect time_saved(tab) > shown and saves_only_growth(tab)
+  }
+
+  // Fingers are given up by a pen that takes over.
+  shown = time_shown(tab)
+  if grip is :key | :mouse { tab.press("escape") } else { tab.click("Move") }
+  expect time_shown(tab) >= shown
+  wait(15s)
+  expect time_saved(tab) > shown and saves_only_growth(tab) and tab.is_disabled("Undo")
 }
