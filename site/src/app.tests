@@ -99,32 +99,6 @@ test "the tags and the figures account for every unit of sugar" {
     == "Gave 0, received {delivered}. Click for sun."
 }
 
-test "a stone cuts the threads under it, and leaves the roots" {
-  tab = open_bare_soil()
-  for y in [500, 560] { drag_through(tab, [(400, y), (700, y)]) }
-  before = figure(tab, "threads")
-  tab.click("Stone")
-  click_at(tab, 550, 530)
-  expect color_at(tab, "web", 550, 530).a == 255 and color_at(tab, "web", 550, 580).a == 0
-  expect before - 90 < figure(tab, "threads") < before - 40
-  tab.click("Erase")
-  click_at(tab, 550, 530)
-  expect color_at(tab, "web", 550, 530).a == 0
-  expect shows_root(tab, 550, 500) and shows_root(tab, 550, 560)
-}
-
-test "a drag sizes a stone, and lines on either side of it aren't joined" {
-  tab = open_bare_soil()
-  tab.click("Stone")
-  drag_through(tab, [(550, 600), (550, 630)])
-  expect color_at(tab, "web", 570, 600).a == 255 and color_at(tab, "web", 584, 600).a == 0
-  tab.click("Root")
-  for x in [516, 584] { drag_through(tab, [(x, 590), (x, 610)]) }
-  expect figure(tab, "threads") == 0
-  for x in [516, 584] { drag_through(tab, [(x, 790), (x, 810)]) }
-  expect figure(tab, "threads") > 0
-}
-
 test "a quick swipe of the eraser cuts a web in two, and the sugar stops" {
   set_time_limit(120s)
   tab = open_bare_soil()

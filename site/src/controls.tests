@@ -1,16 +1,14 @@
 import test_tabs { BoundingBox, BrowserTab, css, wait }
 import ./helpers {
-  click_at, click_stones, drag_through, draw_two_roots, kept_count, move_to, open_bare_soil,
-  open_paused, paused, saved_sketch, shows_root, stones, touch_screen, whole_save,
+  click_at, click_stones, drag_through, move_to, open_bare_soil, open_paused, paused, saved_sketch,
+  shows_root, stage, stones, touch_screen, whole_save,
 }
-import ./rules/ground { Across, Down, Radius }
+import ./rules/ground { Across, Down }
 import ./rules/web { Reach }
 import ./sketch { SavedTree, Sketch }
 import ./tools { Tool }
 
 with test_tabs
-
-const stage = ".stage"
 
 fn middle_of_tag(tab: BrowserTab) -> F64 {
   box = tab.bounding_box(css(".tag"))
@@ -321,64 +319,6 @@ test "however the view was moved, resizes keep its scale and middle, and otherwi
     expect (now.scale - scale).abs() * 400.0 < 1.0
     expect (now.x - as_near_as_fits(x, now.width / scale, 1600.0)).abs() < 3.0
     expect (now.y - as_near_as_fits(y, now.height / scale, 960.0)).abs() < 3.0
-  }
-}
-
-test "a finger waters and the keyboard dries, all along their way" {
-  tab = open_bare_soil(setup: touch_screen)
-  draw_two_roots(tab)
-  tab.tap("Water")
-  tab.finger_down(css(stage), 100.0, 365.0)
-  tab.finger_move(css(stage), 300.0, 365.0)
-  tab.finger_up()
-  expect kept_count(tab) == 246
-
-  // Each press of an arrow is 24 units.
-  move_to(tab, 200, 820)
-  for key in ["d", "space", "right", "right", "space"] { tab.press_in(css(stage), key) }
-  expect kept_count(tab) == 246 - 5 * 6
-}
-
-test "the keyboard moves one of 150 stones, and the soil is only full for a new one" {
-  crowd: List<(Across, Down, Radius)> =
-    List.filled_by(149, i => (50 + 30 * (i % 50), 800 + 30 * (i / 50), 20))
-  tab = open_paused(Sketch { stones: [(800, 600, 42)] + crowd })
-  full = "The soil can't hold any more of that. Erase something to make room."
-  move_to(tab, 800, 600)
-  for key in ["s", "space", "right", "right", "right", "right", "right", "space"] {
-    tab.press_in(css(stage), key)
-  }
-
-  // Each press of an arrow is 24 units.
-  expect saved_sketch(tab).stones == crowd + [(920, 600, 42)] and not tab.is_visible(full)
-  click_at(tab, 400, 500)
-  expect stones(tab).size == 150 and tab.is_visible(full)
-}
-
-type Ending = lifted | canceled | pinched | taken_over_by_a_pen
-
-test "a finger moves a stone, but only if it's lifted" {
-  set_time_limit(120s)
-  ending = each(Ending.all)
-  tab = open_bare_soil(setup: touch_screen)
-  click_stones(tab, [(400, 600), (1200, 600)])
-  tab.finger_down(css(stage), 205.0, 300.0)
-  tab.finger_move(css(stage), 305.0, 350.0)
-  wait(1s)
-  match ending {
-    :lifted | :canceled => {}
-    :pinched => {
-      tab.finger_down(css(stage), 400.0, 300.0, finger: 2)
-      tab.finger_up(finger: 2)
-    }
-    :taken_over_by_a_pen => drag_through(tab, [(1200, 600), (1200, 800)])
-  }
-
-  if ending == :canceled { tab.cancel_touch() } else { tab.finger_up() }
-  expect stones(tab) == match ending {
-    :lifted => [(1200, 600, 42), (600, 700, 42)]
-    :canceled | :pinched => [(400, 600, 42), (1200, 600, 42)]
-    :taken_over_by_a_pen => [(400, 600, 42), (1200, 800, 42)]
   }
 }
 

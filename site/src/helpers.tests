@@ -5,6 +5,8 @@ import ./growth/fixtures { draw_level_roots, pass_time, plant_tree }
 import ./rules/forest { Forest }
 import ./sketch { SavedTree, Sketch }
 
+pub const stage = ".stage"
+
 // How a tab is set up. The usual window is half as wide as the picture, so each pixel is two units.
 pub data Setup {
   width: Int = 800,

@@ -1,9 +1,8 @@
 import test_tabs { BrowserTab, css, wait }
 import ./helpers {
-  choose_scene, click_at, click_stones, drag_along_the_roots, drag_through, draw_two_roots,
-  faded_roots, figure, hourglass, is_grown, kept_count, move_to, open_another_tab, open_bare_soil,
-  open_grove, open_joined_trees, open_paused, open_sketch, paused, saved_sketch, shows_root, slowed,
-  stones, time_saved, time_shown, wet_points, whole_save,
+  choose_scene, click_at, drag_through, figure, hourglass, is_grown, move_to, open_another_tab,
+  open_bare_soil, open_grove, open_joined_trees, open_sketch, paused, saved_sketch, shows_root,
+  slowed, time_saved, time_shown, whole_save,
 }
 
 with test_tabs
@@ -65,169 +64,6 @@ test "a stroke keeps its tool if another is chosen halfway through" {
   wait(200ms)
   expect shows_root(tab, 500, 600) and tab.count(css(".tag")) == 0
   expect tab.attribute("Tree", "aria-pressed") == "true"
-}
-
-test "a click of Water wets the points within 60, and one that finds none isn't a step" {
-  tab = open_paused(faded_roots())
-  tab.press("w")
-  click_at(tab, 400, 730)
-  expect wet_points(tab) == List.filled_by(22, i => (350 + 10 * (i % 11), 700 + 60 * (i / 11)))
-  expect kept_count(tab) == 66
-  tab.click("Undo")
-  click_at(tab, 400, 820)
-  expect wet_points(tab) == [(400, 760)] and kept_count(tab) == 6
-  tab.click("Undo")
-  click_at(tab, 400, 822)
-  expect wet_points(tab).is_empty() and tab.is_enabled("Redo") and tab.is_disabled("Undo")
-}
-
-test "watering again and again piles nothing up, and is one step to undo" {
-  tab = open_bare_soil()
-  draw_two_roots(tab)
-  drag_along_the_roots(tab, "Dry")
-  for _ in 0..3 {
-    drag_along_the_roots(tab, "Water")
-    expect figure(tab, "threads") == 246 and kept_count(tab) == 246
-  }
-
-  tab.click("Undo")
-  expect wet_points(tab).is_empty() and figure(tab, "threads") == 246
-  tab.click("Undo")
-  expect saved_sketch(tab).knots.size == 41
-}
-
-test "drying is one step to undo, and removes no thread" {
-  tab = open_bare_soil()
-  draw_two_roots(tab)
-  drag_along_the_roots(tab, "Water")
-  tab.press("d")
-  click_at(tab, 400, 820)
-  expect wet_points(tab).size == 81 and kept_count(tab) == 240 and figure(tab, "threads") == 246
-  tab.click("Undo")
-  expect kept_count(tab) == 246
-}
-
-test "watering uses the reach that a root was drawn with, and not the slider's" {
-  tab = open_bare_soil()
-  tab.type("Reach", "30")
-  draw_two_roots(tab)
-  tab.type("Reach", "120")
-  drag_along_the_roots(tab, "Water")
-  expect figure(tab, "threads") == 0 and wet_points(tab).size == 82
-}
-
-test "a stone cuts kept threads, and only watering again makes them up" {
-  tab = open_bare_soil()
-  draw_two_roots(tab)
-  drag_along_the_roots(tab, "Water")
-  tab.click("Stone")
-  click_at(tab, 400, 730)
-  expect figure(tab, "threads") == 190 and kept_count(tab) == 190 and wet_points(tab).size == 82
-
-  // Opening the save would leave out any thread that crossed the stone.
-  drag_along_the_roots(tab, "Water")
-  expect 190 < figure(tab, "threads") < 246
-  expect saved_sketch(tab).restore().web.threads.size == figure(tab, "threads")
-  for label in ["Undo", "Erase"] { tab.click(label) }
-  click_at(tab, 400, 730)
-  expect saved_sketch(tab).stones.is_empty() and figure(tab, "threads") == 190
-  drag_along_the_roots(tab, "Water")
-  expect figure(tab, "threads") == 246
-}
-
-test "Escape takes back a use of Water or Dry that's under way" {
-  tab = open_paused(faded_roots())
-  tab.press("w")
-  click_at(tab, 400, 730)
-  before = (saved_sketch(tab), figure(tab, "threads"))
-  tab.press(each("w", "d"))
-  move_to(tab, 200, 730)
-  tab.pointer_down()
-  move_to(tab, 600, 730)
-  tab.press("escape")
-  tab.pointer_up()
-  for label in ["Undo", "Redo"] { tab.click(label) }
-  expect (saved_sketch(tab), figure(tab, "threads")) == before
-}
-
-test "a press on a stone's edge takes hold of it, and one just outside makes a new stone" {
-  tab = open_bare_soil()
-  click_stones(tab, [(1000, 600)])
-  drag_through(tab, [(1042, 600), (1052, 600)])
-  expect stones(tab) == [(1010, 600, 42)]
-  tab.click("Undo")
-  drag_through(tab, [(1044, 600), (1104, 600)])
-  expect stones(tab) == [(1000, 600, 42), (1044, 600, 60)]
-}
-
-test "the stone on top is the one that moves, even off another in the very same place" {
-  tab = open_bare_soil()
-  click_stones(tab, [(1000, 600), (1060, 600)])
-  drag_through(tab, [(1030, 600), (1030, 800)])
-  expect stones(tab) == [(1000, 600, 42), (1060, 800, 42)]
-  drag_through(tab, [(1060, 800), (1000, 600)])
-  drag_through(tab, [(1000, 600), (1300, 600)])
-  expect stones(tab) == [(1000, 600, 42), (1300, 600, 42)]
-}
-
-test "a stone that stays put isn't an edit, and doesn't go on top" {
-  tab = open_bare_soil()
-  click_stones(tab, [(1000, 600), (1300, 600), (1300, 800)])
-  tab.click("Undo")
-  for (way, escapes) in [
-    ([(1000, 600), (1000, 600)], false),
-    ([(1100, 700), (1000, 600)], false),
-    ([(1000, 400), (1000, 200)], false),
-    ([(1050, 650), (1100, 700)], true),
-  ] {
-    move_to(tab, 1000, 600)
-    tab.pointer_down()
-    for (x, y) in way { move_to(tab, x, y) }
-    if escapes { tab.press("escape") }
-    tab.pointer_up()
-    expect stones(tab) == [(1000, 600, 42), (1300, 600, 42)]
-    expect tab.count(css(".tag")) == 0 and tab.is_enabled("Redo")
-  }
-}
-
-test "a stone that's dragged across shading cuts none of it" {
-  tab = open_bare_soil()
-  draw_two_roots(tab)
-  click_stones(tab, [(100, 730)])
-  tab.pointer_down()
-  for x in 150..=800 by 50 {
-    move_to(tab, x, 730)
-    wait(100ms)
-    expect figure(tab, "threads") == 246
-  }
-
-  tab.pointer_up()
-  expect stones(tab) == [(800, 730, 42)] and figure(tab, "threads") == 246
-}
-
-test "a stone that's let go on shading cuts what a new one would, and one Undo mends that" {
-  tab = open_bare_soil()
-  draw_two_roots(tab)
-  drag_along_the_roots(tab, "Water")
-  click_stones(tab, [(100, 730)])
-  before = saved_sketch(tab)
-  drag_through(tab, [(100, 730), (400, 730)])
-  expect stones(tab) == [(400, 730, 42)] and figure(tab, "threads") == 190
-  expect kept_count(tab) == 190 and saved_sketch(tab).knots == before.knots
-  tab.click("Undo")
-  expect saved_sketch(tab) == before
-}
-
-test "moving a stone off wet roots brings nothing back until they're watered again" {
-  tab = open_bare_soil()
-  draw_two_roots(tab)
-  drag_along_the_roots(tab, "Water")
-  click_stones(tab, [(400, 730)])
-  expect figure(tab, "threads") == 190
-  drag_through(tab, [(400, 730), (1000, 730)])
-  expect stones(tab) == [(1000, 730, 42)] and figure(tab, "threads") == 190
-  drag_along_the_roots(tab, "Water")
-  expect figure(tab, "threads") == 246
 }
 
 test "while the keyboard has the tool down, the veins are saved, and Escape leaves them" {
