@@ -5,8 +5,6 @@ import ./growth/fixtures { draw_level_roots, pass_time, plant_tree }
 import ./rules/forest { Forest }
 import ./sketch { SavedTree, Sketch }
 
-pub const stage = ".stage"
-
 // How a tab is set up. The usual window is half as wide as the picture, so each pixel is two units.
 pub data Setup {
   width: Int = 800,
@@ -186,4 +184,20 @@ pub fn time_saved(tab: BrowserTab) -> Int { full_glass - saved_sketch(tab).trees
 pub fn slowed(tab: BrowserTab) -> BrowserTab {
   tab.set_frame_rate(1)
   tab
+}
+
+pub fn middle_of_tag(tab: BrowserTab) -> F64 {
+  box = tab.bounding_box(css(".tag"))
+  (box.x + box.width / 2.0).round()
+}
+
+// Where the hand-drawn points of the save are.
+pub fn marks(tab: BrowserTab) -> List<(Int, Int)> {
+  saved_sketch(tab).knots.filter(knot => knot.4 is none).map(knot => (Int(knot.0), Int(knot.1)))
+}
+
+// The hint follows the forest after a short delay.
+pub fn hint(tab: BrowserTab) -> Text {
+  wait(500ms)
+  tab.texts(css(".hint"))[0]
 }

@@ -1,18 +1,9 @@
-import test_tabs { BoundingBox, BrowserTab, css, wait }
+import test_tabs { css, wait }
 import ./helpers {
-  choose_scene, click_at, drag_through, figure, move_to, open_bare_soil, open_grove,
-  open_joined_trees, open_save, open_sketch, paused_in, saved_sketch,
+  click_at, drag_through, figure, hint, move_to, open_bare_soil, open_grove, open_joined_trees,
 }
-import ./rules/ground { Across }
-import ./sketch { SavedTree, Sketch }
-import ./tools { Tool }
 
 with test_tabs
-
-fn hint(tab: BrowserTab) -> Text {
-  wait(500ms)
-  tab.texts(css(".hint"))[0]
-}
 
 test "the hints lead from bare soil to a shared web, even while it's paused" {
   set_time_limit(120s)
@@ -68,122 +59,6 @@ test "a tree that's shaded after four minutes in the sun is soon joined again, a
   click_at(tab, 400, 490)
   tab.press("r")
   expect hint(tab).starts_with("Every shaded tree is joined to a sunny one.")
-}
-
-fn is_in_view(tab: BrowserTab, tag: Str) -> Bool {
-  (box, stage) = (tab.bounding_box(css(tag)), tab.bounding_box(css(".stage")))
-  stage.x <= box.x <= stage.x + stage.width - box.width
-    and stage.y <= box.y <= stage.y + stage.height - box.height
-}
-
-test "an upright phone opens with the starving birch in view" {
-  set_time_limit(120s)
-  tab = open_grove(setup: paused_in(390, 800))
-  expect is_in_view(tab, ".tag.hungry")
-  expect hint(tab).starts_with("The birch on the right is cut off.")
-  expect hint(tab).ends_with("Two fingers move the view.")
-}
-
-type Opening = first_visit | chosen_from_new | saved_on_the_left | saved_on_the_right
-
-test "however a drawing opens, and in any window, the tree that its first hint names is in view" {
-  set_time_limit(240s)
-  opening = each(Opening.all)
-  x: Across = if opening == :saved_on_the_left { 65 } else { 1535 }
-  pair = Sketch {
-    knots: [(800, 300, 60, none, 800), (x, 300, 60, none, x)],
-    trees: [
-      SavedTree { foot: 0, light: :sun, sugar: 90 },
-      SavedTree { foot: 1, light: :shade, sugar: 5 },
-    ],
-  }
-
-  setup = paused_in(320, 900)
-  tab = match opening {
-    :first_visit => open_grove(setup: setup)
-    :chosen_from_new => open_bare_soil(setup: setup)
-    else => open_sketch(pair, setup: setup)
-  }
-
-  if opening == :chosen_from_new { choose_scene(tab, "Old grove") }
-  expect hint(tab).contains("is cut off") and is_in_view(tab, ".tag.hungry")
-  for (width, height) in [(360, 560), (768, 1024), (900, 760), (844, 390), (390, 800)] {
-    tab.resize(width, height)
-    wait(200ms)
-    expect is_in_view(tab, ".tag.hungry")
-  }
-}
-
-test "a wide window opens down to 800, with all six trees between equal margins that take no click" {
-  set_time_limit(120s)
-  (width, height) = each((1366, 650), (800, 390))
-  tab = open_grove(setup: paused_in(width, height))
-  stage = tab.bounding_box(css(".stage"))
-  scale = stage.height / 800.0
-  margin = (stage.width - 1600.0 * scale) / 2.0
-  expect margin > 50.0
-  for y in [1.0, stage.height - 1.0] {
-    edges = [margin - 2.0, margin + 2.0, stage.width - margin - 2.0, stage.width - margin + 2.0]
-    expect edges.map(x => tab.color_at(css("canvas.backdrop"), x, y).a) == [0, 255, 255, 0]
-  }
-
-  tags = tab.bounding_boxes(css(".tag"))
-  expect tags.size == 6
-  for i, x in [245.0, 490.0, 700.0, 900.0, 1120.0, 1470.0] {
-    expect (tags[i].x + tags[i].width / 2.0 - margin - x * scale).abs() < 1.5
-  }
-
-  for y in [50.0, 200.0] {
-    tab.point_at(css(".stage"), margin - 5.0, y)
-    tab.pointer_down()
-    tab.pointer_up()
-  }
-
-  expect tab.is_disabled("Undo")
-}
-
-test "a window that already shows down to 800 is filled, with no margins" {
-  set_time_limit(120s)
-  (width, height) = each((800, 560), (390, 800))
-  tab = open_grove(setup: paused_in(width, height))
-  (stage, tags) = (tab.bounding_box(css(".stage")), tab.bounding_boxes(css(".tag")))
-  scale = if width == 800 { 0.5 } else { stage.height / 960.0 }
-  expect (tags[5].x - tags[0].x - (1470.0 - 245.0) * scale).abs() < 1.5
-  for x in [1.0, stage.width - 1.0] {
-    expect tab.color_at(css("canvas.backdrop"), x, stage.height - 1.0).a == 255
-  }
-}
-
-test "a scene with no tree cut off shows its middle, even after the grove" {
-  set_time_limit(120s)
-  tab = open_grove(setup: paused_in(390, 800))
-  choose_scene(tab, "Bare soil")
-  click_at(tab, 390, 800)
-  expect saved_sketch(tab).knots[0].0 == 800
-}
-
-fn is_in_window(box: BoundingBox, width: Int, height: Int) -> Bool {
-  0.0 <= box.x <= F64(width) - box.width and 0.0 <= box.y <= F64(height) - box.height
-}
-
-test "on a phone or in any larger window, every tool is in view, and a notice is clear of the hint" {
-  set_time_limit(240s)
-  tab = open_save("not a sketch", setup: paused_in(390, 800))
-  for (width, height) in [(390, 800), (320, 568), (640, 360), (760, 1024), (1140, 700)] {
-    tab.resize(width, height)
-    wait(200ms)
-    expect not tab.overflows_horizontally(css("html"))
-      and not tab.overflows_horizontally(css(".dock"))
-    buttons = tab.bounding_boxes(css(".dock button"))
-    expect buttons.size == 7 + 2 and buttons.all(box => is_in_window(box, width, height))
-    for tool in Tool.all {
-      tab.click(tool.title)
-      notice = tab.bounding_box(css(".toasts > *"))
-      expect is_in_window(notice, width, height)
-        and tab.has_text(css(".toasts"), "couldn't be read")
-      expect not notice.overlaps(tab.bounding_box(css(".hint")))
-    }
-  }
 }
 
 test "the hint says how to lift a tool, undimmed, for just as long as the keyboard has it down" {

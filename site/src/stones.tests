@@ -2,8 +2,7 @@
 import test_tabs { css, wait }
 import ./helpers {
   click_at, click_stones, color_at, drag_along_the_roots, drag_through, draw_two_roots, figure,
-  kept_count, move_to, open_bare_soil, open_paused, saved_sketch, shows_root, stage, stones,
-  touch_screen,
+  kept_count, move_to, open_bare_soil, open_paused, saved_sketch, shows_root, stones, touch_screen,
 }
 import ./rules/ground { Across, Down, Radius }
 import ./sketch { Sketch }
@@ -123,7 +122,7 @@ test "the keyboard moves one of 150 stones, and the soil is only full for a new 
   full = "The soil can't hold any more of that. Erase something to make room."
   move_to(tab, 800, 600)
   for key in ["s", "space", "right", "right", "right", "right", "right", "space"] {
-    tab.press_in(css(stage), key)
+    tab.press_in(css(".stage"), key)
   }
 
   // Each press of an arrow is 24 units.
@@ -139,13 +138,13 @@ test "a finger moves a stone, but only if it's lifted" {
   ending = each(Ending.all)
   tab = open_bare_soil(setup: touch_screen)
   click_stones(tab, [(400, 600), (1200, 600)])
-  tab.finger_down(css(stage), 205.0, 300.0)
-  tab.finger_move(css(stage), 305.0, 350.0)
+  tab.finger_down(css(".stage"), 205.0, 300.0)
+  tab.finger_move(css(".stage"), 305.0, 350.0)
   wait(1s)
   match ending {
     :lifted | :canceled => {}
     :pinched => {
-      tab.finger_down(css(stage), 400.0, 300.0, finger: 2)
+      tab.finger_down(css(".stage"), 400.0, 300.0, finger: 2)
       tab.finger_up(finger: 2)
     }
     :taken_over_by_a_pen => drag_through(tab, [(1200, 600), (1200, 800)])

@@ -2,7 +2,7 @@
 import test_tabs { css }
 import ./helpers {
   click_at, drag_along_the_roots, draw_two_roots, faded_roots, figure, kept_count, move_to,
-  open_bare_soil, open_paused, saved_sketch, stage, touch_screen, wet_points,
+  open_bare_soil, open_paused, saved_sketch, touch_screen, wet_points,
 }
 
 with test_tabs
@@ -94,13 +94,13 @@ test "a finger waters and the keyboard dries, all along their way" {
   tab = open_bare_soil(setup: touch_screen)
   draw_two_roots(tab)
   tab.tap("Water")
-  tab.finger_down(css(stage), 100.0, 365.0)
-  tab.finger_move(css(stage), 300.0, 365.0)
+  tab.finger_down(css(".stage"), 100.0, 365.0)
+  tab.finger_move(css(".stage"), 300.0, 365.0)
   tab.finger_up()
   expect kept_count(tab) == 246
 
   // Each press of an arrow is 24 units.
   move_to(tab, 200, 820)
-  for key in ["d", "space", "right", "right", "space"] { tab.press_in(css(stage), key) }
+  for key in ["d", "space", "right", "right", "space"] { tab.press_in(css(".stage"), key) }
   expect kept_count(tab) == 246 - 5 * 6
 }
