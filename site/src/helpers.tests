@@ -155,12 +155,17 @@ pub fn shading_at(tab: BrowserTab, x: Int, y: Int) -> Int {
   List.filled_by(20, i => color_at(tab, "web", x + 2 * i, y).a).sum()
 }
 
-// The pair, joined on bare soil. They start with about 810 threads and no cords.
+// The pair, joined on bare soil while time runs.
 pub fn open_joined_trees() -> BrowserTab {
   tab = open_bare_soil()
   plant_a_pair(tab)
   join_the_pair(tab)
   tab
+}
+
+// The joined trees are like this at first.
+pub fn is_young(tab: BrowserTab) -> Bool {
+  figure(tab, "cords") == 0 and (figure(tab, "threads") - 810).abs() < 40
 }
 
 // The joined trees are like this after three minutes of the forest's time.

@@ -2,7 +2,8 @@
 import test_tabs { css, wait }
 import ./helpers {
   click_at, click_stones, color_at, drag_along_the_roots, drag_through, draw_two_roots, figure,
-  kept_count, move_to, open_bare_soil, open_paused, saved_sketch, shows_root, stones, touch_screen,
+  kept_count, move_to, open_bare_soil, open_paused, paused, saved_sketch, shows_root, stones,
+  touch_screen,
 }
 import ./rules/ground { Across, Down, Radius }
 import ./sketch { Sketch }
@@ -156,4 +157,14 @@ test "a finger moves a stone, but only if it's lifted" {
     :canceled | :pinched => [(400, 600, 42), (1200, 600, 42)]
     :taken_over_by_a_pen => [(400, 600, 42), (1200, 800, 42)]
   }
+}
+
+test "a new stone is centered on the press, and is as large as the drag, within its limits" {
+  tab = open_bare_soil(setup: paused)
+  tab.click("Stone")
+  for (from, to) in [(200, 216), (500, 518), (900, 1200)] {
+    drag_through(tab, [(from, 600), (to, 600)])
+  }
+
+  expect stones(tab) == [(200, 600, 42), (500, 600, 20), (900, 600, 110)]
 }

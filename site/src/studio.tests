@@ -1,8 +1,8 @@
 import test_tabs { BrowserTab, css, wait }
 import ./helpers {
-  choose_scene, click_at, drag_through, figure, hourglass, is_grown, move_to, open_another_tab,
-  open_bare_soil, open_grove, open_joined_trees, open_sketch, paused, saved_sketch, shows_root,
-  slowed, time_saved, time_shown, whole_save,
+  choose_scene, click_at, drag_through, figure, hourglass, is_grown, is_young, marks, move_to,
+  open_another_tab, open_bare_soil, open_grove, open_joined_trees, open_sketch, paused,
+  saved_sketch, shows_root, slowed, time_saved, time_shown, whole_save,
 }
 
 with test_tabs
@@ -147,4 +147,20 @@ test "whatever holds any tool down, growth is saved without the stroke, and givi
   expect time_shown(tab) >= shown
   wait(15s)
   expect time_saved(tab) > shown and saves_only_growth(tab) and tab.is_disabled("Undo")
+}
+
+test "Undo of a stroke that was held for minutes takes their veins too, and Redo brings them back" {
+  set_time_limit(240s)
+  tab = open_joined_trees()
+  tab.click("Fast forward")
+  move_to(tab, 1200, 800)
+  tab.press_in(css(".stage"), "space")
+  wait(75s)
+  for key in ["p", "space"] { tab.press(key) }
+  expect is_grown(tab) and marks(tab).has((1200, 800))
+  veins = (figure(tab, "threads"), figure(tab, "cords"))
+  tab.click("Undo")
+  expect is_young(tab) and not marks(tab).has((1200, 800))
+  tab.click("Redo")
+  expect (figure(tab, "threads"), figure(tab, "cords")) == veins and marks(tab).has((1200, 800))
 }

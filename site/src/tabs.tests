@@ -1,13 +1,13 @@
 // Tabs share one drawing. None loses another's edit, and only an edit turns the forest's time back.
-import test_tabs { BrowserTab, css, wait }
+import test_tabs { BrowserTab, becomes_true, css, wait }
 import ./growth/fixtures { pass_time }
 import ./growth/noise { Dice }
 import ./growth/scenes { Scene }
 import ./helpers {
-  Setup, choose_scene, click_at, click_stones, drag_along_the_roots, drag_through, faded_roots,
-  figure, hourglass, is_grown, kept_count, move_to, open_another_tab, open_bare_soil,
-  open_joined_trees, open_paused, open_sketch, paused, saved_sketch, shading_at, shows_root,
-  shows_stone, slowed, stones, store_sketch, sugars, time_saved, time_shown,
+  Setup, choose_scene, click_at, click_stones, color_at, drag_along_the_roots, drag_through,
+  faded_roots, figure, hourglass, is_grown, is_young, kept_count, marks, move_to, open_another_tab,
+  open_bare_soil, open_joined_trees, open_paused, open_sketch, paused, saved_sketch, shading_at,
+  shows_root, shows_stone, slowed, stones, store_sketch, sugars, time_saved, time_shown,
 }
 import ./rules/ground { Across }
 import ./sketch { SavedTree, Sketch }
@@ -389,4 +389,27 @@ test "New is an edit to another tab, even if it lays out the scene that was alre
   first.click("Replace")
   wait(100ms)
   expect (figure(second, "threads") - fresh).abs() < 100
+}
+
+// A lone point covers too little of its pixel to show as a root.
+fn shows_dot(tab: BrowserTab) -> Bool { color_at(tab, "web", 1200, 800).a > 0 }
+
+test "a tab takes on another's growth only once its own stroke has been given up" {
+  set_time_limit(240s)
+  first = open_joined_trees()
+  move_to(first, 1200, 800)
+  first.press_in(css(".stage"), "space")
+  first.hide()
+  second = open_another_tab()
+  second.click("Fast forward")
+  wait(75s)
+  second.close()
+  first.show()
+  wait(2s)
+  expect is_young(first) and shows_dot(first)
+  first.press("escape")
+  expect becomes_true(1s, () => is_grown(first))
+  first.reload()
+  wait(200ms)
+  expect is_grown(first) and not shows_dot(first) and not marks(first).has((1200, 800))
 }

@@ -1,8 +1,8 @@
 // A hand that rests on the picture while a pen is used. The tests use a mouse for the pen.
 import test_tabs { css, wait }
 import ../helpers {
-  Setup, click_at, drag_through, marks, open_bare_soil, open_grove, open_paused, saved_sketch,
-  shows_root, touch_screen, whole_save,
+  Setup, click_at, drag_through, marks, middle_of_tag, open_bare_soil, open_grove, open_paused,
+  paused, saved_sketch, shows_root, touch_screen, whole_save,
 }
 import ../sketch { SavedTree, Sketch }
 import ../spots { Spot, lay_out_spots, middles, phone, place_of, touch, two_trees, window }
@@ -157,4 +157,23 @@ test "a touch works a tag or a tool just if nothing else is on the picture" {
   tab.click("The fir in the shade, with 30 sugar. Click for sun.")
   tab.tap(css(".tag.shade"))
   expect tab.count(css(".tag.sun")) == 2
+}
+
+test "beside a hand that's still resting after the pen has lifted, a new finger only pans" {
+  tab = open_bare_soil(setup: paused)
+  click_at(tab, 900, 200)
+  tab.click("Zoom in")
+  before = middle_of_tag(tab)
+  tab.finger_down(css(".stage"), 600.0, 300.0)
+  tab.point_at(css(".stage"), 100.0, 350.0)
+  tab.pointer_down()
+  tab.pointer_up()
+  dot = marks(tab)
+  tab.finger_down(css(".stage"), 200.0, 300.0, finger: 2)
+  tab.finger_move(css(".stage"), 300.0, 300.0, finger: 2)
+  for finger in [2, 1] { tab.finger_up(finger: finger) }
+  expect middle_of_tag(tab) == before + 100.0
+
+  // Each unit is one pixel, and the pen came down 300 to the left of the middle.
+  expect dot.map(((x, _)) => x) == [500] and marks(tab) == dot
 }

@@ -101,3 +101,32 @@ test "the keyboard's stroke is left open for another tab, and ends if the focus 
   tab.focus("Pause")
   expect marks(tab).size == 5
 }
+
+test "the wheel doesn't move the view while the keyboard has the tool down" {
+  tab = open_bare_soil(setup: paused)
+  click_at(tab, 900, 200)
+  tab.click("Zoom in")
+  before = middle_of_tag(tab)
+  tab.point_at(css(".stage"), 200.0, 350.0)
+  tab.press_in(css(".stage"), "space")
+  tab.scroll_by(css(".stage"), 50.0, 0.0)
+  expect middle_of_tag(tab) == before
+  tab.press("escape")
+  tab.scroll_by(css(".stage"), 50.0, 0.0)
+  expect middle_of_tag(tab) == before - 50.0
+}
+
+test "Space that's held until it repeats puts the tool down once" {
+  tab = open_bare_soil(setup: paused)
+  move_to(tab, 400, 600)
+  tab.focus(css(".stage"))
+  tab.key_down("space")
+  for _ in 0..3 { tab.key_repeat("space") }
+  tab.key_up("space")
+  for _ in 0..5 { tab.press("right") }
+  tab.press("space")
+  expect marks(tab) == List.filled_by(13, i => (400 + 10 * i, 600))
+  expect saved_sketch(tab).knots.count(knot => knot.3 is none) == 1
+  tab.click("Undo")
+  expect marks(tab).is_empty() and tab.is_disabled("Undo")
+}

@@ -1,7 +1,7 @@
 // The mouse and fingers on the stage. overlay.tests has fingers on what lies over it.
 import test_tabs { css, wait }
 import ../helpers {
-  click_at, marks, middle_of_tag, move_to, open_bare_soil, shows_root, touch_screen,
+  click_at, marks, middle_of_tag, move_to, open_bare_soil, paused, shows_root, touch_screen,
 }
 
 with test_tabs
@@ -57,4 +57,16 @@ test "a finger's stroke is kept if a second finger comes later, and the two then
   expect middle_of_tag(tab) == 700.0 and marks(tab) == List.filled_by(11, i => (300 + 10 * i, 600))
   tab.click("Undo")
   expect marks(tab).is_empty() and tab.count(css(".tag")) == 1
+}
+
+test "a finger's drag is taken back if a second finger comes a tenth of a second later" {
+  tab = open_bare_soil(setup: paused)
+  tab.finger_down(css(".stage"), 150.0, 300.0)
+  tab.finger_move(css(".stage"), 200.0, 300.0)
+  wait(100ms)
+  expect shows_root(tab, 350, 600)
+  tab.finger_down(css(".stage"), 300.0, 300.0, finger: 2)
+  for finger in each([1, 2], [2, 1]) { tab.finger_up(finger: finger) }
+  wait(200ms)
+  expect marks(tab).is_empty() and not shows_root(tab, 350, 600) and tab.is_disabled("Undo")
 }
