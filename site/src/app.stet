@@ -1,6 +1,6 @@
 import widgets/dialog
 import ./commands
-import ./controls
+import ./controls/pointers
 import ./dock { Dock }
 import ./hint { Hint }
 import ./overlay { Overlay }
@@ -11,10 +11,10 @@ view Page() {
   <main
     class="app dark"
     on.keydown={commands.hear(event)}
-    on.pointerdown={controls.page_down(event)}
-    on.pointerup={controls.page_up(event)}
-    on.pointercancel={controls.page_up(event)}
-    on.pointerleave={controls.page_leave(event)}
+    on.pointerdown={pointers.page_down(event)}
+    on.pointerup={pointers.page_up(event)}
+    on.pointercancel={pointers.page_up(event)}
+    on.pointerleave={pointers.page_leave(event)}
   >
     <TopBar/>
     <div class="scene">

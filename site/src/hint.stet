@@ -1,6 +1,7 @@
 // The line at the foot of the picture that says what to try next.
 import ./advice
-import ./controls
+import ./controls/keyboard
+import ./controls/viewport
 import ./studio
 
 const how_to_lift = "The tool is down. Space lifts it, and Escape gives up the stroke."
@@ -18,7 +19,7 @@ pub view Hint() {
     }
   }
 
-  live text: Text = if controls.keys_hold_tool {
+  live text: Text = if keyboard.holds_tool {
     how_to_lift
   } else if studio.tool is :root | :tree {
     @next_step
@@ -28,12 +29,12 @@ pub view Hint() {
 
   <p
     class="hint"
-    class.hushed={studio.gesture is not none and not controls.keys_hold_tool}
+    class.hushed={studio.gesture is not none and not keyboard.holds_tool}
     class.passing={@text == advice.all_is_well}
     role="status"
   >
     {@text}
-    if studio.tool != :move and not controls.camera.is_moved and not controls.keys_hold_tool {
+    if studio.tool != :move and not viewport.camera.is_moved and not keyboard.holds_tool {
       <span class="narrow-only">" Two fingers move the view."</span>
     }
   </p>

@@ -4,26 +4,27 @@ import browser
 import extra/zoomable/buttons
 import widgets/toasts
 import widgets/tooltips
-import ./controls
+import ./controls/pointers
+import ./controls/viewport
 import ./tags { Tags }
 
 // It starts at the stage's corner, so its events have the stage's coordinates.
 pub view Overlay() {
   <div
     on.mount={stop_stray_clicks(element)}
-    on.pointerdown={if event.touch { controls.pointer_down(event, is_on_overlay: true) }}
-    on.pointermove={if event.touch { controls.pointer_move(event) }}
-    on.pointerup={if event.touch { controls.pointer_up(event) }}
-    on.pointercancel={if event.touch { controls.pointer_cancel(event) }}
-    on.pointerleave={if event.touch { controls.pointer_leave() }}
+    on.pointerdown={if event.touch { pointers.pointer_down(event, is_on_overlay: true) }}
+    on.pointermove={if event.touch { pointers.pointer_move(event) }}
+    on.pointerup={if event.touch { pointers.pointer_up(event) }}
+    on.pointercancel={if event.touch { pointers.pointer_cancel(event) }}
+    on.pointerleave={if event.touch { pointers.pointer_leave() }}
     on.contextmenu={if event.touch { event.prevent_default() }}
-    on.wheel={controls.wheel(event)}
+    on.wheel={pointers.wheel(event)}
   >
-    <Tags camera={controls.camera}/>
+    <Tags camera={viewport.camera}/>
     <buttons.Buttons
-      can_zoom_in={controls.camera.scale < controls.camera.most_scale()}
-      can_zoom_out={controls.camera.scale > controls.camera.least_scale()}
-      on.zoom={controls.zoom(value)}
+      can_zoom_in={viewport.camera.scale < viewport.camera.most_scale()}
+      can_zoom_out={viewport.camera.scale > viewport.camera.least_scale()}
+      on.zoom={viewport.zoom(value)}
     />
     <toasts.ToastList/>
     <tooltips.Tooltips/>
@@ -33,11 +34,11 @@ pub view Overlay() {
 // These listeners come before any button's own. It's the mousedown that would move the focus.
 fn stop_stray_clicks(overlay: HTMLElement) {
   overlay.on_mousedown(
-    event => if controls.is_stray_click(event) { event.prevent_default() },
+    event => if pointers.is_stray_click(event) { event.prevent_default() },
     capture: true,
   )
   overlay.on_click(
-    event => if controls.is_stray_click(event) { event.stop_propagation() },
+    event => if pointers.is_stray_click(event) { event.stop_propagation() },
     capture: true,
   )
 }

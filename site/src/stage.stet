@@ -1,7 +1,9 @@
 // The picture is a stack of canvases, so that each is painted only when it has to be.
 import browser
 import ./clock
-import ./controls
+import ./controls/keyboard
+import ./controls/pointers
+import ./controls/viewport
 import ./paint/backdrop
 import ./paint/cursor
 import ./paint/curves { Curves }
@@ -26,15 +28,15 @@ pub view Stage() {
     tabindex="0"
     aria-label="The picture. The arrow keys move the cursor, and Space puts the tool down or picks it up."
     on.mount={follow_size(element)}
-    on.pointerdown={controls.pointer_down(event)}
-    on.pointermove={controls.pointer_move(event)}
-    on.pointerup={controls.pointer_up(event)}
-    on.pointercancel={controls.pointer_cancel(event)}
-    on.pointerleave={controls.pointer_leave()}
+    on.pointerdown={pointers.pointer_down(event)}
+    on.pointermove={pointers.pointer_move(event)}
+    on.pointerup={pointers.pointer_up(event)}
+    on.pointercancel={pointers.pointer_cancel(event)}
+    on.pointerleave={pointers.pointer_leave()}
     on.contextmenu={event.prevent_default()}
-    on.wheel={controls.wheel(event)}
-    on.keydown={controls.key_down(event)}
-    on.blur={controls.blur()}
+    on.wheel={pointers.wheel(event)}
+    on.keydown={keyboard.key_down(event)}
+    on.blur={keyboard.blur()}
   >
     <canvas class="backdrop" on.mount={await show_backdrop(element)}></canvas>
     <canvas class="web" on.mount={await show_web(element)}></canvas>
@@ -47,15 +49,15 @@ pub view Stage() {
 
 fn follow_size(stage: HTMLElement) {
   ResizeObserver(_ => {
-    controls.resize(F64(max(stage.client_width, 1)), F64(max(stage.client_height, 1)))
+    viewport.resize(F64(max(stage.client_width, 1)), F64(max(stage.client_height, 1)))
   }).observe(stage)
 }
 
 fn show_backdrop(canvas: HTMLCanvasElement) {
   loop {
     backdrop.paint(fresh_pen(canvas))
-    painted = controls.camera
-    while controls.camera == painted { _ = await Window.next_frame() }
+    painted = viewport.camera
+    while viewport.camera == painted { _ = await Window.next_frame() }
   }
 }
 
@@ -64,10 +66,10 @@ fn show_web(canvas: HTMLCanvasElement) {
     pen = fresh_pen(canvas)
     @curves = Curves.of(studio.forest.web)
     underground.paint(pen, studio.forest.web, @curves)
-    painted = (controls.camera, studio.revision)
+    painted = (viewport.camera, studio.revision)
     var first_unpainted = studio.forest.web.next_id
     var gains_painted = studio.gesture?.gains.size else 0
-    while (controls.camera, studio.revision) == painted {
+    while (viewport.camera, studio.revision) == painted {
       if studio.forest.web.next_id > first_unpainted {
         underground.paint_fresh(pen, studio.forest.web, @curves, first_unpainted)
         first_unpainted = studio.forest.web.next_id
@@ -87,9 +89,9 @@ fn show_web(canvas: HTMLCanvasElement) {
 fn show_wet(canvas: HTMLCanvasElement) {
   loop {
     pen = fresh_pen(canvas)
-    painted = (controls.camera, studio.revision)
+    painted = (viewport.camera, studio.revision)
     var marked = 0
-    while (controls.camera, studio.revision) == painted and studio.forest.web.wet.size >= marked {
+    while (viewport.camera, studio.revision) == painted and studio.forest.web.wet.size >= marked {
       roots.paint_wet(pen, studio.forest.web, marked)
       marked = studio.forest.web.wet.size
       _ = await Window.next_frame()
@@ -113,14 +115,14 @@ fn paint_cursor(pen: Pen) {
     cursor.paint_held_stone(pen, studio.forest.web.stones[index], gesture.shift())
   } else if studio.gesture?.stone() is some(stone) {
     cursor.paint_ghost_stone(pen, stone)
-  } else if controls.cursor is some(at) and controls.is_on_picture(at) {
+  } else if viewport.cursor is some(at) and viewport.is_on_picture(at) {
     cursor.paint(pen, studio.forest, studio.tool, at, studio.reach)
   }
 }
 
 // Wipes a canvas, and returns a pen that works in the picture's units and stays inside its edges.
 fn fresh_pen(canvas: HTMLCanvasElement) -> Pen {
-  camera = controls.camera
+  camera = viewport.camera
   density = min(window.device_pixel_ratio, 2.0)
   (width, height) = ((camera.width * density).round(), (camera.height * density).round())
   if F64(canvas.width) != width { canvas.width = width }

@@ -2,7 +2,7 @@
 import icons { Icon }
 import widgets/dialog
 import widgets/menus
-import ./controls
+import ./controls/viewport
 import ./growth/scenes { Scene }
 import ./help { Help }
 import ./icon_button { IconButton }
@@ -25,7 +25,7 @@ action start_from(scene: Scene) {
   }
 
   studio.start_from(scene)
-  controls.frame_new_scene()
+  viewport.frame_new_scene()
 }
 
 pub view TopBar() {

@@ -1,23 +1,12 @@
-// Turns the mouse, fingers and keys on the stage into gestures of the tools and moves of the
-// camera.
+// Turns the mouse, pens and fingers into strokes and moves of the camera.
 import browser
-import extra/gestures { Motion }
-import ./advice
-import ./camera { Camera }
-import ./studio
-import ./tools { Area, Position }
+import extra/gestures
+import ../studio
+import ./keyboard
+import ./viewport { can_use_tool, in_view, position_at }
 
 // A second finger that lands this soon after the first means that a pinch was meant all along.
 const pinch_milliseconds = 300.0
-
-// How many pixels an arrow key moves the cursor.
-const key_step = 12.0
-
-// A drawing opens with the tree that its first hint names in view.
-pub var camera = Camera.filling(1280.0, 720.0, subject: advice.cut_off_tree(studio.forest))
-
-// Where the pointer is, while it's over the stage.
-pub var cursor: Position? = none
 
 var pointers = gestures.Pointers.new()
 
@@ -48,35 +37,7 @@ var is_lone_on_overlay = false
 // Once a second finger has joined the holder, both move the camera.
 var is_pinching = false
 
-// While the keyboard has the tool down, only the keyboard moves the cursor.
-pub live keys_hold_tool = @holder is none and studio.gesture is not none
-
-pub fn resize(width: F64, height: F64) { @camera = @camera.resized(width, height) }
-
-pub fn frame_new_scene() {
-  if @camera.is_moved { return }
-  subject = advice.cut_off_tree(studio.forest)
-  @camera = Camera.filling(@camera.width, @camera.height, subject: subject)
-}
-
-pub fn zoom(scale: F64) {
-  @camera.follow(Motion { x: @camera.width / 2.0, y: @camera.height / 2.0, scale })
-}
-
-fn position_at(x: F64, y: F64) -> Position {
-  (across, down) = @camera.position_under(x, y)
-  Position { x: across, y: down }
-}
-
-fn in_view() -> Area {
-  (first, last) = (position_at(0.0, 0.0), position_at(@camera.width, @camera.height))
-  Area { left: first.x, top: first.y, right: last.x, bottom: last.y }
-}
-
-// Outside the stage counts as off the picture.
-pub fn is_on_picture(at: Position) -> Bool { at.is_in_picture() and in_view().has(at) }
-
-fn can_use_tool(at: Position) -> Bool { studio.tool != :move and is_on_picture(at) }
+pub fn have_tool() -> Bool { @holder is not none }
 
 // Hears each press anywhere on the page. A right click's release can be lost to its menu.
 pub fn page_down(event: PointerEvent) {
@@ -158,14 +119,14 @@ pub fn pointer_down(event: PointerEvent, is_on_overlay: Bool = false) {
 pub fn pointer_move(event: PointerEvent) {
   if event.touch and not @followed.any(press => press.id == event.id) { return }
   at = position_at(event.x, event.y)
-  if not @keys_hold_tool { @cursor = at }
+  if not keyboard.holds_tool { viewport.place_cursor(at) }
   motion = @pointers.move(event)
   if @holder is some(held) and not @is_pinching {
     if motion is not none { @has_dragged = true }
     if held.id == event.id { studio.drag(at, in_view()) }
   } else if motion is some(step) and (studio.tool == :move or not @is_lone_on_overlay) {
     @tapped = none
-    @camera.follow(step)
+    viewport.follow(step)
   }
 }
 
@@ -186,58 +147,10 @@ pub fn pointer_cancel(event: PointerEvent) {
 }
 
 pub fn pointer_leave() {
-  if not @keys_hold_tool { @cursor = none }
+  if not keyboard.holds_tool { viewport.place_cursor(none) }
 }
 
 pub fn wheel(event: PointerEvent) {
   event.prevent_default()
-  if studio.gesture is none { @camera.follow(gestures.wheel(event)) }
-}
-
-// The arrows move the cursor, and Space or Enter puts the tool down and picks it up again.
-pub fn key_down(event: KeyEvent) {
-  if event.ctrl or event.meta or event.alt or @holder is not none { return }
-  match event.key {
-    "ArrowLeft" => nudge(-key_step, 0.0)
-    "ArrowRight" => nudge(key_step, 0.0)
-    "ArrowUp" => nudge(0.0, -key_step)
-    "ArrowDown" => nudge(0.0, key_step)
-    " " | "Enter" => if not event.repeat { toggle_tool() }
-    else => @camera.follow(gestures.key(event, @camera.width, @camera.height) else return)
-  }
-
-  event.prevent_default()
-}
-
-// A stroke from the keyboard ends if the focus moves on. Going to another tab doesn't move it.
-pub fn blur() {
-  keeps_focus = document.active_element?.matches(".stage") else false
-  if @keys_hold_tool and not keeps_focus { studio.interrupt() }
-}
-
-fn cursor_or_middle() -> Position {
-  @cursor else position_at(@camera.width / 2.0, @camera.height / 2.0)
-}
-
-// At the edge of the stage, the picture moves under the cursor.
-fn nudge(across: F64, down: F64) {
-  from = cursor_or_middle()
-  (x, y) = @camera.pixel_of(from.x, from.y)
-  (to_x, to_y) = ((x + across).clamp(0.0, @camera.width), (y + down).clamp(0.0, @camera.height))
-  @camera.follow(Motion { x, y, dx: to_x - x - across, dy: to_y - y - down })
-  @cursor = position_at(to_x, to_y)
-  studio.drag(position_at(to_x, to_y), in_view())
-}
-
-fn toggle_tool() {
-  at = cursor_or_middle()
-  @cursor = at
-  if studio.gesture is not none {
-    studio.release(is_on_stage: in_view().has(at))
-  } else if can_use_tool(at) {
-    studio.press(at, in_view())
-
-    // Tending a tree is a click, with nothing to drag.
-    if studio.tool == :tree or at.is_in_sky() { studio.release(is_on_stage: true) }
-  }
+  if studio.gesture is none { viewport.follow(gestures.wheel(event)) }
 }
