@@ -12,8 +12,8 @@ view Page() {
     class="app dark"
     on.keydown={commands.hear(event)}
     on.pointerdown={pointers.page_down(event)}
-    on.pointerup={pointers.page_up(event)}
-    on.pointercancel={pointers.page_up(event)}
+    on.pointerup={pointers.page_end(event)}
+    on.pointercancel={pointers.page_end(event)}
     on.pointerleave={pointers.page_leave(event)}
   >
     <TopBar/>

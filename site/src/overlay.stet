@@ -4,6 +4,7 @@ import browser
 import extra/zoomable/buttons
 import widgets/toasts
 import widgets/tooltips
+import ./controls/clicks
 import ./controls/pointers
 import ./controls/viewport
 import ./tags { Tags }
@@ -12,11 +13,10 @@ import ./tags { Tags }
 pub view Overlay() {
   <div
     on.mount={stop_stray_clicks(element)}
-    on.pointerdown={if event.touch { pointers.pointer_down(event, is_on_overlay: true) }}
-    on.pointermove={if event.touch { pointers.pointer_move(event) }}
-    on.pointerup={if event.touch { pointers.pointer_up(event) }}
-    on.pointercancel={if event.touch { pointers.pointer_cancel(event) }}
-    on.pointerleave={if event.touch { pointers.pointer_leave() }}
+    on.pointerdown={if event.touch { pointers.picture_down(event, is_on_overlay: true) }}
+    on.pointermove={if event.touch { pointers.picture_move(event) }}
+    on.pointerup={if event.touch { pointers.picture_up(event) }}
+    on.pointerleave={if event.touch { pointers.picture_leave() }}
     on.contextmenu={if event.touch { event.prevent_default() }}
     on.wheel={pointers.wheel(event)}
   >
@@ -34,11 +34,8 @@ pub view Overlay() {
 // These listeners come before any button's own. It's the mousedown that would move the focus.
 fn stop_stray_clicks(overlay: HTMLElement) {
   overlay.on_mousedown(
-    event => if pointers.is_stray_click(event) { event.prevent_default() },
+    event => if clicks.is_stray(event) { event.prevent_default() },
     capture: true,
   )
-  overlay.on_click(
-    event => if pointers.is_stray_click(event) { event.stop_propagation() },
-    capture: true,
-  )
+  overlay.on_click(event => if clicks.is_stray(event) { event.stop_propagation() }, capture: true)
 }

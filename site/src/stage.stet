@@ -28,11 +28,10 @@ pub view Stage() {
     tabindex="0"
     aria-label="The picture. The arrow keys move the cursor, and Space puts the tool down or picks it up."
     on.mount={follow_size(element)}
-    on.pointerdown={pointers.pointer_down(event)}
-    on.pointermove={pointers.pointer_move(event)}
-    on.pointerup={pointers.pointer_up(event)}
-    on.pointercancel={pointers.pointer_cancel(event)}
-    on.pointerleave={pointers.pointer_leave()}
+    on.pointerdown={pointers.picture_down(event)}
+    on.pointermove={pointers.picture_move(event)}
+    on.pointerup={pointers.picture_up(event)}
+    on.pointerleave={pointers.picture_leave()}
     on.contextmenu={event.prevent_default()}
     on.wheel={pointers.wheel(event)}
     on.keydown={keyboard.key_down(event)}

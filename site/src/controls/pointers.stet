@@ -1,156 +1,163 @@
-// Turns the mouse, pens and fingers into strokes and moves of the camera.
-import browser
+// Turns the mouse, pens and fingers into strokes and moves of the camera. A mouse counts as a pen.
+// The picture hears an event first, if it's there, and the page then hears every one.
 import extra/gestures
 import ../studio
+import ./clicks
 import ./keyboard
 import ./viewport { can_use_tool, in_view, position_at }
 
 // A second finger that lands this soon after the first means that a pinch was meant all along.
 const pinch_milliseconds = 300.0
 
-var pointers = gestures.Pointers.new()
+// A pointer that's down. There's never a `finger` while there's a pen of either kind.
+type Contact =
+  | finger          // It's on the picture, and is followed.
+  | resting_finger  // It has shared the picture with a pen, and is ignored until it lifts.
+  | pen             // It pressed on the stage, and is followed.
+  | idle_pen        // It pressed elsewhere, or while another pen had the tool.
 
-// The presses that `pointers` is following. Either all of them are fingers, or none is. Any other
-// finger is part of a resting hand, and is ignored until it lifts.
-var followed = List<PointerEvent>()
+// What the pointers that are followed are doing.
+type Job =
+  | move_camera                 // This is also the job while there are none.
+  | touch_overlay(finger: Int)  // A lone finger may tap a button, and pans only with Move.
+  | use_tool(press: PointerEvent, has_dragged: Bool)
+  | pinch(first_finger: Int)  // It was using the tool, and has it until it lifts.
 
-// The ids of all the fingers on the picture, followed or not, and of each pen or mouse that's down
-// anywhere on the page.
-var fingers = Set<Int>()
-var pens = Set<Int>()
+var down = Map<Int, Contact>()
+var job = Job.move_camera
 
-// Whether the latest pointer to press or lift was a finger. Not every browser's click says so.
-var was_finger = false
+// This only works out how the pointers that are followed have moved.
+var motions = gestures.Pointers.new()
 
-// The button that the latest touch began on, if that touch has been alone and has moved nothing.
-var tapped: Element? = none
-
-// The press that's using the tool. Any other pointer that's down moves the camera.
-var holder: PointerEvent? = none
-
-// Whether the holder has gone farther than a tap does.
-var has_dragged = false
-
-// Whether the only finger that's down landed on the overlay. It can pan only with the Move tool.
-var is_lone_on_overlay = false
-
-// Once a second finger has joined the holder, both move the camera.
-var is_pinching = false
-
-pub fn have_tool() -> Bool { @holder is not none }
-
-// Hears each press anywhere on the page. A right click's release can be lost to its menu.
-pub fn page_down(event: PointerEvent) {
-  @was_finger = event.touch
-  if event.pen or (not event.touch and event.button == 0) { @pens.add(event.id) }
-  take_over(event)
-}
-
-pub fn page_up(event: PointerEvent) {
-  @was_finger = event.touch
-  _ = @fingers.swap_remove(event.id)
-  page_leave(event)
-
-  // The picture doesn't hear the release of a finger whose tag has gone from under it.
-  pointer_cancel(event)
-}
-
-// A mouse that leaves the window may be let go out there.
-pub fn page_leave(event: PointerEvent) { _ = @pens.swap_remove(event.id) }
-
-// A browser makes a click of any brief touch, on whatever is under it once it has lifted.
-pub fn is_stray_click(event: MouseEvent) -> Bool {
-  is_from_keys = event.detail == 0
-  is_tap = @tapped is some(button) and button.is_same_node(button_of(event))
-  @was_finger and not is_from_keys and not is_tap
-}
-
-fn button_of(event: Event) -> Element? {
-  target = try event.target?.as<Element>()
-  target.closest("button")
-}
-
-// A pen or a mouse takes over from the fingers on the picture.
-fn take_over(event: PointerEvent) {
-  if event.touch or not @followed.any(press => press.touch) { return }
-  @tapped = none
-  if @holder.take() is not none { studio.abandon() }
-  @pointers = gestures.Pointers.new()
-  @followed.clear()
-}
-
-pub fn pointer_down(event: PointerEvent, is_on_overlay: Bool = false) {
-  @tapped = none
-  if event.touch {
-    @fingers.add(event.id)
-    if @pens.size > 0 or @followed.any(press => not press.touch) { return }
+// The id of the pointer that has the tool.
+fn holder() -> Int? {
+  match @job {
+    :use_tool(press, _) => press.id
+    :pinch(first_finger) => first_finger
+    :move_camera | :touch_overlay(_) => none
   }
+}
 
-  take_over(event)
-  if @holder is some(first) and first.id != event.id {
-    if not first.touch { return }
-    @is_pinching = true
-    if not @has_dragged or event.time_stamp - first.time_stamp < pinch_milliseconds {
-      studio.abandon()
-    } else {
-      studio.suspend()
-    }
+pub fn have_tool() -> Bool { holder() is not none }
+
+fn count_of(kind: Contact) -> Int { @down.count((_, contact) => contact == kind) }
+
+pub fn picture_down(event: PointerEvent, is_on_overlay: Bool = false) {
+  clicks.forget_tap()
+  if not admit(event) { return }
+  @motions.press(event)
+  if holder() is some(id) and id != event.id {
+    begin_pinch(event)
   } else {
-    @holder = none
-  }
-
-  @pointers.press(event)
-  @followed.push(event)
-  at = position_at(event.x, event.y)
-  is_alone = @pointers.count() == 1 and (not event.touch or @fingers.size == 1)
-  @is_lone_on_overlay = is_alone and is_on_overlay
-  if @is_lone_on_overlay and browser.event_of(event.handle) is some(touch) {
-    @tapped = button_of(touch)
-  }
-
-  if is_alone and not is_on_overlay and event.button == 0 and can_use_tool(at) {
-    @holder = event
-    @has_dragged = false
-    @is_pinching = false
-    studio.press(at, in_view())
+    begin_job(event, is_on_overlay)
   }
 }
 
-pub fn pointer_move(event: PointerEvent) {
-  if event.touch and not @followed.any(press => press.id == event.id) { return }
+// Notes a press on the picture, and returns whether it's to be followed.
+fn admit(event: PointerEvent) -> Bool {
+  if event.touch {
+    is_resting = count_of(:pen) + count_of(:idle_pen) > 0
+    @down[event.id] = if is_resting { :resting_finger } else { :finger }
+    return not is_resting
+  }
+
+  take_over_from_fingers()
+  if holder() is some(id) and id != event.id { return false }
+  @down[event.id] = :pen
+  true
+}
+
+fn take_over_from_fingers() {
+  if count_of(:finger) == 0 { return }
+  clicks.forget_tap()
+  if have_tool() { studio.abandon() }
+  @job = :move_camera
+  @motions = gestures.Pointers.new()
+  for _, edit contact in @down {
+    if contact == :finger { contact = :resting_finger }
+  }
+}
+
+// Only a pointer that's alone can use the tool or a button. A pen doesn't mind a resting hand.
+fn begin_job(event: PointerEvent, is_on_overlay: Bool) {
+  is_alone = if event.touch { @down.size == 1 } else { count_of(:pen) == 1 }
+  at = position_at(event.x, event.y)
+  if is_alone and is_on_overlay {
+    @job = :touch_overlay(event.id)
+    clicks.begin_tap(event)
+  } else if is_alone and event.button == 0 and can_use_tool(at) {
+    @job = :use_tool(event, false)
+    studio.press(at, in_view())
+  } else {
+    @job = :move_camera
+  }
+}
+
+// What the first finger did is taken back, unless it was a stroke. Even then it isn't kept until
+// that finger lifts, since a pen may yet show that both were part of a hand.
+fn begin_pinch(second: PointerEvent) {
+  :use_tool(first, has_dragged) = @job else return
+  was_stroke = has_dragged and second.time_stamp - first.time_stamp >= pinch_milliseconds
+  @job = :pinch(first.id)
+  if was_stroke { studio.suspend() } else { studio.abandon() }
+}
+
+pub fn picture_move(event: PointerEvent) {
+  if event.touch and @down.get(event.id) != :finger { return }
   at = position_at(event.x, event.y)
   if not keyboard.holds_tool { viewport.place_cursor(at) }
-  motion = @pointers.move(event)
-  if @holder is some(held) and not @is_pinching {
-    if motion is not none { @has_dragged = true }
-    if held.id == event.id { studio.drag(at, in_view()) }
-  } else if motion is some(step) and (studio.tool == :move or not @is_lone_on_overlay) {
-    @tapped = none
-    viewport.follow(step)
+  motion = @motions.move(event)
+  match @job {
+    :use_tool(press, _) => if press.id == event.id {
+      if motion is not none { @job = :use_tool(press, true) }
+      studio.drag(at, in_view())
+    }
+    :touch_overlay(_) if studio.tool != :move => {}
+    else => if motion is some(step) {
+      clicks.forget_tap()
+      viewport.follow(step)
+    }
   }
 }
 
-pub fn pointer_up(event: PointerEvent) {
-  @pointers.lift(event)
-  @followed.retain(press => press.id != event.id)
-  if @holder?.id != event.id { return }
-  @holder = none
+// Only a release that the picture hears lifts the tool, which is what places a stone or a tree.
+pub fn picture_up(event: PointerEvent) {
+  if holder() != event.id { return }
+  @job = :move_camera
   studio.release(is_on_stage: in_view().has(position_at(event.x, event.y)))
 }
 
-pub fn pointer_cancel(event: PointerEvent) {
-  @pointers.cancel(event)
-  @followed.retain(press => press.id != event.id)
-  if @holder?.id != event.id { return }
-  @holder = none
-  studio.interrupt()
-}
-
-pub fn pointer_leave() {
+pub fn picture_leave() {
   if not keyboard.holds_tool { viewport.place_cursor(none) }
 }
 
 pub fn wheel(event: PointerEvent) {
   event.prevent_default()
   if studio.gesture is none { viewport.follow(gestures.wheel(event)) }
+}
+
+// Notes a pen that the picture hasn't admitted. A right click isn't counted as down, since its
+// release can be lost to its menu.
+pub fn page_down(event: PointerEvent) {
+  clicks.note_pointer(event)
+  if event.touch or @down.get(event.id) == :pen { return }
+  take_over_from_fingers()
+  if event.pen or event.button == 0 { @down[event.id] = :idle_pen }
+}
+
+// Forgets a pointer that has been lifted or canceled. That's done here because the picture doesn't
+// hear the release of a finger whose tag has gone from under it. If the pointer still has the tool,
+// its stroke was cut short, and is kept as far as it got.
+pub fn page_end(event: PointerEvent) {
+  clicks.note_pointer(event)
+  _ = @down.swap_remove(event.id)
+  @motions.cancel(event)
+  had_tool = holder() == event.id
+  if had_tool or @job == :touch_overlay(event.id) { @job = :move_camera }
+  if had_tool { studio.interrupt() }
+}
+
+// A mouse that leaves the window may be let go out there, where only the stage would hear of it.
+pub fn page_leave(event: PointerEvent) {
+  if @down.get(event.id) == :idle_pen { _ = @down.swap_remove(event.id) }
 }
