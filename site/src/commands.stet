@@ -4,7 +4,7 @@ import ./clock
 import ./studio
 import ./tools { Tool }
 
-pub type Action = choose(Tool) | pause | fast_forward | undo | redo | abandon
+pub type Action = choose(Tool) | pause | fast_forward | undo | redo | give_up
 
 pub const all: List<Command<Action>> = Tool.all.map(tool => Command {
   id: Action.choose(tool),
@@ -16,7 +16,7 @@ pub const all: List<Command<Action>> = Tool.all.map(tool => Command {
     Command { id: Action.fast_forward, label: "Fast forward", keys: "f" },
     Command { id: Action.undo, label: "Undo", keys: "mod+z" },
     Command { id: Action.redo, label: "Redo", keys: "mod+shift+z" },
-    Command { id: Action.abandon, label: "Give up a stroke", keys: "escape" },
+    Command { id: Action.give_up, label: "Give up a stroke", keys: "escape" },
   ]
 
 var listener = shortcuts.Listener()
@@ -29,6 +29,6 @@ pub fn hear(event: KeyEvent) {
     :fast_forward => clock.toggle_fast()
     :undo => studio.undo()
     :redo => studio.redo()
-    :abandon => studio.abandon()
+    :give_up => studio.give_up_stroke()
   }
 }

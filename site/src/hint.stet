@@ -29,7 +29,7 @@ pub view Hint() {
 
   <p
     class="hint"
-    class.hushed={studio.gesture is not none and not keyboard.holds_tool}
+    class.hushed={studio.is_tool_down() and not keyboard.holds_tool}
     class.passing={@text == advice.all_is_well}
     role="status"
   >

@@ -19,7 +19,7 @@ var last_seen = @slot.found
 var wrote_last = false
 
 var has_unsaved_edit = false
-live is_busy = @has_unsaved_edit or studio.is_editing()
+live is_busy = @has_unsaved_edit or studio.has_open_stroke()
 
 // The age of the latest save that had all of this tab's growth.
 var saved_age = 0

@@ -67,14 +67,14 @@ fn show_web(canvas: HTMLCanvasElement) {
     underground.paint(pen, studio.forest.web, @curves)
     painted = (viewport.camera, studio.revision)
     var first_unpainted = studio.forest.web.next_id
-    var gains_painted = studio.gesture?.gains.size else 0
+    var gains_painted = if studio.stroke is :tool_down(held, _) { held.gains.size } else { 0 }
     while (viewport.camera, studio.revision) == painted {
       if studio.forest.web.next_id > first_unpainted {
         underground.paint_fresh(pen, studio.forest.web, @curves, first_unpainted)
         first_unpainted = studio.forest.web.next_id
       }
 
-      if studio.gesture is some(held) and held.gains.size > gains_painted {
+      if studio.stroke is :tool_down(held, _) and held.gains.size > gains_painted {
         threads.paint_gains(pen, studio.forest.web, @curves, held.gains[gains_painted..])
         gains_painted = held.gains.size
       }
@@ -110,9 +110,9 @@ fn show_life(canvas: HTMLCanvasElement) {
 }
 
 fn paint_cursor(pen: Pen) {
-  if studio.gesture is some(gesture) and gesture.held_stone(studio.forest) is some(index) {
+  if studio.stroke is :tool_down(gesture, _) and gesture.held_stone(studio.forest) is some(index) {
     cursor.paint_held_stone(pen, studio.forest.web.stones[index], gesture.shift())
-  } else if studio.gesture?.stone() is some(stone) {
+  } else if studio.stroke is :tool_down(gesture, _) and gesture.stone() is some(stone) {
     cursor.paint_ghost_stone(pen, stone)
   } else if viewport.cursor is some(at) and viewport.is_on_picture(at) {
     cursor.paint(pen, studio.forest, studio.tool, at, studio.reach)

@@ -24,19 +24,25 @@ pub var revision = 0
 pub var tool = Tool.root
 pub var reach: Reach = 85
 
-// The forest without a gesture. Undo goes back to how it was `before` that began. `now` goes on
+// The forest without a stroke. Undo goes back to how it was `before` that began. `now` goes on
 // growing beside the one that shows, so that it can be saved, or take its place.
-data Fallback { before: Forest, now: Forest, life: Life }
+pub type Fallback { before: Forest, now: Forest, life: Life }
 
-// The gesture that's under way, and what's left if it's given up.
-pub var gesture: Gesture? = none
-var fallback: Fallback? = none
+// A stroke is one use of any tool. It's open until it has been kept or given up.
+pub type StrokeState =
+  | closed
+  | tool_down(gesture: Gesture, fallback: Fallback)
+  | set_aside(fallback: Fallback)  // The tool has stopped, and what it did still shows.
 
-// Whether the forest may hold a change that could still be taken back.
-pub fn is_editing() -> Bool { @fallback is not none }
+pub var stroke = StrokeState.closed
 
-// The forest without that change.
-pub fn finished_forest() -> Forest { @fallback?.now else @forest }
+pub fn has_open_stroke() -> Bool { @stroke is not :closed }
+pub fn is_tool_down() -> Bool { @stroke is :tool_down(_, _) }
+
+// The forest without any stroke that's open.
+pub fn finished_forest() -> Forest {
+  if @stroke is :tool_down(_, fallback) | :set_aside(fallback) { fallback.now } else { @forest }
+}
 
 pub fn choose(choice: Tool) { @tool = choice }
 pub fn set_reach(value: Reach) { @reach = value }
@@ -45,20 +51,23 @@ pub fn tick() {
   claim identical(@forest.web.knots, old @forest.web.knots)
 
   @life.tick(edit @forest)
-  if edit @fallback is some(spare) { spare.life.tick(edit spare.now) }
+  if edit @stroke is :tool_down(_, fallback) | :set_aside(fallback) {
+    fallback.life.tick(edit fallback.now)
+  }
 }
 
 pub fn repaint() { @revision += 1 }
 
-pub fn press(at: Position, view: Area) {
-  interrupt()
-  @fallback = Fallback { before: @forest, now: @forest, life: @life }
-  @gesture = Gesture(@tool, at, @reach)
+// Any stroke that's still open is kept first.
+pub fn begin_stroke(at: Position, view: Area) {
+  keep_stroke()
+  fallback = Fallback { before: @forest, now: @forest, life: @life }
+  @stroke = :tool_down(Gesture(@tool, at, @reach), fallback)
   drag(at, view)
 }
 
 pub fn drag(to: Position, view: Area) {
-  if edit @gesture is some(held) {
+  if edit @stroke is :tool_down(held, _) {
     before = (@forest.web.knots.size, @forest.web.stones.size)
     held.move(edit @forest, to, view)
 
@@ -67,44 +76,50 @@ pub fn drag(to: Position, view: Area) {
   }
 }
 
-pub fn release(is_on_stage: Bool) {
-  if @gesture is some(held) {
+// Lets go of the tool, which may place a stone or tend a tree, and keeps the stroke.
+pub fn lift_and_keep_stroke(is_on_stage: Bool) {
+  if @stroke is :tool_down(held, _) {
     held.finish(edit @forest, is_on_stage) catch obstacle { toasts.show(obstacle.message) }
   }
 
-  interrupt()
+  keep_stroke()
 }
 
-// Stops the gesture where it is, and leaves what it has done to be kept or taken back later.
-pub fn suspend() { @gesture = none }
-
-// Ends the gesture where it is. What it has drawn or erased so far is one step to undo.
-pub fn interrupt() {
-  @gesture = none
-  spare = @fallback.take() else return
-  if tools.was_edited(spare.before, @forest) {
-    @history.record(spare.before)
+// Keeps the stroke as far as it has got. What it has changed is one step to undo.
+pub fn keep_stroke() {
+  fallback = close_stroke() else return
+  if tools.was_edited(fallback.before, @forest) {
+    @history.record(fallback.before)
     finish_edit()
   }
 }
 
-// Ends the gesture, and takes back all that it did, but none of the time that has passed.
-pub fn abandon() {
-  @gesture = none
-  spare = @fallback.take() else return
-  @forest = spare.now
-  @life = spare.life
+// Takes back all that the stroke did, but none of the time that has passed.
+pub fn give_up_stroke() {
+  fallback = close_stroke() else return
+  @forest = fallback.now
+  @life = fallback.life
   repaint()
+}
+
+// Stops the tool where it is, and leaves the stroke to be kept or given up later.
+pub fn set_stroke_aside() { @stroke = :set_aside(close_stroke() else return) }
+
+fn close_stroke() -> Fallback? {
+  match take replace(edit @stroke, :closed) {
+    :tool_down(_, fallback) | :set_aside(fallback) => fallback
+    :closed => none
+  }
 }
 
 // A tree's tag does what a click on the tree would.
 pub fn click_tree(id: Int) {
-  press(Position { x: F64(id), y: 0.0 }, tools.whole_picture)
-  release(is_on_stage: true)
+  begin_stroke(Position { x: F64(id), y: 0.0 }, tools.whole_picture)
+  lift_and_keep_stroke(is_on_stage: true)
 }
 
 pub fn start_from(scene: Scene) {
-  interrupt()
+  keep_stroke()
   @history.record(replace(edit @forest, scene.grow()))
   finish_edit(is_new_scene: true)
 }
@@ -115,12 +130,12 @@ pub fn has_work() -> Bool {
 }
 
 pub fn undo() {
-  interrupt()
+  keep_stroke()
   if @history.undo(edit @forest) { finish_edit() }
 }
 
 pub fn redo() {
-  interrupt()
+  keep_stroke()
   if @history.redo(edit @forest) { finish_edit() }
 }
 
@@ -130,10 +145,9 @@ pub fn adopt_growth(take other: Forest) {
   repaint()
 }
 
-// Once another tab has edited the drawing, a gesture or an Undo from before would erase its work.
+// Once another tab has edited the drawing, a stroke or an Undo from before would erase its work.
 pub fn adopt_edit(take other: Forest) {
-  @gesture = none
-  @fallback = none
+  @stroke = :closed
   @history.clear()
   @is_untouched_scene = false
   @forest = other

@@ -13,7 +13,7 @@ import ./studio
 action start_from(scene: Scene) {
   skip if running
 
-  studio.interrupt()
+  studio.keep_stroke()
   if studio.has_work() {
     is_agreed = await dialog.confirm(
       "Start again from “{scene.title}”?",

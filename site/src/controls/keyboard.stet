@@ -11,7 +11,7 @@ import ./viewport { can_use_tool, in_view, position_at }
 const key_step = 12.0
 
 // While the keyboard has the tool down, only the keyboard moves the cursor.
-pub live holds_tool = not pointers.have_tool() and studio.gesture is not none
+pub live holds_tool = not pointers.have_tool() and studio.is_tool_down()
 
 // The arrows move the cursor, and Space or Enter puts the tool down and picks it up again.
 pub fn key_down(event: KeyEvent) {
@@ -34,7 +34,7 @@ pub fn key_down(event: KeyEvent) {
 // A stroke from the keyboard ends if the focus moves on. Going to another tab doesn't move it.
 pub fn blur() {
   keeps_focus = document.active_element?.matches(".stage") else false
-  if @holds_tool and not keeps_focus { studio.interrupt() }
+  if @holds_tool and not keeps_focus { studio.keep_stroke() }
 }
 
 fn cursor_or_middle() -> Position {
@@ -55,12 +55,12 @@ fn nudge(across: F64, down: F64) {
 fn toggle_tool() {
   at = cursor_or_middle()
   viewport.place_cursor(at)
-  if studio.gesture is not none {
-    studio.release(is_on_stage: in_view().has(at))
+  if studio.is_tool_down() {
+    studio.lift_and_keep_stroke(is_on_stage: in_view().has(at))
   } else if can_use_tool(at) {
-    studio.press(at, in_view())
+    studio.begin_stroke(at, in_view())
 
     // Tending a tree is a click, with nothing to drag.
-    if studio.tool == :tree or at.is_in_sky() { studio.release(is_on_stage: true) }
+    if studio.tool == :tree or at.is_in_sky() { studio.lift_and_keep_stroke(is_on_stage: true) }
   }
 }

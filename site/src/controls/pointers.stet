@@ -40,7 +40,15 @@ fn holder() -> Int? {
 
 pub fn have_tool() -> Bool { holder() is not none }
 
-fn count_of(kind: Contact) -> Int { @down.count((_, contact) => contact == kind) }
+// A second use of `Map.count` would make Chromium slower at counting the cords, at each move.
+fn count_of(kind: Contact) -> Int {
+  var count = 0
+  for _, contact in @down {
+    if contact == kind { count += 1 }
+  }
+
+  count
+}
 
 pub fn picture_down(event: PointerEvent, is_on_overlay: Bool = false) {
   clicks.forget_tap()
@@ -70,7 +78,7 @@ fn admit(event: PointerEvent) -> Bool {
 fn take_over_from_fingers() {
   if count_of(:finger) == 0 { return }
   clicks.forget_tap()
-  if have_tool() { studio.abandon() }
+  if have_tool() { studio.give_up_stroke() }
   @job = :move_camera
   @motions = gestures.Pointers.new()
   for _, edit contact in @down {
@@ -87,7 +95,7 @@ fn begin_job(event: PointerEvent, is_on_overlay: Bool) {
     clicks.begin_tap(event)
   } else if is_alone and event.button == 0 and can_use_tool(at) {
     @job = :use_tool(event, false)
-    studio.press(at, in_view())
+    studio.begin_stroke(at, in_view())
   } else {
     @job = :move_camera
   }
@@ -99,7 +107,7 @@ fn begin_pinch(second: PointerEvent) {
   :use_tool(first, has_dragged) = @job else return
   was_stroke = has_dragged and second.time_stamp - first.time_stamp >= pinch_milliseconds
   @job = :pinch(first.id)
-  if was_stroke { studio.suspend() } else { studio.abandon() }
+  if was_stroke { studio.set_stroke_aside() } else { studio.give_up_stroke() }
 }
 
 pub fn picture_move(event: PointerEvent) {
@@ -124,7 +132,7 @@ pub fn picture_move(event: PointerEvent) {
 pub fn picture_up(event: PointerEvent) {
   if holder() != event.id { return }
   @job = :move_camera
-  studio.release(is_on_stage: in_view().has(position_at(event.x, event.y)))
+  studio.lift_and_keep_stroke(is_on_stage: in_view().has(position_at(event.x, event.y)))
 }
 
 pub fn picture_leave() {
@@ -133,7 +141,7 @@ pub fn picture_leave() {
 
 pub fn wheel(event: PointerEvent) {
   event.prevent_default()
-  if studio.gesture is none { viewport.follow(gestures.wheel(event)) }
+  if not studio.is_tool_down() { viewport.follow(gestures.wheel(event)) }
 }
 
 // Notes a pen that the picture hasn't admitted. A right click isn't counted as down, since its
@@ -154,7 +162,7 @@ pub fn page_end(event: PointerEvent) {
   @motions.cancel(event)
   had_tool = holder() == event.id
   if had_tool or @job == :touch_overlay(event.id) { @job = :move_camera }
-  if had_tool { studio.interrupt() }
+  if had_tool { studio.keep_stroke() }
 }
 
 // A mouse that leaves the window may be let go out there, where only the stage would hear of it.
