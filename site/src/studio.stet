@@ -88,10 +88,7 @@ pub fn lift_and_keep_stroke(is_on_stage: Bool) {
 // Keeps the stroke as far as it has got. What it has changed is one step to undo.
 pub fn keep_stroke() {
   fallback = close_stroke() else return
-  if tools.was_edited(fallback.before, @forest) {
-    @history.record(fallback.before)
-    finish_edit()
-  }
+  record_if_edited(fallback.before)
 }
 
 // Takes back all that the stroke did, but none of the time that has passed.
@@ -114,8 +111,10 @@ fn close_stroke() -> Fallback? {
 
 // A tree's tag does what a click on the tree would.
 pub fn click_tree(id: Int) {
-  begin_stroke(Position { x: F64(id), y: 0.0 }, tools.whole_picture)
-  lift_and_keep_stroke(is_on_stage: true)
+  keep_stroke()
+  before = copy @forest
+  tools.click_sky(edit @forest, @tool, F64(id)) catch obstacle { toasts.show(obstacle.message) }
+  record_if_edited(before)
 }
 
 pub fn start_from(scene: Scene) {
@@ -152,6 +151,12 @@ pub fn adopt_edit(take other: Forest) {
   @is_untouched_scene = false
   @forest = other
   repaint()
+}
+
+fn record_if_edited(take before: Forest) {
+  if not tools.was_edited(before, @forest) { return }
+  @history.record(before)
+  finish_edit()
 }
 
 fn finish_edit(is_new_scene: Bool = false) {

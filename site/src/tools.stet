@@ -4,8 +4,8 @@ import ./growth/erasing
 import ./growth/planting { Obstacle }
 import ./growth/watering { Gain }
 import ./rules/accounts {
-  holding, keeps_all_roots, keeps_all_sugar, only_adds, only_draws, only_moves_stone, only_shades,
-  only_touches_threads,
+  fells_one_at_most, keeps_all_roots, keeps_all_sugar, only_adds, only_draws, only_moves_stone,
+  only_shades, only_touches_threads,
 }
 import ./rules/forest { Forest }
 import ./rules/ground { Point, Stone, largest_stone, smallest_stone }
@@ -223,19 +223,7 @@ pub fn Gesture.finish(self, edit forest: Forest, is_on_stage: Bool) fails Obstac
       and keeps_all_sugar(old forest, forest)
   }
 
-  // One tree at most is felled. That takes no root but its own, and no other tree's sugar.
-  claim every a, _ in old forest.trees {
-    every b, _ in old forest.trees { a == b or forest.trees.has(a) or forest.trees.has(b) }
-  }
-
-  claim every id, knot in old forest.web.knots {
-    (knot.tree is some(tree) and (old forest.trees).has(tree) and not forest.trees.has(tree))
-      or forest.web.knots.get(id) == knot
-  }
-
-  claim every id, _ in old forest.trees {
-    not forest.trees.has(id) or holding(forest, id) == holding(old forest, id)
-  }
+  claim fells_one_at_most(old forest, forest)
 
   is_on_picture = is_on_stage and @latest.is_in_picture()
   if @held_stone(forest) is some(index) {
@@ -246,13 +234,21 @@ pub fn Gesture.finish(self, edit forest: Forest, is_on_stage: Bool) fails Obstac
     if forest.web.stones.size >= most_stones { fail Obstacle.full }
     forest.add_stone(stone)
   } else if @tool == :tree {
-    if is_on_picture { tend(edit forest, @latest.x) }
+    if is_on_picture { click_sky(edit forest, @tool, @latest.x) }
   } else if @is_click and @start.is_in_sky() {
-    if not is_on_picture { return }
-    if @tool == :eraser { fell_near(edit forest, @start.x) } else { tend(edit forest, @start.x) }
+    if is_on_picture { click_sky(edit forest, @tool, @start.x) }
   } else if @tool == :root and brush.is_full(forest) {
     fail Obstacle.full
   }
+}
+
+// What a click in the sky does, or a click on the tag of a tree that stands at `x`.
+pub fn click_sky(edit forest: Forest, tool: Tool, x: F64) fails Obstacle {
+  claim tool == :eraser or only_adds(old forest, forest)
+  claim tool == :eraser or forest.web.stones.size >= old forest.web.stones.size
+  claim fells_one_at_most(old forest, forest)
+
+  if tool == :eraser { fell_near(edit forest, x) } else { tend(edit forest, x) }
 }
 
 // Whether a tool has changed the forest, as opposed to time alone.

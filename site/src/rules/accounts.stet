@@ -33,6 +33,20 @@ pub spec fn only_adds(before: Forest, after: Forest) -> Bool {
     and keeps_all_sugar(before, after)
 }
 
+// One tree at most is felled. That takes no root but its own, and no other tree's sugar.
+pub spec fn fells_one_at_most(before: Forest, after: Forest) -> Bool {
+  (every a, _ in before.trees {
+    every b, _ in before.trees { a == b or after.trees.has(a) or after.trees.has(b) }
+  })
+    and (every id, knot in before.web.knots {
+      (knot.tree is some(tree) and before.trees.has(tree) and not after.trees.has(tree))
+        or after.web.knots.get(id) == knot
+    })
+    and (every id, _ in before.trees {
+      not after.trees.has(id) or holding(after, id) == holding(before, id)
+    })
+}
+
 // The stone at this index is now on top, at the size that it was. The other stones and the roots
 // are just as they were, no sugar has gone, and nor has any thread but those under that stone.
 pub spec fn only_moves_stone(before: Forest, after: Forest, index: Int) -> Bool {
