@@ -24,6 +24,15 @@ live is_busy = @has_unsaved_edit or studio.has_open_stroke()
 // The age of the latest save that had all of this tab's growth.
 var saved_age = 0
 
+// Of two forests, the older wins. A tab saves its growth only if it's ahead of the save, and takes
+// on the save's only if it's behind.
+type Standing = behind | level | ahead
+
+fn standing_to(saved: Sketch) -> Standing {
+  age = studio.forest.age
+  if age < saved.age { :behind } else if age > saved.age { :ahead } else { :level }
+}
+
 pub fn has_save() -> Bool { @slot.found is not none }
 pub fn saved_forest() -> Forest? { @slot.found?.restore() }
 
@@ -43,8 +52,7 @@ task warn_of_unreadable_save {
 }
 
 // The veins go on changing between edits. The tab that saved last goes on saving them, and the
-// others wait a little longer, so that one takes over only if that tab has stopped or is
-// slower. A tab that's behind the save has nothing to add to it.
+// others wait a little longer, so that one takes over only if that tab has stopped or is slower.
 task save_growth {
   run while @slot.found is not none and not @slot.has_failed
   restart on @saved_age
@@ -52,7 +60,7 @@ task save_growth {
   loop {
     await sleep(if @wrote_last { 10s } else { 15s })
     catch_up()
-    if @slot.found is some(saved) and studio.forest.age > saved.age { write() }
+    if @slot.found is some(saved) and standing_to(saved) == :ahead { write() }
   }
 }
 
@@ -61,7 +69,7 @@ task follow_growth {
   run while not @is_busy and not clock.is_paused
   restart on @last_seen
 
-  if @last_seen is some(saved) and saved.age > studio.forest.age {
+  if @last_seen is some(saved) and standing_to(saved) == :behind {
     studio.adopt_growth(saved.restore())
   }
 }
@@ -85,12 +93,13 @@ fn newest_save() -> Sketch? {
 
 fn write() {
   edition = (@last_seen?.edition else 0) +% (if @has_unsaved_edit { 1 } else { 0 })
-  @slot.set(Sketch { ..Sketch.of(studio.finished_forest()), edition })
+  forest = studio.finished_forest()
+  @slot.set(Sketch { ..Sketch.of(forest), edition })
   if @slot.has_failed { return }
   @last_seen = @slot.found
   @wrote_last = true
   @has_unsaved_edit = false
-  @saved_age = studio.forest.age
+  @saved_age = forest.age
 }
 
 // Another tab's edit may stand for hours of work, so it comes before a stroke that's under way
@@ -115,5 +124,5 @@ fn follow_other_tab() {
     @has_unsaved_edit = false
   }
 
-  if saved.age >= studio.forest.age { @saved_age = saved.age }
+  if standing_to(saved) != :ahead { @saved_age = saved.age }
 }

@@ -39,7 +39,8 @@ pub var stroke = StrokeState.closed
 pub fn has_open_stroke() -> Bool { @stroke is not :closed }
 pub fn is_tool_down() -> Bool { @stroke is :tool_down(_, _) }
 
-// The forest without any stroke that's open.
+// The forest without any stroke that's open. It's always as old as the one that shows: both get
+// every tick, and a stroke can't start or stop time, since it plants or fells only as it ends.
 pub fn finished_forest() -> Forest {
   if @stroke is :tool_down(_, fallback) | :set_aside(fallback) { fallback.now } else { @forest }
 }
