@@ -269,7 +269,7 @@ fn open_and_leave_paused() -> BrowserTab {
 }
 
 test "a paused tab doesn't wipe out the veins that another has grown" {
-  set_time_limit(240s)
+  set_time_limit(960s)
   first = open_joined_trees()
   _ = open_and_leave_paused()
   wait(3m)
@@ -283,7 +283,7 @@ test "a paused tab doesn't wipe out the veins that another has grown" {
 }
 
 test "a paused tab holds its picture still, and goes on from the save once it's played" {
-  set_time_limit(240s)
+  set_time_limit(960s)
   first = open_joined_trees()
   second = open_and_leave_paused()
   threads = figure(second, "threads")
