@@ -114,7 +114,7 @@ fn paint_cursor(pen: Pen) {
     cursor.paint_held_stone(pen, studio.forest.web.stones[index], gesture.shift())
   } else if studio.stroke is :tool_down(gesture, _) and gesture.stone() is some(stone) {
     cursor.paint_ghost_stone(pen, stone)
-  } else if viewport.cursor is some(at) and viewport.is_on_picture(at) {
+  } else if viewport.cursor is some(at) and viewport.in_view().shows(at) {
     cursor.paint(pen, studio.forest, studio.tool, at, studio.reach)
   }
 }

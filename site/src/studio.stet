@@ -78,9 +78,9 @@ pub fn drag(to: Position, view: Area) {
 }
 
 // Lets go of the tool, which may place a stone or tend a tree, and keeps the stroke.
-pub fn lift_and_keep_stroke(is_on_stage: Bool) {
+pub fn lift_and_keep_stroke(at: Position, view: Area) {
   if @stroke is :tool_down(held, _) {
-    held.finish(edit @forest, is_on_stage) catch obstacle { toasts.show(obstacle.message) }
+    held.finish(edit @forest, at, view) catch obstacle { toasts.show(obstacle.message) }
   }
 
   keep_stroke()

@@ -27,19 +27,21 @@ pub data Position { x: F64, y: F64 }
 
 pub fn Position.is_in_sky(self) -> Bool { @y < F64(ground.surface) }
 
-pub fn Position.is_in_picture(self) -> Bool { whole_picture.has(self) }
-
 // A rectangle in the picture's units, such as the view, which is all that the stage shows.
 pub data Area { left: F64, top: F64, right: F64, bottom: F64 }
 
-pub const whole_picture = Area {
+const whole_picture = Area {
   left: 0.0,
   top: 0.0,
   right: F64(ground.width),
   bottom: F64(ground.height),
 }
 
-pub fn Area.has(self, at: Position) -> Bool { @left <= at.x <= @right and @top <= at.y <= @bottom }
+fn Area.has(self, at: Position) -> Bool { @left <= at.x <= @right and @top <= at.y <= @bottom }
+
+// Whether a position is on the picture, as this view shows it. The margins are off the picture, and
+// so is everything outside the stage.
+pub fn Area.shows(self, at: Position) -> Bool { @has(at) and whole_picture.has(at) }
 
 // Whether a straight drag is past one side all the way.
 fn Area.is_bypassed(self, from: Position, to: Position) -> Bool {
@@ -51,9 +53,10 @@ fn Area.is_bypassed(self, from: Position, to: Position) -> Bool {
     or (from.y > @bottom and to.y > @bottom)
 }
 
-// It's none in the sky and off the picture, so that no tool acts on the nearest edge instead.
+// It's none in the sky and past the picture's edges, so that no tool acts on the nearest edge
+// instead.
 fn Position.in_soil(self) -> Point? {
-  if @is_in_sky() or not @is_in_picture() { return none }
+  if @is_in_sky() or not whole_picture.has(self) { return none }
   Point.nearest(@x, @y)
 }
 
@@ -134,7 +137,7 @@ pub fn Gesture.move(edit self, edit forest: Forest, to: Position, view: Area) {
   match @tool {
     _ if view.is_bypassed(@latest, to) => @stroke.tip = none
     :root if @is_click and @start.is_in_sky() => {}
-    :root if view.has(to) and to.in_soil() is some(point) => @stroke.extend(edit forest, point)
+    :root if view.shows(to) and to.in_soil() is some(point) => @stroke.extend(edit forest, point)
     :root => @stroke.tip = none
     :eraser => if rub_along(edit forest, @latest, to, view) { @is_click = false }
     :water => {
@@ -176,9 +179,15 @@ pub fn Gesture.shift(self) -> (F64, F64) {
   ((@latest.x - @start.x).round(), (@latest.y - @start.y).round())
 }
 
-// Where letting go now would put a held stone's center. It's none if the stone would stay put.
+// Whether letting go at `at` ends the gesture on the picture. That's where it last moved to, unless
+// the pointer or the view has shifted since with no move. The tool still acts at its last move.
+fn Gesture.ends_on_picture(self, at: Position, view: Area) -> Bool {
+  view.has(at) and whole_picture.has(@latest)
+}
+
+// Where the drag would put a held stone's center. It's none outside the soil, or if it hasn't
+// moved.
 fn Gesture.landing(self, stone: Stone) -> Point? {
-  if not @latest.is_in_picture() { return none }
   (across, down) = @shift()
   center = try Position { x: F64(stone.center.x) + across, y: F64(stone.center.y) + down }.in_soil()
   if center == stone.center { none } else { center }
@@ -194,24 +203,26 @@ pub fn Gesture.stone(self) -> Stone? {
   }
 }
 
-// A click in the sky tends the trees with any tool, since there's nothing else to do up there.
-pub fn Gesture.finish(self, edit forest: Forest, is_on_stage: Bool) fails Obstacle {
+// Lets go at `at`. A click in the sky tends the trees with any tool, since there's nothing else to
+// do up there.
+pub fn Gesture.finish(self, edit forest: Forest, at: Position, view: Area) fails Obstacle {
   spec held = @held_stone(old forest)
+  spec is_on_picture = view.has(at) and whole_picture.has(@latest)
   claim @tool == :eraser or held is not none or only_adds(old forest, forest)
 
   // A held stone moves, however many there are, or else nothing changes at all.
   claim if held is some(index) {
     @tool == :stone
       and succeeds
-      and (if is_on_stage and @landing((old forest).web.stones[index]) is some(center) {
+      and (if is_on_picture and @landing((old forest).web.stones[index]) is some(center) {
         only_moves_stone(old forest, forest, index) and forest.web.stones.last()?.center == center
       } else {
         identical(forest, old forest)
       })
   }
 
-  // Letting go outside the stage or off the picture does nothing, unless it makes a new stone.
-  claim if not (is_on_stage and @latest.is_in_picture()) {
+  // Letting go off the picture does nothing, unless it makes a new stone.
+  claim if not is_on_picture {
     identical(forest, old forest)
       or (@tool == :stone and held is none and @start.in_soil() is not none)
   }
@@ -225,20 +236,26 @@ pub fn Gesture.finish(self, edit forest: Forest, is_on_stage: Bool) fails Obstac
 
   claim fells_one_at_most(old forest, forest)
 
-  is_on_picture = is_on_stage and @latest.is_in_picture()
-  if @held_stone(forest) is some(index) {
-    if is_on_stage and @landing(forest.web.stones[index]) is some(center) {
-      forest.move_stone(index, center)
-    }
-  } else if @stone() is some(stone) {
+  in_hand = @held_stone(forest)
+  is_sky_click = @is_click and @start.is_in_sky()
+
+  // Wherever they're let go, a new stone is made, and a root that has run out of room says so.
+  if in_hand is none and @stone() is some(stone) {
     if forest.web.stones.size >= most_stones { fail Obstacle.full }
     forest.add_stone(stone)
+    return
+  }
+
+  if @tool == :root and not is_sky_click and brush.is_full(forest) { fail Obstacle.full }
+
+  // All the rest happens only on the picture.
+  if not @ends_on_picture(at, view) { return }
+  if in_hand is some(index) {
+    if @landing(forest.web.stones[index]) is some(center) { forest.move_stone(index, center) }
   } else if @tool == :tree {
-    if is_on_picture { click_sky(edit forest, @tool, @latest.x) }
-  } else if @is_click and @start.is_in_sky() {
-    if is_on_picture { click_sky(edit forest, @tool, @start.x) }
-  } else if @tool == :root and brush.is_full(forest) {
-    fail Obstacle.full
+    click_sky(edit forest, @tool, @latest.x)
+  } else if is_sky_click {
+    click_sky(edit forest, @tool, @start.x)
   }
 }
 
@@ -284,9 +301,9 @@ fn rub_along(edit forest: Forest, from: Position, to: Position, view: Area) -> B
     invariant every id, _ in forest.web.knots { (old forest.web.knots).has(id) }
 
     at = from.toward(to, F64(step) / F64(steps))
-    if not view.has(at) { continue }
+    if not view.shows(at) { continue }
     if at.in_soil() is some(point) { erasing.rub(edit forest, point) }
-    if at.is_in_picture() { erasing.lift_stones(edit forest, at.x, at.y) }
+    erasing.lift_stones(edit forest, at.x, at.y)
   }
 
   (forest.web.knots.size, forest.web.stones.size) != before

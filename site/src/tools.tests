@@ -23,7 +23,7 @@ fn use_tool(
   var gesture = Gesture(tool, from, 70)
   gesture.move(edit forest, from, view)
   gesture.move(edit forest, to, view)
-  gesture.finish(edit forest, is_on_stage: view.has(to))
+  gesture.finish(edit forest, to, view)
 }
 
 fn take_step(edit forest: Forest, edit life: Life, step: Step) fails Obstacle {
@@ -470,4 +470,13 @@ test "a click in the sky that slips out of view plants and fells nothing" {
   expect forest.trees.size == trees
   use_tool(edit forest, tool, from, to)
   expect forest.trees.size == 1 - trees
+}
+
+test "a release that comes with no move has to be on the stage, and acts where the tool last moved" {
+  (y, trees) = each((150.0, [400]), (90.0, List<Int>()))
+  start = Position { x: 400.0, y: 200.0 }
+  var forest = Forest()
+  Gesture(:tree, start, 70)
+    .finish(edit forest, Position { x: 900.0, y }, Area { ..whole_picture, top: 100.0 })
+  expect forest.trees.keys() == trees
 }

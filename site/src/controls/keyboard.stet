@@ -56,11 +56,11 @@ fn toggle_tool() {
   at = cursor_or_middle()
   viewport.place_cursor(at)
   if studio.is_tool_down() {
-    studio.lift_and_keep_stroke(is_on_stage: in_view().has(at))
+    studio.lift_and_keep_stroke(at, in_view())
   } else if can_use_tool(at) {
     studio.begin_stroke(at, in_view())
 
     // Tending a tree is a click, with nothing to drag.
-    if studio.tool == :tree or at.is_in_sky() { studio.lift_and_keep_stroke(is_on_stage: true) }
+    if studio.tool == :tree or at.is_in_sky() { studio.lift_and_keep_stroke(at, in_view()) }
   }
 }

@@ -132,7 +132,7 @@ pub fn picture_move(event: PointerEvent) {
 pub fn picture_up(event: PointerEvent) {
   if holder() != event.id { return }
   @job = :move_camera
-  studio.lift_and_keep_stroke(is_on_stage: in_view().has(position_at(event.x, event.y)))
+  studio.lift_and_keep_stroke(position_at(event.x, event.y), in_view())
 }
 
 pub fn picture_leave() {

@@ -33,12 +33,10 @@ pub fn position_at(x: F64, y: F64) -> Position {
   Position { x: across, y: down }
 }
 
+// All that the stage covers, with any margins.
 pub fn in_view() -> Area {
   (first, last) = (position_at(0.0, 0.0), position_at(@camera.width, @camera.height))
   Area { left: first.x, top: first.y, right: last.x, bottom: last.y }
 }
 
-// Outside the stage counts as off the picture.
-pub fn is_on_picture(at: Position) -> Bool { at.is_in_picture() and in_view().has(at) }
-
-pub fn can_use_tool(at: Position) -> Bool { studio.tool != :move and is_on_picture(at) }
+pub fn can_use_tool(at: Position) -> Bool { studio.tool != :move and in_view().shows(at) }
