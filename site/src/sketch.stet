@@ -42,7 +42,7 @@ pub fn Sketch.of(forest: Forest) -> Sketch {
   var sketch = Sketch { age: forest.age.clamp(0, oldest) }, positions = Map<Int, Size>()
   for id, knot in forest.web.knots {
     positions[id] = sketch.knots.size
-    parent = positions.get(knot.parent else -1)
+    parent = if knot.parent is some(before) { positions.get(before) } else { none }
     sketch.knots.push((knot.at.x, knot.at.y, knot.reach, parent, knot.tree))
   }
 

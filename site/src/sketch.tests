@@ -3,13 +3,14 @@ import ./growth/fixtures { pass_time }
 import ./growth/scenes { Scene }
 import ./growth/watering
 
+fn parent_place(knots: Map<Int, Knot>, knot: Knot) -> Point? { knots.get(try knot.parent)?.at }
+
 // Each root's and thread's ends, which don't depend on how the knots are numbered.
 fn lines_of(forest: Forest) -> List<(Point, Point?, Int)> {
   knots = forest.web.knots
-  knots.values().map(knot => (knot.at, knots.get(knot.parent else -1)?.at, 0))
-    + forest.web.threads.map(
-      (thread, strength) => (knots[thread.later].at, some(knots[thread.earlier].at), Int(strength))
-    )
+  knots.values().map(knot => (knot.at, parent_place(knots, knot), 0)) + forest.web.threads.map(
+    (thread, strength) => (knots[thread.later].at, some(knots[thread.earlier].at), Int(strength))
+  )
 }
 
 fn reaches_of(forest: Forest) -> List<(Reach, Across?)> {

@@ -32,10 +32,21 @@ const sprout_strength = 1500
 const ticks_per_feeler = 900
 const feeler_strength = 300
 
+// Each tick's turn is this many knots on from the last. It shares no factor with
+// `ticks_per_feeler`, so every knot gets a turn, and it's about 0.618 of that, the golden ratio
+// that spreads them evenly.
+const feeler_stride = 557
+
 // This often, each shaded tree that's cut off is joined to a sunny one, if threads can do it. That
 // takes a chart that's just been made.
 const ticks_per_search = 4 * ticks_per_chart
+
+// A lifeline has room for just one meal before it's thicker than a hair.
 const lifeline_strength = hair_strength - meal
+
+// A meal can't take a thread past the most strength, of 45,000, and fading then takes 145 from
+// that. So a busy thread is only sure to thicken while it's under this round number.
+const nearly_full_strength = 44_000
 
 pub type Life { dice: Dice, chart: Chart, scout: Scout = Scout(), ticks: Int = 0 }
 
@@ -62,7 +73,8 @@ pub fn Life.tick(edit self, edit forest: Forest) {
   }
 
   // Every other idle thread gets thinner, but only a little. Every busy one gets thicker, unless
-  // it's nearly as thick as it can be, and by no more than the sugar that it has carried.
+  // it's nearly as thick as it can be, and by no more than the sugar that it has carried. The
+  // 300 is explained in web.stet, at `thinning_ticks`.
   claim if not old forest.trees.is_empty() {
     every thread, was in old forest.web.threads {
       now = forest.web.threads.get(thread) else 0
@@ -72,7 +84,7 @@ pub fn Life.tick(edit self, edit forest: Forest) {
       } else if meals == 0 {
         was - 1 - was / 300 <= now < was
       } else {
-        min(was, 44_000) < now < was + meal * meals
+        min(was, nearly_full_strength) < now < was + meal * meals
       }
     }
   }
@@ -99,7 +111,8 @@ pub fn Life.tick(edit self, edit forest: Forest) {
     (old forest.parcels).has(Parcel { ..parcel, traveled: parcel.traveled - parcel_speed })
   }
 
-  // One unit along a new way keeps its faintest threads from fading, and leaves the new ones hairs.
+  // A tick that throws lifelines sends one unit at most. A second along the same way would swell
+  // them past hairs at once. With none, a faint feeler on that way could fade, and cut it again.
   has_new_way = is_search_due and @throw_lifelines(edit forest)
   for _ in 0..min(forest.trees.size / 2, if has_new_way { 1 } else { parcels_per_tick }) {
     invariant only_shares(carried, forest)
@@ -188,7 +201,7 @@ fn Life.sprout(edit self, edit forest: Forest) {
 fn Life.put_out_feelers(edit self, edit forest: Forest) {
   claim only_shares(old forest, forest)
 
-  first = (@ticks * 557) % ticks_per_feeler
+  first = (@ticks * feeler_stride) % ticks_per_feeler
   for id in first..forest.web.next_id by ticks_per_feeler {
     invariant only_shares(old forest, forest)
 

@@ -8,7 +8,8 @@ test "a tree's roots all lead back to the foot of its trunk" {
   expect tree.light == :shade and forest.web.knots[tree.foot].at == Point { x: 400, y: 300 }
   expect forest.web.knots.size > 50
   for id, knot in forest.web.knots {
-    expect knot.tree == 400 and (id == tree.foot or forest.web.joins(id, knot.parent else -1))
+    expect knot.tree == 400
+      and (id == tree.foot or (knot.parent is some(parent) and forest.web.joins(id, parent)))
   }
 }
 

@@ -55,7 +55,12 @@ pub fn paint_wet(pen: Pen, web: Web, first: Int) {
 // A wet knot's mark runs back to its parent if that's wet too, and is otherwise a dot.
 fn trace_wet(pen: Pen, web: Web, id: Int) {
   knot = web.knots[id]
-  from = if web.wet.has(knot.parent else -1) { parent_of(web, knot).at } else { knot.at }
+  from = if knot.parent is some(parent) and web.wet.has(parent) {
+    web.knots[parent].at
+  } else {
+    knot.at
+  }
+
   pen.move_to(from.x, from.y)
   pen.line_to(F64(knot.at.x) + 0.01, knot.at.y)
 }
@@ -73,8 +78,8 @@ fn loads_of(web: Web) -> Map<Int, Int> {
 
 // Each knot's piece curves round its parent, from the middle of one step to the middle of the next.
 fn trace(pen: Pen, web: Web, knot: Knot, is_tip: Bool) {
-  parent = parent_of(web, knot)
-  (from, corner, to) = (parent_of(web, parent).at, parent.at, knot.at)
+  parent = parent_or_self(web, knot)
+  (from, corner, to) = (parent_or_self(web, parent).at, parent.at, knot.at)
   pen.move_to(halfway(from.x, corner.x), halfway(from.y, corner.y))
   pen.quadratic_curve_to(corner.x, corner.y, halfway(corner.x, to.x), halfway(corner.y, to.y))
 
@@ -83,6 +88,6 @@ fn trace(pen: Pen, web: Web, knot: Knot, is_tip: Bool) {
 }
 
 // The first knot of a root stands in for its own parent.
-fn parent_of(web: Web, knot: Knot) -> Knot { web.knots.get(knot.parent else -1) else knot }
+fn parent_or_self(web: Web, knot: Knot) -> Knot { web.parent_of(knot) else knot }
 
 fn halfway(a: Int, b: Int) -> F64 { F64(a + b) / 2.0 }

@@ -35,6 +35,11 @@ pub const most_strength = 45_000
 // What a thread gains from each unit of sugar that it carries.
 pub const meal = 700
 
+// Each tick takes 1 from a thread, and one part in this many of what it has above a hair. So an
+// idle cord loses about two thirds of that in 30 seconds. The claims spell the number out, so that
+// they hold the code to it.
+const thinning_ticks = 300
+
 pub type Strength = Int where 1 <= it <= most_strength
 
 // The brush throws this many threads from a knot, if it can find that many targets.
@@ -121,6 +126,9 @@ spec fn are_within(distance: Int, from: Point, to: Point) -> Bool {
 
 pub fn Web.new() -> Web { Web {} }
 
+// The knot before this one on its root. It's none if this starts the root, or that has been erased.
+pub fn Web.parent_of(self, knot: Knot) -> read Knot? { @knots.get(try knot.parent) }
+
 // Returns the new knot's id. Unless its parent is within a step of it, it starts a root of its own.
 pub fn Web.add_knot(edit self, knot: Knot) -> Int {
   spec is_a_step = knot.parent is some(id)
@@ -131,8 +139,7 @@ pub fn Web.add_knot(edit self, knot: Knot) -> Int {
   claim every id, other in old @knots { @knots.get(id) == other }
   claim identical(@threads, old @threads)
 
-  follows =
-    @knots.get(knot.parent else -1) is some(parent) and knot.at.is_within(longest_step, parent.at)
+  follows = @parent_of(knot) is some(parent) and knot.at.is_within(longest_step, parent.at)
   @knots[@next_id] = Knot { ..knot, parent: if follows { knot.parent } else { none } }
   @next_id += 1
   @next_id - 1
@@ -256,7 +263,9 @@ pub fn Web.fade(edit self) {
   }
 }
 
-fn thinned(strength: Strength) -> Int { strength - 1 - max(strength - hair_strength, 0) / 300 }
+fn thinned(strength: Strength) -> Int {
+  strength - 1 - max(strength - hair_strength, 0) / thinning_ticks
+}
 
 fn least_strength(knots: Map<Int, Knot>, wet: Map<Int, List<Int>>, thread: Thread) -> Strength {
   if not is_kept(wet, thread) { return 1 }
