@@ -1,10 +1,27 @@
-import test_tabs { BrowserTab, css, wait }
+import test_tabs { BrowserTab, becomes_true, css, wait }
 import ./helpers {
-  choose_scene, click_at, color_at, drag_through, figure, join_the_pair, move_to, open_bare_soil,
-  open_grove, plant_a_pair, shows_root, sugars,
+  choose_scene, click_at, color_at, drag_through, figure, is_grown, join_the_pair, move_to,
+  open_bare_soil, open_grove, plant_a_pair, shows_root, sugars,
 }
 
 with test_tabs
+
+test "the first drawing in README.md goes from bare soil to veins" {
+  set_time_limit(480s)
+  tab = open_grove()
+  choose_scene(tab, "Bare soil")
+  depth = each(340, 440)
+  for y in [depth, depth + 40] { drag_through(tab, [(400, y), (800, y)]) }
+  expect figure(tab, "threads") == 246
+  for x in [400, 800] { click_at(tab, x, 200) }
+  expect tab.count(css(".tag.sun")) == 2
+  shading = figure(tab, "threads")
+  click_at(tab, 800, 200)
+  expect becomes_true(10s, () => figure(tab, "on-its-way") > 0)
+  tab.click("Fast forward")
+  wait(1m)
+  expect is_grown(tab) and figure(tab, "threads") * 2 < shading
+}
 
 test "a drag draws a root, and a second one nearby is webbed to it" {
   tab = open_bare_soil()
